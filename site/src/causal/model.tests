@@ -1,0 +1,37 @@
+// A slow and obvious model that tries every path and every subset. It shares no code with the
+// searches that it checks.
+import ./dag { Arrow, Dag, Id }
+
+pub fn leads_to(graph: Dag, from: Id, to: Id) -> Bool {
+  from == to or graph.arrows.any(arrow => arrow.from == from and leads_to(graph, arrow.to, to))
+}
+
+// Every path to `to` that begins with `start`.
+pub fn paths(graph: Dag, start: [Id], to: Id) -> List<List<Id>> {
+  last = start[start.size - 1]
+  if last == to { return [start.list()] }
+  var found = List<List<Id>>()
+  for arrow in graph.arrows {
+    for (here, next) in [(arrow.from, arrow.to), (arrow.to, arrow.from)] {
+      if here == last and not start.has(next) { found.append(paths(graph, start + [next], to)) }
+    }
+  }
+
+  found
+}
+
+pub fn is_open(graph: Dag, path: [Id], adjusted: [Id]) -> Bool {
+  for i in 1..path.size - 1 {
+    heads = [path[i - 1], path[i + 1]].count(from => graph.arrows.has(Arrow { from, to: path[i] }))
+    if heads == 2 and not adjusted.any(id => leads_to(graph, path[i], id)) { return false }
+    if heads < 2 and adjusted.has(path[i]) { return false }
+  }
+
+  true
+}
+
+pub fn subsets(ids: [Id]) -> List<List<Id>> {
+  last = ids.last() else return [[]]
+  smaller = subsets(ids[..ids.size - 1])
+  smaller + smaller.map(subset => subset + [last])
+}

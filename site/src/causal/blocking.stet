@@ -6,6 +6,7 @@
 import ./dag { Arrow, Dag, Id }
 
 part proofs/blocking
+part proofs/unblockable
 
 // The paths between two variables. A back-door path is one that begins with an arrow into `from`.
 pub data Ends { from: Id, to: Id, only_back_door: Bool = false } where from != to

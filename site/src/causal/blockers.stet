@@ -1,0 +1,91 @@
+// Finds sets of variables that block all the paths between two ends, with no member to spare.
+import ./blocking { Ends, blocks_all, is_shared_effect, open_path }
+import ./dag { Dag, Id }
+
+pub spec fn is_minimal_blocker(graph: Dag, ends: Ends, allowed: [Id], set: [Id]) -> Bool {
+  blocks_all(graph, ends, set) and every member in set {
+    allowed.has(member) and not blocks_all(graph, ends, set.filter(id => id != member))
+  }
+}
+
+pub spec fn has_no_blocker(graph: Dag, ends: Ends, allowed: [Id]) -> Bool {
+  every set: List<Id> {
+    if every id in set { allowed.has(id) } { not blocks_all(graph, ends, set) }
+  }
+}
+
+pub type Found = blocker(set: List<Id>) | unblockable(path: List<Id>)
+
+// Finds one such set among the allowed variables, or else a path that shows there's none.
+pub fn find_one(graph: Dag, ends: Ends, allowed: [Id]) -> Found {
+  claim match result {
+    :blocker(set) => is_minimal_blocker(graph, ends, allowed, set)
+    :unblockable(_) => has_no_blocker(graph, ends, allowed)
+  }
+
+  var chosen = List<Id>()
+  loop {
+    invariant every id in chosen {
+      allowed.has(id) and blocking.leads_to_an_end(graph, ends, id)
+    }
+
+    path = open_path(graph, ends, chosen) else return :blocker(trim(graph, ends, allowed, chosen))
+    proof blocking.walk_leads_to_an_end(graph, ends, chosen, path, path.size)
+    next = places_to_block(graph, path, allowed).first() else {
+      prove blocking.is_beyond(graph, ends, allowed, path)
+      prove every set: List<Id> {
+        if every id in set { allowed.has(id) } { not blocks_all(graph, ends, set) }
+      } by {
+        blocking.nothing_blocks(graph, ends, allowed, set, path)
+      }
+
+      return :unblockable(path)
+    }
+
+    chosen.push(next)
+  }
+}
+
+// The allowed variables that would each block this path.
+fn places_to_block(graph: Dag, path: [Id], allowed: [Id]) -> List<Id> {
+  claim every id in result { allowed.has(id) and path.has(id) }
+  claim if result.is_empty() {
+    every i in 1..path.size - 1 { not can_block(graph, path, i, allowed) }
+  }
+
+  var found = List<Id>()
+  for at in 1..path.size - 1 {
+    invariant every id in found { allowed.has(id) and path.has(id) }
+    invariant if found.is_empty() {
+      every i in 1..min(at, path.size - 1) { not can_block(graph, path, i, allowed) }
+    }
+
+    if can_block(graph, path, at, allowed) { found.push(path[at]) }
+  }
+
+  found
+}
+
+fn can_block(graph: Dag, path: [Id], at: Int, allowed: [Id]) -> Bool {
+  require 1 <= at < path.size - 1
+
+  allowed.has(path[at]) and not is_shared_effect(graph, path[at - 1], path[at], path[at + 1])
+}
+
+// Drops members until all the rest are needed. Dropping one can make an earlier one needless, so
+// each drop starts the search again.
+fn trim(graph: Dag, ends: Ends, allowed: [Id], set: [Id]) -> List<Id> {
+  proved require blocks_all(graph, ends, set) and every id in set { allowed.has(id) }
+  claim is_minimal_blocker(graph, ends, allowed, result)
+
+  for at, member in set {
+    invariant every tried in set[..at] {
+      not blocks_all(graph, ends, set.filter(id => id != tried))
+    }
+
+    others = set.filter(id => id != member)
+    if open_path(graph, ends, others) is none { return trim(graph, ends, allowed, others) }
+  }
+
+  set.list()
+}

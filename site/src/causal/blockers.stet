@@ -46,6 +46,35 @@ pub fn find_one(graph: Dag, ends: Ends, allowed: [Id]) -> Found {
   }
 }
 
+// A crowded diagram can have thousands of minimal sets, so a listing may stop short.
+pub data Listing { sets: List<List<Id>>, is_complete: Bool }
+
+// Lists minimal sets, smallest first. A set that leaves a path open can only be mended by adding a
+// variable from that path, so those are the only larger sets worth trying.
+pub fn list_smallest(graph: Dag, ends: Ends, allowed: [Id], max_tries: Size) -> Listing {
+  claim every set in result.sets { is_minimal_blocker(graph, ends, allowed, set) }
+
+  var sets = List<List<Id>>(), candidates = Set<List<Id>>(), tried: Size = 0
+  candidates.put([])
+  while tried < min(candidates.size, max_tries) {
+    invariant every set in sets { is_minimal_blocker(graph, ends, allowed, set) }
+
+    chosen = candidates.key_at(tried)
+    candidate = allowed.filter(id => chosen.has(id))
+    tried += 1
+    if sets.any(set => set.all(id => candidate.has(id))) { continue }
+    if open_path(graph, ends, candidate) is some(path) {
+      for id in places_to_block(graph, path, allowed) {
+        candidates.put((candidate + [id]).sorted())
+      }
+    } else {
+      sets.push(trim(graph, ends, allowed, candidate))
+    }
+  }
+
+  Listing { sets, is_complete: tried == candidates.size }
+}
+
 // The allowed variables that would each block this path.
 fn places_to_block(graph: Dag, path: [Id], allowed: [Id]) -> List<Id> {
   claim every id in result { allowed.has(id) and path.has(id) }

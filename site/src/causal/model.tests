@@ -35,3 +35,11 @@ pub fn subsets(ids: [Id]) -> List<List<Id>> {
   smaller = subsets(ids[..ids.size - 1])
   smaller + smaller.map(subset => subset + [last])
 }
+
+pub fn is_causal(graph: Dag, path: [Id]) -> Bool {
+  for i in 1..path.size {
+    if not graph.arrows.has(Arrow { from: path[i - 1], to: path[i] }) { return false }
+  }
+
+  true
+}

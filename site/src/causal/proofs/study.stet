@@ -1,0 +1,58 @@
+// Why it's enough to search the paths that begin with an arrow into the cause.
+part of study
+
+// A misleading path that leaves along an arrow has to turn back at a consequence of the cause, and
+// is blocked there as long as no consequence is adjusted for.
+proof fn open_path_uses_back_door(study: Study, set: [Id], ids: [Id]) {
+  require every member in set { study.may_adjust_for(member) }
+  require study.is_misleading(ids) and blocking.is_open(study.graph, set, ids)
+  claim study.graph.has_arrow(ids[1], study.cause)
+
+  if study.graph.has_arrow(ids[1], study.cause) { return }
+  prove study.graph.has_arrow(study.cause, ids[1])
+  prove every i in 2..ids.size {
+    if study.graph.has_arrow(ids[i], ids[i - 1]) { study.graph.leads_to_any(ids[1], set) }
+  } by {
+    blocking.turning_back_needs_adjusting(study.graph, set, ids, 1, i - 1)
+  }
+
+  dag.parents_lead_on(study.graph, ids[1], set)
+}
+
+proof fn only_the_back_door_matters(study: Study, set: [Id]) {
+  require every member in set { study.may_adjust_for(member) }
+  claim study.blocks_misleading_paths(set)
+    == blocking.blocks_all(study.graph, study.back_door(), set)
+
+  prove every path: Route {
+    if blocking.is_path(study.graph, study.cause, study.outcome, path.ids)
+        and blocking.is_open(study.graph, set, path.ids) {
+      study.is_misleading(path.ids) == study.back_door().may_begin_with(study.graph, path.ids[1])
+    }
+  } by {
+    if study.is_misleading(path.ids) { open_path_uses_back_door(study, set, path.ids) }
+  }
+}
+
+proof fn blocker_keeps_the_rules(study: Study, allowed: [Id], set: [Id]) {
+  require every id: Id { allowed.has(id) == study.may_adjust_for(id) }
+  require blockers.is_minimal_blocker(study.graph, study.back_door(), allowed, set)
+  claim study.is_enough(set) and study.needs_all_of(set)
+
+  only_the_back_door_matters(study, set)
+  prove every member in set {
+    not study.blocks_misleading_paths(set.filter(id => id != member))
+  } by {
+    only_the_back_door_matters(study, set.filter(id => id != member))
+  }
+}
+
+proof fn nothing_is_enough(study: Study, allowed: [Id]) {
+  require every id: Id { allowed.has(id) == study.may_adjust_for(id) }
+  require blockers.has_no_blocker(study.graph, study.back_door(), allowed)
+  claim every set: List<Id> { not study.is_enough(set) }
+
+  prove every set: List<Id> { not study.is_enough(set) } by {
+    if study.is_enough(set) { only_the_back_door_matters(study, set) }
+  }
+}

@@ -1,0 +1,116 @@
+// The brief's rules: what a suggested set has to be, and the code that suggests them.
+import ./blockers { Listing }
+import ./blocking { Ends, Route, open_path }
+import ./dag { Dag, Id }
+
+part proofs/study
+
+// This many tries list every set in a diagram of ordinary size, and don't stall the page on any.
+const usual_max_tries = 400
+
+pub data Study { graph: Dag, cause: Id, outcome: Id, measured: List<Id> } where cause != outcome
+
+// A path is misleading unless all its arrows point from the cause toward the outcome.
+pub spec fn Study.is_misleading(self, ids: [Id]) -> Bool {
+  blocking.is_path(@graph, @cause, @outcome, ids)
+    and any i in 1..ids.size { @graph.has_arrow(ids[i], ids[i - 1]) }
+}
+
+pub spec fn Study.blocks_misleading_paths(self, set: [Id]) -> Bool {
+  opaque
+
+  every path: Route {
+    if @is_misleading(path.ids) { not blocking.is_open(@graph, set, path.ids) }
+  }
+}
+
+// It's measured, and isn't the outcome, the cause or a consequence of the cause.
+pub spec fn Study.may_adjust_for(self, id: Id) -> Bool {
+  @measured.has(id) and id != @outcome and not dag.leads_to(@graph.arrows, @cause, id)
+}
+
+pub spec fn Study.is_enough(self, set: [Id]) -> Bool {
+  @blocks_misleading_paths(set) and every member in set { @may_adjust_for(member) }
+}
+
+pub spec fn Study.needs_all_of(self, set: [Id]) -> Bool {
+  every member in set { not @blocks_misleading_paths(set.filter(id => id != member)) }
+}
+
+// If no set is enough, `path` is one that's left open when all that can be blocked has been.
+pub type Advice = adjust_for(Listing) | impossible(path: List<Id>)
+
+pub fn Study.advise(self, max_tries: Size = usual_max_tries) -> Advice {
+  claim if result is :adjust_for(listing) {
+    listing.sets.size > 0 and every set in listing.sets { @is_enough(set) and @needs_all_of(set) }
+  }
+
+  // Nobody is told to give up on a study that some set would have saved.
+  claim if result is :impossible(_) {
+    every set: List<Id> { not @is_enough(set) }
+  }
+
+  allowed = @candidates()
+  match blockers.find_one(@graph, @back_door(), allowed) {
+    :unblockable(path) => {
+      proof nothing_is_enough(self, allowed)
+      :impossible(path)
+    }
+    :blocker(fallback) => {
+      var listing = blockers.list_smallest(@graph, @back_door(), allowed, max_tries)
+      if listing.sets.is_empty() { listing.sets.push(fallback) }
+      prove every set in listing.sets { @is_enough(set) and @needs_all_of(set) } by {
+        blocker_keeps_the_rules(self, allowed, set)
+      }
+
+      :adjust_for(listing)
+    }
+  }
+}
+
+// Judges a set that the researcher has chosen herself.
+pub fn Study.approves(self, set: [Id]) -> Bool {
+  claim result == @is_enough(set)
+
+  allowed = @candidates()
+  if not set.all(id => allowed.has(id)) { return false }
+  proof only_the_back_door_matters(self, set)
+  @open_back_door(set) is none
+}
+
+pub fn Study.open_back_door(self, adjusted: [Id]) -> List<Id>? {
+  open_path(@graph, @back_door(), adjusted)
+}
+
+pub fn Study.is_consequence(self, id: Id) -> Bool {
+  claim result == dag.leads_to(@graph.arrows, @cause, id)
+
+  @graph.ancestors([id]).has(@cause)
+}
+
+// For a study that's impossible: each unmeasured variable that would make it possible by itself, or
+// if there's none, one group that would.
+pub fn Study.worth_measuring(self, unmeasured: [Id]) -> List<List<Id>> {
+  alone: List<List<Id>> = unmeasured.filter(id => @is_possible_with([id])).map(id => [id])
+  if not alone.is_empty() or not @is_possible_with(unmeasured) { return alone }
+  var group = unmeasured.list()
+  for spare in unmeasured {
+    others = group.filter(id => id != spare)
+    if @is_possible_with(others) { group = others }
+  }
+
+  [group]
+}
+
+fn Study.is_possible_with(self, also_measured: [Id]) -> Bool {
+  wider = Study { ..self, measured: @measured + also_measured }
+  blockers.find_one(@graph, @back_door(), wider.candidates()) is :blocker(_)
+}
+
+fn Study.back_door(self) -> Ends { Ends { from: @cause, to: @outcome, only_back_door: true } }
+
+fn Study.candidates(self) -> List<Id> {
+  claim every id: Id { result.has(id) == @may_adjust_for(id) }
+
+  @measured.filter(id => id != @outcome and not @is_consequence(id))
+}

@@ -4,6 +4,10 @@ part proofs/dag
 pub type Id = u32
 pub data Arrow { from: Id, to: Id }
 
+pub fn Arrow.reversed(self) -> Arrow { Arrow { from: @to, to: @from } }
+
+pub fn Arrow.touches(self, id: Id) -> Bool { @from == id or @to == id }
+
 // The arrow that was refused would have closed a circle.
 pub data Circular { arrow: Arrow }
 
@@ -57,6 +61,17 @@ pub fn Dag.remove(edit self, arrow: Arrow) {
 
   spec before = @arrows
   @arrows.retain(other => other != arrow)
+  proof removing_makes_no_circle(before, @arrows)
+}
+
+// Removes all the arrows into and out of a variable.
+pub fn Dag.detach(edit self, id: Id) {
+  claim every arrow: Arrow {
+    @arrows.has(arrow) == (not arrow.touches(id) and (old @arrows).has(arrow))
+  }
+
+  spec before = @arrows
+  @arrows.retain(arrow => not arrow.touches(id))
   proof removing_makes_no_circle(before, @arrows)
 }
 

@@ -1,0 +1,184 @@
+// What the researcher has drawn: her variables, the part that each plays, and her arrows.
+import unicode
+import ../causal/dag { Arrow, Dag, Id }
+import ../causal/paths
+import ../causal/study { Study }
+import ./point { Point }
+
+pub const max_variables = 40
+pub const max_name_length = 40
+
+// How far from the middle of the board a variable can be put.
+const max_distance = 5000.0
+
+// A variable has just one role, so one that's unmeasured can't be adjusted for or studied.
+pub type Role = cause | outcome | adjusted | measured | unmeasured
+
+pub fn Role.is_studied(self) -> Bool { self is :cause | :outcome }
+
+pub data Variable { name: Text, role: Role = :measured, at: Point = Point {} }
+
+// How hard an arrow pushes in a simulated study, in hundredths.
+pub type Strength = Int where -100 <= it <= 100
+pub const usual_strength: Strength = 50
+
+pub type Refusal = circular(names: List<Text>) | blank_name | long_name | name_taken(Text) | full
+
+pub fn Refusal.message(self) -> Text {
+  match self {
+    :circular(names) =>
+      "Nothing can cause itself, and that arrow would close a circle: {names.join(" → ")}."
+    :blank_name => "A variable needs a name."
+    :long_name => "A name can have up to {max_name_length} characters."
+    :name_taken(name) => "There's already a variable called {name}."
+    :full => "A diagram can have up to {max_variables} variables."
+  }
+}
+
+pub type Diagram {
+  pub readonly variables: Map<Id, Variable> = Map(),
+  pub readonly graph: Dag = Dag(),
+  strengths: Map<Arrow, Strength> = Map(),
+}
+  // No arrow is left dangling.
+  claim every arrow in @graph.arrows { @variables.has(arrow.from) and @variables.has(arrow.to) }
+  // There's at most one cause and one outcome.
+  claim every a, first in @variables {
+    every b, second in @variables {
+      if first.role.is_studied() and first.role == second.role { a == b }
+    }
+  }
+
+pub fn Diagram.new() -> Diagram { Diagram {} }
+
+pub fn Diagram.name(self, id: Id) -> Text { @variables[id].name }
+
+pub fn Diagram.names(self, ids: [Id]) -> List<Text> { ids.map(id => @name(id)) }
+
+pub fn Diagram.role(self, id: Id) -> Role? { @variables.get(id)?.role }
+
+pub fn Diagram.strength(self, arrow: Arrow) -> Strength {
+  @strengths.get(arrow) else usual_strength
+}
+
+pub fn Diagram.find(self, name: Str) -> Id? {
+  key = unicode.name_key(name)
+  @variables.keys().first_where(id => unicode.name_key(@name(id)) == key)
+}
+
+pub fn Diagram.with_role(self, role: Role) -> List<Id> {
+  claim every id: Id { result.has(id) == (@role(id) == role) }
+
+  @variables.keys().filter(id => @role(id) == role)
+}
+
+pub fn Diagram.measured(self) -> List<Id> {
+  claim every id: Id {
+    result.has(id) == (@role(id) is some(role) and role != :unmeasured)
+  }
+
+  @variables.keys().filter(id => @role(id) != :unmeasured)
+}
+
+// The question that the diagram asks, once it has a cause and an outcome.
+pub fn Diagram.study(self) -> Study? {
+  claim (result is none) == (@with_role(:cause).is_empty() or @with_role(:outcome).is_empty())
+  claim if result is some(plan) {
+    identical(plan.graph, @graph)
+      and plan.measured == @measured()
+      and @role(plan.cause) == :cause
+      and @role(plan.outcome) == :outcome
+  }
+
+  cause = try @with_role(:cause).first()
+  outcome = try @with_role(:outcome).first()
+  Study { graph: @graph, cause, outcome, measured: @measured() }
+}
+
+pub fn Diagram.add(edit self, name: Str, at: Point) -> Id {
+  if @variables.size >= max_variables { fail Refusal.full }
+  id = @variables.keys().max().map(last => last + 1) else 0
+  @variables[id] = Variable { name: @checked_name(id, name), at: on_board(at) }
+  id
+}
+
+pub fn Diagram.rename(edit self, id: Id, name: Str) {
+  checked = @checked_name(id, name)
+  @variables[id].name = checked
+}
+
+fn Diagram.checked_name(self, id: Id, typed: Str) -> Text {
+  name = unicode.trim(typed).words().list().join(" ")
+  if name.is_empty() { fail Refusal.blank_name }
+  if name.char_count() > max_name_length { fail Refusal.long_name }
+  if @find(name) is some(other) and other != id { fail Refusal.name_taken(@name(other)) }
+  name
+}
+
+// The first of "Variable 1", "Variable 2" and so on that's free.
+pub fn Diagram.unused_name(self, stem: Str) -> Text {
+  var number = 1
+  while @find("{stem} {number}") is not none { number += 1 }
+  "{stem} {number}"
+}
+
+pub fn Diagram.move(edit self, id: Id, to: Point) { @variables[id].at = on_board(to) }
+
+fn on_board(at: Point) -> Point {
+  Point {
+    x: at.x.round().clamp(-max_distance, max_distance),
+    y: at.y.round().clamp(-max_distance, max_distance),
+  }
+}
+
+// A new cause or outcome takes over from the old one, which stays as a measured variable.
+pub fn Diagram.set_role(edit self, id: Id, role: Role) {
+  if role.is_studied() and @with_role(role).first() is some(holder) {
+    @variables[holder].role = :measured
+  }
+
+  @variables[id].role = role
+}
+
+// Adjusts for these and no others.
+pub fn Diagram.adjust_for(edit self, set: [Id]) {
+  for id in @with_role(:adjusted) + @with_role(:measured) {
+    @set_role(id, if set.has(id) { :adjusted } else { :measured })
+  }
+}
+
+pub fn Diagram.remove(edit self, id: Id) {
+  @graph.detach(id)
+  @strengths.retain((arrow, _) => not arrow.touches(id))
+  @variables.retain((other, _) => other != id)
+}
+
+pub fn Diagram.connect(edit self, arrow: Arrow) {
+  require @variables.has(arrow.from) and @variables.has(arrow.to)
+  claim fails == dag.leads_to(old @graph.arrows, arrow.to, arrow.from)
+  claim if fails { identical(self, old self) } else { @graph.arrows.has(arrow) }
+
+  @graph.add(arrow) catch _ {
+    way_back = paths.chain(@graph, arrow.to, arrow.from) else panic("a circle has a way back")
+    fail Refusal.circular(@names([arrow.from] + way_back))
+  }
+}
+
+pub fn Diagram.disconnect(edit self, arrow: Arrow) {
+  @graph.remove(arrow)
+  _ = @strengths.swap_remove(arrow)
+}
+
+pub fn Diagram.reverse(edit self, arrow: Arrow) {
+  claim if fails { identical(self, old self) }
+
+  var changed = self
+  changed.disconnect(arrow)
+  changed.connect(arrow.reversed())
+  changed.set_strength(arrow.reversed(), @strength(arrow))
+  self = changed
+}
+
+pub fn Diagram.set_strength(edit self, arrow: Arrow, strength: Strength) {
+  @strengths[arrow] = strength
+}

@@ -1,0 +1,71 @@
+const age_to_stress = Arrow { from: 0, to: 1 }
+const stress_to_sleep = Arrow { from: 1, to: 2 }
+const age_to_sleep = Arrow { from: 0, to: 2 }
+
+fn chain_of_three() -> Diagram {
+  var drawn = Diagram()
+  for name in ["Age", "Stress", "Sleep"] { _ = drawn.add(name, Point {}) }
+  drawn.connect(age_to_stress)
+  drawn.connect(stress_to_sleep)
+  drawn
+}
+
+test "a refused arrow names its circle" {
+  var drawn = chain_of_three()
+  expect drawn.connect(age_to_sleep.reversed()) fails Refusal.circular([
+    "Sleep", "Age", "Stress", "Sleep",
+  ])
+}
+
+test "a reversed arrow keeps its strength, and one that can't be reversed stays" {
+  var drawn = chain_of_three()
+  drawn.connect(age_to_sleep)
+  expect drawn.reverse(age_to_sleep) fails Refusal.circular(_)
+  expect drawn.graph.arrows.has(age_to_sleep)
+  drawn.set_strength(age_to_stress, -30)
+  drawn.reverse(age_to_stress)
+  expect drawn.graph.parents(0) == [1] and drawn.strength(age_to_stress.reversed()) == -30
+}
+
+test "a name is tidied, and has to be short and its own" {
+  var drawn = chain_of_three()
+  drawn.rename(0, "  AGE \n group ")
+  expect drawn.name(0) == "AGE group"
+  drawn.rename(0, "Age group")
+  expect drawn.rename(0, "stress") fails Refusal.name_taken("Stress")
+  expect drawn.rename(0, " ") fails Refusal.blank_name
+  drawn.rename(0, "é".repeat(40))
+  expect drawn.rename(0, "é".repeat(41)) fails Refusal.long_name
+}
+
+test "a diagram holds forty variables" {
+  var drawn = Diagram()
+  for _ in 0..40 { _ = drawn.add(drawn.unused_name("Variable"), Point {}) }
+  expect drawn.add("One more", Point {}) fails Refusal.full
+}
+
+test "a new cause takes over from the old one" {
+  var drawn = chain_of_three()
+  drawn.set_role(0, :cause)
+  drawn.set_role(1, :cause)
+  expect drawn.role(0) == :measured and drawn.study() is none
+  drawn.set_role(2, :outcome)
+  expect drawn.study()?.cause == 1
+}
+
+test "only a measured variable that isn't being studied can be adjusted for" {
+  var drawn = chain_of_three()
+  drawn.set_role(0, :unmeasured)
+  drawn.set_role(2, :outcome)
+  drawn.adjust_for([0, 1, 2])
+  expect drawn.with_role(:adjusted) == [1]
+}
+
+test "a removed variable leaves nothing behind for the next one" {
+  var drawn = chain_of_three()
+  drawn.set_strength(stress_to_sleep, 10)
+  drawn.remove(2)
+  expect drawn.add("Mood", Point {}) == 2
+  expect drawn.graph.arrows.keys() == [age_to_stress]
+  expect drawn.strength(stress_to_sleep) == usual_strength
+}

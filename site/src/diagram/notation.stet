@@ -1,0 +1,206 @@
+// A diagram as text, in the part of DAGitty's notation that this page has a use for. The same text
+// is what's saved in the browser and put in a link.
+//
+//     dag {
+//       "Screen use" [exposure, pos="0,120"]
+//       Age -> { "Screen use" Sleep }
+//     }
+import ../causal/dag { Arrow, Id }
+import ./diagram { Diagram, Role, Strength }
+import ./layout
+import ./point { Point }
+import ./tokens { Token, Unreadable }
+
+table keyword(role: Role) -> Str? {
+  :cause      => "exposure"
+  :outcome    => "outcome"
+  :adjusted   => "adjusted"
+  :unmeasured => "latent"
+  :measured   => none
+}
+
+pub fn write(drawn: Diagram) -> Text {
+  var text = "dag \{\n"
+  for _, variable in drawn.variables {
+    role = keyword(variable.role).map(word => "{word}, ") else ""
+    position = "{variable.at.x.to_fixed(0)},{variable.at.y.to_fixed(0)}"
+    text.add("  {quote(variable.name)} [{role}pos=\"{position}\"]\n")
+  }
+
+  for arrow in drawn.graph.arrows {
+    text.add("  {quote(drawn.name(arrow.from))} -> {quote(drawn.name(arrow.to))}")
+    strength = drawn.strength(arrow)
+    if strength != diagram.usual_strength {
+      text.add(" [beta={(F64(strength) / 100.0).to_fixed(2)}]")
+    }
+
+    text.add("\n")
+  }
+
+  text + "}\n"
+}
+
+fn quote(name: Str) -> Text {
+  if name.bytes.all(c => c is 'a'..='z' | 'A'..='Z' | '0'..='9' | '_') { return name }
+  escaped = name.replace(`\`, `\\`).replace(`"`, `\"`)
+  "\"{escaped}\""
+}
+
+pub fn parse(text: Str) -> Diagram fails Unreadable {
+  var reader = Reader { tokens: tokens.split(text) }
+  reader.read_diagram() catch diagram.Refusal(refusal) { fail reader.problem(refusal.message()) }
+  reader.place_variables()
+  reader.drawn
+}
+
+type Reader {
+  tokens: List<Token>,
+  at: Size = 0,
+  drawn: Diagram = Diagram(),
+  positions: Map<Id, Point> = Map(),
+}
+
+fn Reader.problem(self, message: Str) -> Unreadable {
+  Unreadable { line: @tokens[max(@at - 1, 0)].line, message }
+}
+
+fn Reader.has_sign(self, sign: Str, ahead: Size = 0) -> Bool {
+  @tokens.get(@at + ahead) is some(token) and not token.is_word and token.text == sign
+}
+
+fn Reader.skip(edit self, sign: Str) -> Bool {
+  if not @has_sign(sign) { return false }
+  @at += 1
+  true
+}
+
+fn Reader.read_word(edit self) -> Text {
+  token = @tokens.get(@at) else fail @problem("The text stops too soon.")
+  @at += 1
+  if not token.is_word { fail @problem("“{token.text}” doesn't belong here.") }
+  token.text
+}
+
+fn Reader.read_diagram(edit self) {
+  if @tokens.first()?.text == "dag" and @has_sign(`{`, ahead: 1) {
+    @at = 2
+    while not @skip(`}`) { @read_statement() }
+  }
+
+  while @at < @tokens.size { @read_statement() }
+}
+
+fn Reader.read_statement(edit self) {
+  // A setting for the whole graph, such as DAGitty's bounding box, is of no use here.
+  if @has_sign("=", ahead: 1) {
+    _ = @read_setting()
+    return
+  }
+
+  var left = @read_group(), arrows = List<Arrow>()
+  while ["->", "<-", "<->"].first_where(sign => @has_sign(sign)) is some(sign) {
+    @at += 1
+    right = @read_group()
+    for from in left {
+      for to in right { arrows.append(@arrows_for(sign, Arrow { from, to })) }
+    }
+
+    left = right
+  }
+
+  for arrow in arrows { @drawn.connect(arrow) }
+  if not @skip("[") { return }
+  while not @skip("]") {
+    (name, value) = @read_setting()
+    if arrows.is_empty() {
+      @describe_variables(left, name, value)
+    } else {
+      @describe_arrows(arrows, name, value)
+    }
+  }
+}
+
+// A two-headed arrow is short for a shared cause that isn't measured.
+fn Reader.arrows_for(edit self, sign: Str, arrow: Arrow) -> List<Arrow> {
+  if sign == "->" { return [arrow] }
+  if sign == "<-" { return [arrow.reversed()] }
+  hidden = @drawn.add(@drawn.unused_name("Hidden cause"), Point {})
+  @drawn.set_role(hidden, :unmeasured)
+  [Arrow { from: hidden, to: arrow.from }, Arrow { from: hidden, to: arrow.to }]
+}
+
+fn Reader.read_group(edit self) -> List<Id> {
+  if not @skip(`{`) { return [@read_variable()] }
+  var ids = List<Id>()
+  while not @skip(`}`) { ids.push(@read_variable()) }
+  ids
+}
+
+fn Reader.read_variable(edit self) -> Id {
+  name = @read_word()
+  @drawn.find(name) else @drawn.add(name, Point {})
+}
+
+fn Reader.read_setting(edit self) -> (Text, Text) {
+  name = @read_word()
+  (name, if @skip("=") { @read_word() } else { "" })
+}
+
+// An unknown setting is refused, since to skip a misspelled "latent" would change the advice.
+fn Reader.describe_variables(edit self, ids: [Id], name: Str, value: Str) {
+  if name == "pos" {
+    at = parse_point(value) else fail @problem("A position is two numbers, as in pos=\"40,120\".")
+    for id in ids { @positions[id] = at }
+    return
+  }
+
+  role = Role.all.first_where(known => keyword(known) == name or known.name == name)
+    else fail @problem("“{name}” isn't one of exposure, outcome, latent, adjusted or pos.")
+  for id in ids {
+    if role.is_studied() and @drawn.with_role(role).any(other => other != id) {
+      fail @problem("There can only be one {name}.")
+    }
+
+    if @drawn.role(id) is some(had) and had != :measured and had != role {
+      fail @problem("{@drawn.name(id)} can only have one role.")
+    }
+
+    @drawn.set_role(id, role)
+  }
+}
+
+fn Reader.describe_arrows(edit self, arrows: [Arrow], name: Str, value: Str) {
+  if name == "pos" { return }
+  if name != "beta" {
+    fail @problem("“{name}” can't describe an arrow. Give the variable a line of its own.")
+  }
+
+  strength = parse_strength(value) else fail @problem("An arrow's beta is a number from -1 to 1.")
+  for arrow in arrows { @drawn.set_strength(arrow, strength) }
+}
+
+fn parse_strength(text: Str) -> Strength? {
+  Strength.of(try ((try text.to_float()) * 100.0).round().to_int())
+}
+
+fn parse_point(text: Str) -> Point? {
+  (x, some(y)) = text.cut(',') else return none
+  at = Point { x: try x.trim().to_float(), y: try y.trim().to_float() }
+  if at.length().is_finite() { at } else { none }
+}
+
+fn Reader.place_variables(edit self) {
+  if @positions.size < @drawn.variables.size {
+    layout.tidy(edit @drawn)
+    return
+  }
+
+  var span = 0.0
+  for _, a in @positions {
+    for _, b in @positions { span = max(span, a.minus(b).length()) }
+  }
+
+  // DAGitty's own diagrams are only a few units across.
+  scale = if 0.01 < span < 40.0 { 900.0 / span } else { 1.0 }
+  for id, at in @positions { @drawn.move(id, at.times(scale)) }
+}

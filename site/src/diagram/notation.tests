@@ -1,0 +1,88 @@
+fn arrows_in(text: Str) -> List<Text> {
+  drawn = parse(text)
+  drawn.graph.arrows.map(arrow => drawn.names([arrow.from, arrow.to]).join(">"))
+}
+
+expect arrows_in("") == []
+expect arrows_in(`a->b<-c; {a c} -> "d -> e"`) == ["a>b", "c>b", "a>d -> e", "c>d -> e"]
+
+test "a two-headed arrow becomes an unmeasured shared cause" {
+  expect arrows_in("a <-> b") == ["Hidden cause 1>a", "Hidden cause 1>b"]
+  expect parse("a <-> b").with_role(:unmeasured) == [2]
+}
+
+test "what DAGitty exports is read, and spread out to fill the board" {
+  drawn = parse(
+    [
+      `dag {`, `bb="0,0,1,1"`, `D [outcome,pos="0.600,0.000"]`, `E [exposure,pos="-0.300,0.000"]`,
+      `E -> D [pos="0.1,0.2"]`, `}`,
+    ].join("\r\n")
+  )
+  expect drawn.variables.values() == [
+    diagram.Variable { name: "D", role: :outcome, at: Point { x: 600.0 } },
+    diagram.Variable { name: "E", role: :cause, at: Point { x: -300.0 } },
+  ]
+}
+
+fn complaint(text: Str) -> Text {
+  _ = parse(text) catch problem { return "{problem.line}: {problem.message}" }
+  "none"
+}
+
+test "a mistake is reported with its line" {
+  expect complaint("a -> b\nb -> a\nc")
+    == "2: Nothing can cause itself, and that arrow would close a circle: b → a → b."
+  expect complaint("a\n\"b") == "2: A quotation mark isn't closed."
+  expect complaint("a -- b") == "1: “--” doesn't belong here."
+  expect complaint(`dag { a`) == "1: The text stops too soon."
+  expect complaint("a [latnet]")
+    == "1: “latnet” isn't one of exposure, outcome, latent, adjusted or pos."
+  expect complaint("a -> b [latent]").starts_with("1: “latent” can't describe an arrow.")
+  expect complaint("a [exposure]\nb [exposure]") == "2: There can only be one exposure."
+  expect complaint("a [latent, adjusted]") == "1: a can only have one role."
+  expect complaint("a -> b [beta=2]") == "1: An arrow's beta is a number from -1 to 1."
+  expect complaint(`a [pos="nan,1"]`).starts_with("1: A position is two numbers")
+}
+
+type Few = Id where it < 5
+
+test "what's written reads back the same" (
+  variables: List<(Text, Role)>,
+  arrows: List<(Few, Few, Strength)>,
+) {
+  var drawn = Diagram()
+  for i, (name, role) in variables {
+    id = drawn.add(name, Point { x: F64(i) * 50.0, y: -7.0 }) catch _ { continue }
+    drawn.set_role(id, role)
+  }
+
+  for (from, to, strength) in arrows {
+    if max(from, to) >= drawn.variables.size { continue }
+    drawn.connect(Arrow { from, to }) catch _ { continue }
+    if strength != diagram.usual_strength { drawn.set_strength(Arrow { from, to }, strength) }
+  }
+
+  expect parse(write(drawn)) == drawn
+}
+
+test "no jumble of tokens causes a panic" (picks: List<u8>) {
+  words = [
+    "dag",
+    `{`,
+    `}`,
+    "a",
+    "b",
+    "->",
+    "<->",
+    "[",
+    "]",
+    "=",
+    "pos",
+    "beta",
+    `"`,
+    `\`,
+    "\n",
+    "1",
+  ]
+  _ = complaint(picks.map(pick => words[pick % 16]).join(" "))
+}

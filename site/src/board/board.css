@@ -1,0 +1,37 @@
+.board {
+  position: relative;
+  min-height: 0;
+  background: radial-gradient(var(--dots) 1px, transparent 1.3px) 0 0 / 22px 22px;
+}
+
+#board {
+  position: absolute;
+  width: 100%;
+  height: 100%;
+  touch-action: none;
+  user-select: none;
+}
+
+.arrow { color: var(--line); }
+.line { fill: none; stroke: currentColor; stroke-width: 1.8; stroke-linecap: round; }
+.head { fill: currentColor; }
+
+.node { --fill: var(--card); --edge: var(--line); --ink: var(--foreground); }
+.is-cause, .is-outcome { --fill: var(--studied); --edge: var(--studied); --ink: var(--paper); }
+.is-adjusted { --fill: var(--adjusted-fill); --edge: var(--adjusted); }
+.is-unmeasured { --fill: var(--paper); --ink: var(--muted-foreground); }
+
+.body rect {
+  fill: var(--fill);
+  stroke: var(--edge);
+  stroke-width: 1.5;
+  transition: fill 0.2s, stroke 0.2s, rx 0.2s;
+}
+
+.is-adjusted .body rect { stroke-width: 3; }
+.is-unmeasured .body rect { stroke-dasharray: 5 4; }
+.is-unmeasured .body text { font-style: italic; }
+:is(.is-cause, .is-outcome) .body text { font-weight: 600; }
+
+text { fill: var(--ink); font-size: 16px; text-anchor: middle; dominant-baseline: central; }
+.role { font-size: 10px; letter-spacing: 0.12em; text-transform: uppercase; opacity: 0.75; }

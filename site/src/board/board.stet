@@ -1,0 +1,73 @@
+// The drawing of the diagram.
+import page
+import extra/gestures
+import extra/zoomable/buttons
+import ../causal/dag { Arrow, Id }
+import ../diagram/diagram { Role, Variable }
+import ../document
+import ./camera
+import ./shapes { Curve, Tile }
+
+pub view Board() {
+  live tiles = shapes.tiles(document.drawn)
+  live curves = document.drawn.graph.arrows.map(arrow => (arrow, shapes.route(@tiles, arrow)))
+
+  task measure {
+    await page.watch_rect("#board", found => {
+      if found is some(rect) { camera.resize(rect.width, rect.height) }
+    })
+  }
+
+  <div class="board">
+    <svg
+      id="board"
+      role="group"
+      aria-label="Causal diagram"
+      on.wheel.prevent={camera.follow(gestures.wheel(event))}
+    >
+      <g transform="translate({camera.place.x} {camera.place.y}) scale({camera.place.scale})">
+        for (arrow, curve) in @curves key "{arrow.from} {arrow.to}" {
+          <Link arrow={arrow} curve={curve}/>
+        }
+        for id, variable in document.drawn.variables key id {
+          <Node id={id} variable={variable} tile={@tiles[id]}/>
+        }
+      </g>
+    </svg>
+    <buttons.Buttons
+      can_zoom_in={camera.can_zoom_in}
+      can_zoom_out={true}
+      on.zoom={if value == 0.0 { camera.fit() } else { camera.zoom(value.sqrt()) }}
+    />
+  </div>
+}
+
+view Link(arrow: Arrow, curve: Curve) {
+  <g class="arrow" aria-label={document.drawn.names([arrow.from, arrow.to]).join(" → ")}>
+    <path class="line" d={curve.line()}/>
+    <path class="head" d={curve.head()}/>
+  </g>
+}
+
+view Node(id: Id, variable: Variable, tile: Tile) {
+  <g class="node is-{variable.role.name}" transform="translate({tile.center.x} {tile.center.y})">
+    <g id="node-{id}" class="body" aria-label="{variable.name}, {variable.role.name}">
+      <rect
+        x={-tile.width / 2.0}
+        y={-tile.height / 2.0}
+        width={tile.width}
+        height={tile.height}
+        rx={if variable.role == :adjusted { 2 } else { 16 }}
+      />
+      top = 11.0 - tile.height / 2.0
+      if variable.role.is_studied() {
+        <text class="role" y={top + 5.0}>{variable.role.name}</text>
+      }
+      for i, line in tile.lines key i {
+        <text y={top + shapes.caption_height(variable) + (F64(i) + 0.5) * shapes.line_height}>
+          {line}
+        </text>
+      }
+    </g>
+  </g>
+}

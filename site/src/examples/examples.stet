@@ -1,0 +1,29 @@
+// Diagrams to start from. They're for teaching, and their arrows' strengths are made up.
+import ../diagram/diagram { Diagram }
+import ../diagram/notation
+
+pub table Example | title: Str                 | lesson: Str {
+  sleep           | "Screens and sleep"        | "Two ways to block, and two traps"
+  birth_weight    | "The birth-weight paradox" | "Adjusting makes smoking look good"
+  tutoring        | "Tutoring and exams"       | "Blocking one path opens another"
+  coffee          | "Coffee and the heart"     | "No set will do"
+  warm_up         | "Warming up and injury"    | "A larger one, after Shrier and Platt"
+}
+
+const sleep: Str = embed "sleep.dag"
+const birth_weight: Str = embed "birth_weight.dag"
+const tutoring: Str = embed "tutoring.dag"
+const coffee: Str = embed "coffee.dag"
+const warm_up: Str = embed "warm_up.dag"
+
+table text_of(example: Example) -> Str {
+  :sleep        => sleep
+  :birth_weight => birth_weight
+  :tutoring     => tutoring
+  :coffee       => coffee
+  :warm_up      => warm_up
+}
+
+pub fn Example.diagram(self) -> Diagram {
+  notation.parse(text_of(self)) catch _ { panic("an example can't be read") }
+}

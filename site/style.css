@@ -14,3 +14,5 @@
   --adjusted: light-dark(#8f6200, #e8b84a);
   --adjusted-fill: light-dark(#ffeeb8, #42350f);
 }
+
+h2, h3 { font-family: var(--font-heading); letter-spacing: 0; }

@@ -11,4 +11,4 @@ header {
 
 h1 { display: flex; align-items: center; gap: 0.5rem; margin: 0; font-size: 1.25rem; color: var(--studied); white-space: nowrap; }
 
-main { display: grid; background: var(--paper); }
+.workspace { display: grid; grid-template: minmax(0, 1fr) auto / minmax(0, 1fr); height: 100%; background: var(--paper); }

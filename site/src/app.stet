@@ -1,12 +1,51 @@
 // What to Adjust For: a causal diagram that says which variables a study should adjust for.
 import icons { Icon }
+import extra/panes { Pane, Panes }
 import ./board/board { Board }
+import ./panel/panel { Panel }
+
+const side_by_side = [
+  Pane { label: "Diagram", least: 400 },
+  Pane { label: "Findings", size: 450, least: 340 },
+]
+
+const stacked = [
+  Pane { label: "Diagram", least: 200 },
+  Pane { label: "Findings", size: 290, least: 100 },
+]
+
+const narrow_window = "(max-width: 799px)"
+
+var is_narrow = Window.matches_media(narrow_window)
+
+task follow_window {
+  loop {
+    await Window.wait_for(["resize"])
+    @is_narrow = Window.matches_media(narrow_window)
+  }
+}
 
 view Page() {
   <div class="app">
     <header>
       <h1><Icon name={icons.waypoints}/>"What to Adjust For"</h1>
     </header>
-    <main><Board/></main>
+    <main>
+      <Panes
+        key={@is_narrow}
+        panes={if @is_narrow { stacked } else { side_by_side }}
+        is_stacked={@is_narrow}
+      >
+        view pane(index) {
+          if index == 0 { <Workspace/> } else { <Panel/> }
+        }
+      </Panes>
+    </main>
+  </div>
+}
+
+view Workspace() {
+  <div class="workspace">
+    <Board/>
   </div>
 }

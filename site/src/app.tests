@@ -1,5 +1,5 @@
 import test_tabs { css, open_tab }
-import ./helpers { arrow, node }
+import ./helpers { arrow, node, suggestions, verdict }
 
 with test_tabs
 
@@ -8,4 +8,39 @@ test "the page opens on the sleep study" {
   expect tab.count(css(".node")) == 11 and tab.count(css(".arrow")) == 16
   expect tab.attribute(node("Sleep length"), "aria-label") == "Sleep length, outcome"
   expect tab.count(arrow("Workload → Stress")) == 1 and tab.count(arrow("Stress → Workload")) == 0
+}
+
+test "a suggested set closes the open paths, and a second click puts it away" {
+  tab = open_tab("/")
+  expect verdict(tab) == "3 misleading paths are open"
+  expect tab.count(css(".arrow.misleading")) == 7 and tab.count(css(".arrow.causal")) == 3
+  expect suggestions(tab) == ["Age + Workload", "Age + Stress + Caffeine"]
+
+  tab.click("Melatonin")
+  tab.click("Adjust for Age and Workload")
+  expect verdict(tab) == "No misleading path is open" and tab.count(css(".arrow.misleading")) == 0
+  expect tab.texts(css(".node.is-adjusted")) == ["Age", "Workload"]
+  expect tab.texts(css(".suggestion .use")) == ["In use", "Use"]
+
+  tab.click("Adjust for Age and Workload")
+  expect verdict(tab) == "3 misleading paths are open"
+}
+
+test "adjusting for a shared effect spoils a set that was enough" {
+  tab = open_tab("/")
+  tab.click("Adjust for Age and Workload")
+  tab.click("Wears a tracker")
+  expect verdict(tab) == "1 misleading path is open" and tab.count(css(".arrow.misleading")) == 4
+  expect tab.has_text(css(".verdict"), "You opened it by adjusting for a shared effect")
+  tab.click("Age")
+  expect verdict(tab) == "2 misleading paths are open"
+  expect tab.has_text(css(".verdict"), "You opened 1 of them")
+}
+
+test "adjusting for a consequence is flagged, though it opens no path" {
+  tab = open_tab("/")
+  tab.click("Adjust for Age and Workload")
+  tab.click("Melatonin")
+  expect verdict(tab) == "You've adjusted for a consequence"
+  expect tab.has_text(css(".verdict"), "Melatonin follows from the cause.")
 }

@@ -1,6 +1,14 @@
 // Steps and questions that the page's tests share.
-import test_tabs { css }
+import test_tabs { BrowserTab, css }
 
 pub fn node(name: Str) -> Text { css(".node .body[aria-label^='{name},']") }
 
 pub fn arrow(label: Str) -> Text { css(".arrow[aria-label='{label}']") }
+
+pub fn verdict(tab: BrowserTab) -> Text { tab.texts(css(".verdict h2")).join("") }
+
+pub fn suggestions(tab: BrowserTab) -> List<Text> {
+  List.filled_by(tab.count(css(".suggestion")), i => {
+    tab.texts(css(".suggestion:nth-of-type({i + 1}) .member")).join(" + ")
+  })
+}

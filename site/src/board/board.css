@@ -16,6 +16,19 @@
 .line { fill: none; stroke: currentColor; stroke-width: 1.8; stroke-linecap: round; }
 .head { fill: currentColor; }
 
+.misleading { color: var(--misleading); }
+.causal { color: var(--causal); }
+:is(.misleading, .causal) .line { stroke-width: 2.4; }
+
+/* Beads mark a misleading arrow without relying on color, and show on one that's causal too. */
+.leak { fill: none; stroke: var(--misleading); stroke-width: 7; stroke-linecap: round; stroke-dasharray: 0 26; }
+
+@media (prefers-reduced-motion: no-preference) {
+  .leak { animation: leak 1.6s linear infinite; }
+}
+
+@keyframes leak { to { stroke-dashoffset: -26; } }
+
 .node { --fill: var(--card); --edge: var(--line); --ink: var(--foreground); }
 .is-cause, .is-outcome { --fill: var(--studied); --edge: var(--studied); --ink: var(--paper); }
 .is-adjusted { --fill: var(--adjusted-fill); --edge: var(--adjusted); }

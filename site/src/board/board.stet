@@ -5,6 +5,7 @@ import extra/zoomable/buttons
 import ../causal/dag { Arrow, Id }
 import ../diagram/diagram { Role, Variable }
 import ../document
+import ../findings
 import ./camera
 import ./shapes { Curve, Tile }
 
@@ -43,8 +44,16 @@ pub view Board() {
 }
 
 view Link(arrow: Arrow, curve: Curve) {
-  <g class="arrow" aria-label={document.drawn.names([arrow.from, arrow.to]).join(" → ")}>
+  is_misleading = findings.misleading_arrows.has(arrow)
+
+  <g
+    class="arrow"
+    class.causal={findings.causal_arrows.has(arrow)}
+    class.misleading={is_misleading}
+    aria-label={document.drawn.names([arrow.from, arrow.to]).join(" → ")}
+  >
     <path class="line" d={curve.line()}/>
+    if is_misleading { <path class="leak" d={curve.line()}/> }
     <path class="head" d={curve.head()}/>
   </g>
 }

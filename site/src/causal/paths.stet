@@ -23,6 +23,8 @@ pub fn Step.is_forward(self) -> Bool { @arrow.to == @id }
 
 pub data Trail { ids: List<Id>, steps: List<Step> }
 
+pub fn Trail.arrows(self) -> List<Arrow> { @steps.map(step => step.arrow) }
+
 pub fn Trail.is_causal(self) -> Bool { @steps.all(step => step.is_forward()) }
 
 pub fn Trail.is_open(self) -> Bool { @steps.all(step => step.gate.is_open()) }
@@ -117,6 +119,13 @@ fn follow(
   }
 
   begun.is_empty()
+}
+
+// The arrows on every causal path, however many such paths there are.
+pub fn causal_arrows(plan: Study) -> Set<Arrow> {
+  causes = plan.graph.ancestors([plan.outcome])
+  between = causes.filter(id => plan.is_consequence(id))
+  plan.graph.arrows.filter(arrow => between.has(arrow.from) and between.has(arrow.to))
 }
 
 // The shortest chain of arrows from one variable to another, with both ends.

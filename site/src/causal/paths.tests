@@ -24,7 +24,9 @@ test "a survey sorts the paths as the model does" (seed: u32) {
   all = model.paths(graph, [0], 1).sorted()
   misleading = all.filter(path => not model.is_causal(graph, path))
 
-  found = survey(Study { graph, cause: 0, outcome: 1, measured: ids("abcdefg") }, adjusted)
+  plan = Study { graph, cause: 0, outcome: 1, measured: ids("abcdefg") }
+  found = survey(plan, adjusted)
+  expect causal_arrows(plan) == Set.of(found.causal.flat_map(trail => trail.arrows()))
   expect found.is_complete
   expect sorted_ids(found.causal) == all.filter(path => model.is_causal(graph, path))
   expect sorted_ids(found.open) == misleading.filter(path => model.is_open(graph, path, adjusted))

@@ -1,0 +1,102 @@
+// The suggested sets, and checkboxes for trying any other.
+import icons { Icon }
+import ../causal/blockers { Listing }
+import ../causal/dag { Id }
+import ../causal/study { Study }
+import ../document
+import ../findings
+import ../wording { listed }
+
+const sets_shown_at_first = 8
+
+pub view Advice(plan: Study) {
+  <section class="topic advice">
+    match findings.advice {
+      some(:adjust_for(listing)) => <Suggestions listing={listing}/>
+      some(:impossible(path)) => <Impossible plan={plan} path={path}/>
+      none => {}
+    }
+  </section>
+  <OwnChoice plan={plan}/>
+}
+
+view Suggestions(listing: Listing) {
+  var shows_all = false
+
+  <h3>
+    "Adjust for " if listing.sets.size == 1 { "this" } else { "one of these sets" }
+  </h3>
+  if listing.sets[0].is_empty() {
+    <p class="muted">"No misleading path is open unless you open it."</p>
+  } else {
+    <p class="muted">
+      if listing.sets.size == 1 { "It" } else { "Each" }
+      " blocks every misleading path, with nothing to spare."
+    </p>
+  }
+  for i, set in listing.sets key i {
+    if @shows_all or i < sets_shown_at_first { <Suggestion set={set}/> }
+  }
+  if not @shows_all and listing.sets.size > sets_shown_at_first {
+    <button class="link" on.click={@shows_all = true}>"Show all {listing.sets.size} sets"</button>
+  }
+  if not listing.is_complete {
+    <p class="muted">"There were too many sets to try them all, so others may work too."</p>
+  }
+}
+
+view Suggestion(set: [Id]) {
+  live is_used = set.sorted() == findings.adjusted.sorted()
+  live names = document.drawn.names(set.sorted())
+
+  <button
+    class="plain suggestion"
+    aria-label="Adjust for {if set.is_empty() { "nothing" } else { listed(@names) }}"
+    aria-pressed={@is_used}
+    on.click={if @is_used { document.adjust_for([]) } else { document.adjust_for(set) }}
+  >
+    <span class="members">
+      if set.is_empty() { "Nothing at all" }
+      for name in @names { <span class="member">{name}</span> }
+    </span>
+    <span class="use">
+      if @is_used { <Icon name={icons.check}/>"In use" } else { "Use" }
+    </span>
+  </button>
+}
+
+view Impossible(plan: Study, path: [Id]) {
+  <h3>"No set of measured variables is enough"</h3>
+  if plan.graph.has_arrow(plan.outcome, plan.cause) {
+    <p>"The outcome has an arrow straight into the cause, and no adjustment can block that."</p>
+  } else {
+    <p>"Whichever safe variables you adjust for, some path stays open."</p>
+  }
+  if not findings.worth_measuring.is_empty() {
+    choices = findings.worth_measuring.map(ids => listed(document.drawn.names(ids)))
+    <p class="remedy">
+      "Measuring " <strong>{listed(choices, last_joint: "or")}</strong> " would solve it."
+    </p>
+  }
+}
+
+view OwnChoice(plan: Study) {
+  choices = plan.measured.filter(id => id != plan.cause and id != plan.outcome)
+
+  if choices.is_empty() { return }
+  <section class="topic">
+    <h3>"Or try your own"</h3>
+    <div class="choices" role="group" aria-label="Adjusted variables">
+      for id in choices {
+        <label class="choice">
+          <input
+            type="checkbox"
+            checked={findings.adjusted.has(id)}
+            on.change={document.set_role(id, if checked { :adjusted } else { :measured })}
+          />
+          {document.drawn.name(id)}
+        </label>
+      }
+    </div>
+  </section>
+}

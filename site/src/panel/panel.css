@@ -1,0 +1,7 @@
+aside { position: relative; height: 100%; overflow-y: auto; overflow-wrap: anywhere; background: var(--card); }
+
+.topics { display: grid; grid-template-columns: minmax(0, 1fr); gap: 1.25rem; margin: 0; padding: 1rem 1.25rem 1.5rem; }
+
+aside :global(.topic) { display: grid; grid-template-columns: minmax(0, 1fr); gap: 0.45rem; }
+aside :global(.topic > *) { margin: 0; }
+aside :global(h3) { font-size: 1.2rem; }

@@ -44,3 +44,34 @@ test "adjusting for a consequence is flagged, though it opens no path" {
   expect verdict(tab) == "You've adjusted for a consequence"
   expect tab.has_text(css(".verdict"), "Melatonin follows from the cause.")
 }
+
+test "each path is listed with the reason that it's open or blocked" {
+  tab = open_tab("/")
+  tab.click("Workload")
+  tab.click("Daytime tiredness")
+  tab.click("Paths")
+  expect tab.texts(css(".open-paths :is(.route, small)")) == [
+    "Evening screen use ← Age → Sleep length",
+    "Age is a cause of both ends.",
+    "Evening screen use → Daytime tiredness ← Sleep length",
+    "Opened by adjusting for Daytime tiredness, a shared effect.",
+  ]
+  expect tab.texts(css(".blocked-paths small")) == [
+    "Blocked by adjusting for Workload.",
+    "Blocked by adjusting for Workload.",
+    "Blocked at Wears a tracker, a shared effect that you haven't adjusted for.",
+  ]
+  expect tab.texts(css(".causal-paths .route"))
+    == ["Evening screen use → Sleep length", "Evening screen use → Melatonin → Sleep length"]
+  expect tab.texts(css("h3 .badge")) == ["2", "3", "2"]
+}
+
+test "pointing at a path picks it out on the board" {
+  tab = open_tab("/")
+  tab.click("Paths")
+  tab.hover(css(".open-paths .path:first-of-type"))
+  expect tab.count(css(".node:not(.dimmed)")) == 3 and tab.count(css(".arrow:not(.dimmed)")) == 2
+  expect tab.count(css(".arrow[aria-label^='Age →']:not(.dimmed)")) == 2
+  tab.hover("Paths")
+  expect tab.count(css(".dimmed")) == 0
+}

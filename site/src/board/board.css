@@ -12,6 +12,9 @@
   user-select: none;
 }
 
+.arrow, .node { transition: opacity 0.15s, color 0.25s; }
+.dimmed { opacity: 0.16; }
+
 .arrow { color: var(--line); }
 .line { fill: none; stroke: currentColor; stroke-width: 1.8; stroke-linecap: round; }
 .head { fill: currentColor; }

@@ -8,6 +8,7 @@ import ../document
 import ../findings
 import ./camera
 import ./shapes { Curve, Tile }
+import ./spotlight
 
 pub view Board() {
   live tiles = shapes.tiles(document.drawn)
@@ -50,6 +51,7 @@ view Link(arrow: Arrow, curve: Curve) {
     class="arrow"
     class.causal={findings.causal_arrows.has(arrow)}
     class.misleading={is_misleading}
+    class.dimmed={spotlight.dims_arrow(arrow)}
     aria-label={document.drawn.names([arrow.from, arrow.to]).join(" → ")}
   >
     <path class="line" d={curve.line()}/>
@@ -59,7 +61,11 @@ view Link(arrow: Arrow, curve: Curve) {
 }
 
 view Node(id: Id, variable: Variable, tile: Tile) {
-  <g class="node is-{variable.role.name}" transform="translate({tile.center.x} {tile.center.y})">
+  <g
+    class="node is-{variable.role.name}"
+    class.dimmed={spotlight.dims_variable(id)}
+    transform="translate({tile.center.x} {tile.center.y})"
+  >
     <g id="node-{id}" class="body" aria-label="{variable.name}, {variable.role.name}">
       <rect
         x={-tile.width / 2.0}

@@ -2,10 +2,12 @@
 import icons { Icon }
 import ../causal/blockers { Listing }
 import ../causal/dag { Id }
+import ../causal/paths { Trail }
 import ../causal/study { Study }
 import ../document
 import ../findings
 import ../wording { listed }
+import ./path_list { PathCard }
 
 const sets_shown_at_first = 8
 
@@ -72,6 +74,15 @@ view Impossible(plan: Study, path: [Id]) {
   } else {
     <p>"Whichever safe variables you adjust for, some path stays open."</p>
   }
+
+  trail = Trail.along(plan.graph, [], path)
+  note = if trail.is_open() {
+    "Nothing that's safe to adjust for blocks this path."
+  } else {
+    "Blocking the other paths opens this one."
+  }
+
+  <PathCard trail={trail} note={note}/>
   if not findings.worth_measuring.is_empty() {
     choices = findings.worth_measuring.map(ids => listed(document.drawn.names(ids)))
     <p class="remedy">

@@ -5,3 +5,9 @@ aside { position: relative; height: 100%; overflow-y: auto; overflow-wrap: anywh
 aside :global(.topic) { display: grid; grid-template-columns: minmax(0, 1fr); gap: 0.45rem; }
 aside :global(.topic > *) { margin: 0; }
 aside :global(h3) { font-size: 1.2rem; }
+
+.tabs { margin: 0; padding-inline: 1.25rem; background: var(--card); }
+
+@media (min-width: 800px) and (min-height: 600px) {
+  .top { position: sticky; top: 0; z-index: 5; }
+}

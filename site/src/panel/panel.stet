@@ -1,13 +1,40 @@
 // The findings, beside the board.
+import widgets/tabs
 import ../findings
 import ./advice { Advice }
+import ./path_list { PathList }
 import ./verdict { Verdict }
+
+table Topic | title: Str {
+  advice    | "What to adjust for"
+  paths     | "Paths"
+}
+
+var topic = Topic.advice
 
 pub view Panel() {
   <aside aria-label="Findings">
-    <Verdict/>
-    <div class="topics">
-      if findings.study is some(plan) { <Advice plan={plan}/> }
+    <div class="top">
+      <Verdict/>
+      <tabs.Tabs
+        id="topics"
+        class="tabs"
+        aria-label="Topics"
+        items={Topic.all}
+        selected={@topic}
+        on.select={@topic = value}
+      >
+        view label(item) { {item.title} }
+      </tabs.Tabs>
     </div>
+    <tabs.Panel id="topics" class="topics">
+      match (@topic, findings.study) {
+        (_, none) => <p class="muted">
+          "This fills in once the diagram has a cause and an outcome."
+        </p>
+        (:advice, some(plan)) => <Advice plan={plan}/>
+        (:paths, _) => <PathList/>
+      }
+    </tabs.Panel>
   </aside>
 }

@@ -1,0 +1,105 @@
+// The paths between the cause and the outcome, each with the reason that it's open or blocked.
+import ../board/spotlight { Spot }
+import ../causal/paths { Gate, Trail }
+import ../diagram/diagram { Diagram }
+import ../document
+import ../findings
+import ../wording { listed }
+
+const page_size = 12
+
+pub view PathList() {
+  if not findings.survey.is_complete {
+    <p class="muted">"There are too many paths to list them all, so these are the shorter ones."</p>
+  } else if findings.survey == paths.Survey {} {
+    <p class="muted">"No path joins the cause and the outcome yet."</p>
+  }
+  <Group kind="open" title="Misleading and open" trails={findings.survey.open}/>
+  <Group kind="blocked" title="Misleading, but blocked" trails={findings.survey.blocked}/>
+  <Group kind="causal" title="The effect that you're after" trails={findings.survey.causal}/>
+}
+
+view Group(kind: Literal, title: Str, trails: [Trail]) {
+  var shown = page_size
+
+  if trails.is_empty() { return }
+  <section class="topic {kind}-paths">
+    <h3>"{title} " <span class="badge">"{trails.size}"</span></h3>
+    for i, trail in trails[..min(@shown, trails.size)] key i {
+      <PathCard trail={trail} note={explain(document.drawn, trail)}/>
+    }
+    if @shown < trails.size {
+      <button class="link" on.click={@shown += page_size}>"Show more"</button>
+    }
+  </section>
+}
+
+pub view PathCard(trail: Trail, note: Str) {
+  <spotlight.Pointer
+    class="path"
+    data-tone={
+      if not trail.is_open() {
+        "blocked"
+      } else if trail.is_causal() {
+        "causal"
+      } else {
+        "misleading"
+      }
+    }
+    spot={Spot { ids: trail.ids, arrows: trail.arrows() }}
+  >
+    <span class="route">
+      {document.drawn.name(trail.ids[0])}
+      for i, step in trail.steps key i {
+        <span class="joint">
+          if step.is_forward() { " → " } else { " ← " }
+        </span>
+        <span class.adjusted={step.gate == :adjusted or step.gate == :opened(step.id)}>
+          {document.drawn.name(step.id)}
+        </span>
+      }
+    </span>
+    <small>{note}</small>
+  </spotlight.Pointer>
+}
+
+fn explain(drawn: Diagram, trail: Trail) -> Text {
+  adjusted = listed(names_at(drawn, trail, :adjusted))
+  if trail.is_causal() {
+    return if trail.is_open() {
+      "Counted in the effect."
+    } else {
+      "Lost by adjusting for {adjusted}."
+    }
+  }
+
+  if not adjusted.is_empty() { return "Blocked by adjusting for {adjusted}." }
+  if names_at(drawn, trail, :shared_effect).first() is some(name) {
+    return "Blocked at {name}, a shared effect that you haven't adjusted for."
+  }
+
+  if trail.was_opened() { return explain_openings(drawn, trail) }
+  turn = trail.steps.find_where(step => step.is_forward())
+    else return "It runs backward, from the outcome to the cause."
+  "{drawn.name(trail.ids[turn])} is a cause of both ends."
+}
+
+fn explain_openings(drawn: Diagram, trail: Trail) -> Text {
+  var sentences = List<Text>()
+  for step in trail.steps {
+    :opened(opener) = step.gate else continue
+    reason = if opener == step.id {
+      "a shared effect"
+    } else {
+      "which follows from the shared effect {drawn.name(step.id)}"
+    }
+
+    sentences.push("Opened by adjusting for {drawn.name(opener)}, {reason}.")
+  }
+
+  sentences.join(" ")
+}
+
+fn names_at(drawn: Diagram, trail: Trail, gate: Gate) -> List<Text> {
+  trail.steps.filter(step => step.gate == gate).map(step => drawn.name(step.id))
+}

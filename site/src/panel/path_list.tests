@@ -1,0 +1,17 @@
+import ../diagram/notation
+
+// Explains the path that goes through the first `size` variables in the order they're written.
+fn explained(text: Str, size: Int) -> Text {
+  drawn = notation.parse(text)
+  explain(
+    drawn,
+    Trail.along(drawn.graph, drawn.with_role(:adjusted), drawn.variables.keys()[..size]),
+  )
+}
+
+expect explained("x <- a <- b -> c -> y", 5) == "b is a cause of both ends."
+expect explained("x <- a <- y", 3) == "It runs backward, from the outcome to the cause."
+expect explained("x -> a -> y; a [adjusted]", 3) == "Lost by adjusting for a."
+
+expect explained("x -> a <- y; a -> b; b [adjusted]", 3)
+  == "Opened by adjusting for b, which follows from the shared effect a."

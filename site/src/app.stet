@@ -1,8 +1,11 @@
 // What to Adjust For: a causal diagram that says which variables a study should adjust for.
 import icons { Icon }
 import extra/panes { Pane, Panes }
+import widgets/dialog
+import widgets/tooltips
 import ./board/board { Board }
 import ./panel/panel { Panel }
+import ./toolbar { Toolbar }
 
 const side_by_side = [
   Pane { label: "Diagram", least: 400 },
@@ -29,6 +32,7 @@ view Page() {
   <div class="app">
     <header>
       <h1><Icon name={icons.waypoints}/>"What to Adjust For"</h1>
+      <Toolbar/>
     </header>
     <main>
       <Panes
@@ -41,6 +45,8 @@ view Page() {
         }
       </Panes>
     </main>
+    <dialog.ConfirmDialog/>
+    <tooltips.Tooltips/>
   </div>
 }
 

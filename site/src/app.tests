@@ -1,5 +1,5 @@
 import test_tabs { css, open_tab }
-import ./helpers { arrow, node, suggestions, verdict }
+import ./helpers { arrow, choose, node, suggestions, verdict }
 
 with test_tabs
 
@@ -74,4 +74,12 @@ test "pointing at a path picks it out on the board" {
   expect tab.count(css(".arrow[aria-label^='Age →']:not(.dimmed)")) == 2
   tab.hover("Paths")
   expect tab.count(css(".dimmed")) == 0
+}
+
+test "a study that no set can save shows the path, and what to measure" {
+  tab = open_tab("/")
+  choose(tab, "Coffee and the heart")
+  expect suggestions(tab) == []
+  expect tab.texts(css(".advice .route")) == ["Coffee ← Smoking → Heart disease"]
+  expect tab.is_visible("Measuring Smoking would solve it.")
 }

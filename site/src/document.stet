@@ -1,10 +1,103 @@
-// The diagram that's open.
+// The diagram that's open, with its history. It's saved in the browser as it changes.
+import storage
+import extra/undo { History }
 import ./causal/dag { Id }
-import ./diagram/diagram { Role }
+import ./diagram/diagram { Diagram, Role }
+import ./diagram/notation
 import ./examples/examples { Example }
 
-pub var drawn = Example.sleep.diagram()
+live saved = storage.slot(
+  "diagram",
+  "",
+  from_text: if_readable,
+  to_text: as_it_is,
+  area: :unsent,
+  on.outside_change: load(),
+)
 
-pub fn adjust_for(set: [Id]) { @drawn.adjust_for(set) }
+pub var drawn = saved_diagram()
 
-pub fn set_role(id: Id, role: Role) { @drawn.set_role(id, role) }
+// Counts the times that another diagram has taken this one's place, after which an id may stand
+// for a different variable.
+pub var edition = 0
+
+var history = History<Diagram>.new(max_steps: 200)
+
+// The diagram as it was before the drag or the typing that's under way, which will be one step.
+var before_gesture: Diagram? = none
+
+pub live can_undo = @history.can_undo() or @before_gesture is not none
+pub live can_redo = @history.can_redo()
+
+fn if_readable(text: Str) -> Text? {
+  _ = notation.parse(text) catch _ { return none }
+  text
+}
+
+fn as_it_is(text: Text) -> Text { text }
+
+fn saved_diagram() -> Diagram {
+  text = @saved.found else return Example.sleep.diagram()
+  notation.parse(text) catch _ { panic("the slot only holds text that can be read") }
+}
+
+// Another tab has saved. Undo mustn't erase its work, so the history goes.
+fn load() {
+  @drawn = saved_diagram()
+  @edition += 1
+  @before_gesture = none
+  @history.clear()
+}
+
+fn save() { @saved.set(notation.write(@drawn)) }
+
+// Makes a change as one step. If it fails, the diagram stays as it was.
+pub fn change<E>(make: fn(edit Diagram) fails E) fails E {
+  end_gesture()
+  @history.change(edit @drawn, make)
+  save()
+}
+
+pub fn continue_gesture(take changed: Diagram) {
+  if @before_gesture is none { @before_gesture = @drawn }
+  @drawn = changed
+}
+
+// She may close the tab with a name half typed.
+task save_during_gesture {
+  run while @before_gesture is not none
+  restart on @drawn
+
+  await sleep(300ms)
+  save()
+}
+
+pub fn end_gesture() {
+  before = @before_gesture.take() else return
+  if before != @drawn { @history.record(before) }
+  save()
+}
+
+pub fn cancel_gesture() {
+  @drawn = @before_gesture.take() else return
+  save()
+}
+
+pub fn undo() {
+  end_gesture()
+  if @history.undo(edit @drawn) { save() }
+}
+
+pub fn redo() {
+  end_gesture()
+  if @history.redo(edit @drawn) { save() }
+}
+
+pub fn open(other: Diagram) {
+  change(it => it = other)
+  @edition += 1
+}
+
+pub fn adjust_for(set: [Id]) { change(it => it.adjust_for(set)) }
+
+pub fn set_role(id: Id, role: Role) { change(it => it.set_role(id, role)) }

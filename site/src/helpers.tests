@@ -12,3 +12,8 @@ pub fn suggestions(tab: BrowserTab) -> List<Text> {
     tab.texts(css(".suggestion:nth-of-type({i + 1}) .member")).join(" + ")
   })
 }
+
+pub fn choose(tab: BrowserTab, example: Str) {
+  tab.click("New or example")
+  tab.click(example)
+}

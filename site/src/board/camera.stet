@@ -20,6 +20,12 @@ var is_fitted = true
 pub live middle = point_under(@frame.x / 2.0, @frame.y / 2.0)
 pub live can_zoom_in = @place.scale < max_scale
 
+task fit_each_new_diagram {
+  restart on document.edition
+
+  fit()
+}
+
 pub fn point_under(x: F64, y: F64) -> Point {
   found = @place.point_under(x, y)
   Point { x: found.0, y: found.1 }

@@ -179,6 +179,11 @@ pub fn Diagram.reverse(edit self, arrow: Arrow) {
   self = changed
 }
 
+// The usual strength isn't stored, so that diagrams which mean the same are equal.
 pub fn Diagram.set_strength(edit self, arrow: Arrow, strength: Strength) {
-  @strengths[arrow] = strength
+  if strength == usual_strength {
+    _ = @strengths.swap_remove(arrow)
+  } else {
+    @strengths[arrow] = strength
+  }
 }

@@ -59,7 +59,7 @@ test "what's written reads back the same" (
   for (from, to, strength) in arrows {
     if max(from, to) >= drawn.variables.size { continue }
     drawn.connect(Arrow { from, to }) catch _ { continue }
-    if strength != diagram.usual_strength { drawn.set_strength(Arrow { from, to }, strength) }
+    drawn.set_strength(Arrow { from, to }, strength)
   }
 
   expect parse(write(drawn)) == drawn

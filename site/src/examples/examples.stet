@@ -27,3 +27,12 @@ table text_of(example: Example) -> Str {
 pub fn Example.diagram(self) -> Diagram {
   notation.parse(text_of(self)) catch _ { panic("an example can't be read") }
 }
+
+// Whether this is one of the examples, whatever is adjusted for in it.
+pub fn includes(drawn: Diagram) -> Bool {
+  Example.all.any(example => {
+    var known = example.diagram()
+    known.adjust_for(drawn.with_role(:adjusted))
+    known == drawn
+  })
+}

@@ -1,0 +1,51 @@
+import test_tabs { becomes_true, css, open_tab }
+import ./helpers { choose }
+
+with test_tabs
+
+test "a change can be undone and redone, and outlasts a reload" {
+  tab = open_tab("/")
+  expect tab.is_disabled("Undo")
+  tab.click("Age")
+  tab.click("Undo")
+  expect not tab.is_checked("Age") and tab.is_disabled("Undo")
+  tab.click("Redo")
+  tab.reload()
+  expect tab.is_checked("Age")
+}
+
+test "a blank diagram stays blank after a reload" {
+  tab = open_tab("/")
+  choose(tab, "Blank diagram")
+  tab.reload()
+  expect tab.count(css(".node")) == 0 and tab.is_visible("Start with two variables")
+}
+
+test "two tabs share the diagram, and neither can undo the other's work" {
+  (first, second) = (open_tab("/"), open_tab("/"))
+  first.click("Age")
+  expect becomes_true(2s, () => second.is_checked("Age"))
+  second.click("Stress")
+  expect becomes_true(2s, () => first.is_checked("Stress"))
+  expect first.is_checked("Age") and first.is_disabled("Undo")
+}
+
+test "an example only replaces her own diagram if she agrees" {
+  tab = open_tab("/")
+  tab.store(:unsent, "diagram", "Rain -> Mud")
+  choose(tab, "Tutoring and exams")
+  tab.click("Cancel")
+  expect tab.texts(css(".node")) == ["Rain", "Mud"]
+  choose(tab, "Tutoring and exams")
+  tab.click("Replace")
+  expect tab.count(css(".node")) == 5
+  tab.click("Undo")
+  expect tab.texts(css(".node")) == ["Rain", "Mud"]
+}
+
+test "a saved diagram with a circle in it isn't opened" {
+  tab = open_tab("/")
+  tab.store(:unsent, "diagram", "a -> b -> a")
+  tab.reload()
+  expect tab.count(css(".node")) == 11
+}

@@ -11,4 +11,9 @@ header {
 
 h1 { display: flex; align-items: center; gap: 0.5rem; margin: 0; font-size: 1.25rem; color: var(--studied); white-space: nowrap; }
 
-.workspace { display: grid; grid-template: minmax(0, 1fr) auto / minmax(0, 1fr); height: 100%; background: var(--paper); }
+.workspace {
+  display: grid;
+  grid-template: auto minmax(0, 1fr) auto / minmax(0, 1fr);
+  height: 100%;
+  background: radial-gradient(var(--dots) 1px, transparent 1.3px) 0 0 / 22px 22px var(--paper);
+}

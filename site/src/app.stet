@@ -2,8 +2,10 @@
 import icons { Icon }
 import extra/panes { Pane, Panes }
 import widgets/dialog
+import widgets/toasts
 import widgets/tooltips
 import ./board/board { Board }
+import ./board/inspector { Inspector }
 import ./panel/panel { Panel }
 import ./toolbar { Toolbar }
 
@@ -46,6 +48,7 @@ view Page() {
       </Panes>
     </main>
     <dialog.ConfirmDialog/>
+    <toasts.ToastList/>
     <tooltips.Tooltips/>
   </div>
 }
@@ -53,5 +56,6 @@ view Page() {
 view Workspace() {
   <div class="workspace">
     <Board/>
+    <Inspector/>
   </div>
 }

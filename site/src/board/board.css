@@ -1,8 +1,6 @@
-.board {
-  position: relative;
-  min-height: 0;
-  background: radial-gradient(var(--dots) 1px, transparent 1.3px) 0 0 / 22px 22px;
-}
+.tools { padding: 0.6rem 1.25rem 0; }
+.board { position: relative; display: grid; min-height: 0; }
+.invitation { place-self: center; color: var(--muted-foreground); font: italic 1.25rem var(--font-heading); }
 
 #board {
   position: absolute;
@@ -51,3 +49,12 @@
 
 text { fill: var(--ink); font-size: 16px; text-anchor: middle; dominant-baseline: central; }
 .role { font-size: 10px; letter-spacing: 0.12em; text-transform: uppercase; opacity: 0.75; }
+
+.body, .arrow { outline: none; cursor: pointer; }
+.picking .body { cursor: crosshair; }
+
+.halo { fill: none; stroke: var(--primary); stroke-opacity: 0; stroke-width: 16; stroke-linecap: round; }
+.arrow:hover .halo { stroke-opacity: 0.12; }
+.arrow:is(.selected, :focus-visible) .halo { stroke-opacity: 0.3; }
+
+.selected .body rect, .body:focus-visible rect { filter: drop-shadow(0 0 2px var(--ring)) drop-shadow(0 0 5px var(--ring)); }

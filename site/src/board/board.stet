@@ -1,4 +1,5 @@
 // The drawing of the diagram.
+import icons { Icon }
 import page
 import extra/gestures
 import extra/zoomable/buttons
@@ -7,6 +8,8 @@ import ../diagram/diagram { Role, Variable }
 import ../document
 import ../findings
 import ./camera
+import ./editor
+import ./pointer
 import ./shapes { Curve, Tile }
 import ./spotlight
 
@@ -20,11 +23,27 @@ pub view Board() {
     })
   }
 
+  <div class="tools row">
+    <button class="primary" on.click={editor.add_variable(camera.middle)}>
+      <Icon name={icons.plus}/>"Add a variable"
+    </button>
+    <button class="ghost" disabled={document.drawn.variables.size < 2} on.click={editor.tidy()}>
+      <Icon name={icons.network}/>"Arrange"
+    </button>
+  </div>
   <div class="board">
+    if document.drawn.variables.is_empty() {
+      <p class="invitation">"Double-click anywhere to add a variable."</p>
+    }
     <svg
       id="board"
       role="group"
       aria-label="Causal diagram"
+      class.picking={editor.selection is :tail(_)}
+      on.pointerdown={pointer.press(event)}
+      on.pointermove={pointer.move(event)}
+      on.pointerup={pointer.lift(event)}
+      on.pointercancel={pointer.cancel(event)}
       on.wheel.prevent={camera.follow(gestures.wheel(event))}
     >
       <g transform="translate({camera.place.x} {camera.place.y}) scale({camera.place.scale})">
@@ -44,6 +63,8 @@ pub view Board() {
   </div>
 }
 
+fn is_press(event: KeyEvent) -> Bool { event.key is "Enter" | " " }
+
 view Link(arrow: Arrow, curve: Curve) {
   is_misleading = findings.misleading_arrows.has(arrow)
 
@@ -52,8 +73,14 @@ view Link(arrow: Arrow, curve: Curve) {
     class.causal={findings.causal_arrows.has(arrow)}
     class.misleading={is_misleading}
     class.dimmed={spotlight.dims_arrow(arrow)}
+    class.selected={editor.selection == :arrow(arrow)}
+    role="button"
+    tabindex="0"
+    on.pointerdown={pointer.grab(:arrow(arrow), event)}
+    on.keydown={if is_press(event) { editor.select(:arrow(arrow)) }}
     aria-label={document.drawn.names([arrow.from, arrow.to]).join(" → ")}
   >
+    <path class="halo" d={curve.line()}/>
     <path class="line" d={curve.line()}/>
     if is_misleading { <path class="leak" d={curve.line()}/> }
     <path class="head" d={curve.head()}/>
@@ -64,9 +91,18 @@ view Node(id: Id, variable: Variable, tile: Tile) {
   <g
     class="node is-{variable.role.name}"
     class.dimmed={spotlight.dims_variable(id)}
+    class.selected={editor.selection == :variable(id) or editor.selection == :tail(id)}
     transform="translate({tile.center.x} {tile.center.y})"
   >
-    <g id="node-{id}" class="body" aria-label="{variable.name}, {variable.role.name}">
+    <g
+      id="node-{id}"
+      class="body"
+      aria-label="{variable.name}, {variable.role.name}"
+      role="button"
+      tabindex="0"
+      on.pointerdown={pointer.grab(:variable(id), event)}
+      on.keydown={if is_press(event) { editor.pick(id) }}
+    >
       <rect
         x={-tile.width / 2.0}
         y={-tile.height / 2.0}

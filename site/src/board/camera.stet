@@ -46,6 +46,11 @@ pub fn zoom(scale: F64) {
   follow(Motion { x: @frame.x / 2.0, y: @frame.y / 2.0, scale })
 }
 
+pub fn bring_into_view(at: Point) {
+  (low, high) = (point_under(margin, margin), point_under(@frame.x - margin, @frame.y - margin))
+  if not (low.x <= at.x <= high.x and low.y <= at.y <= high.y) { fit() }
+}
+
 // Brings the whole diagram into view.
 pub fn fit() {
   all = shapes.around(shapes.tiles(document.drawn).values())

@@ -1,0 +1,111 @@
+// What's selected on the board, and the edits that the pointer, the keys and the inspector share.
+import widgets/toasts
+import ../causal/dag { Arrow, Id }
+import ../diagram/diagram { Diagram }
+import ../diagram/layout
+import ../diagram/point { Point }
+import ../document
+import ./camera
+
+pub type Selection =
+  | nothing
+  | variable(Id)
+  | arrow(Arrow)
+  | tail(Id)  // A new arrow starts here, and the next variable that's picked is its head.
+
+var chosen = Selection.nothing
+
+// What's in the name field while it's being edited, which may not be a usable name.
+pub var typed_name: Text? = none
+pub var name_problem: Text? = none
+
+// Undo can take away what was chosen.
+pub live selection = if exists(@chosen) { @chosen } else { Selection.nothing }
+
+fn exists(target: Selection) -> Bool {
+  match target {
+    :nothing => true
+    :variable(id) | :tail(id) => document.drawn.variables.has(id)
+    :arrow(arrow) => document.drawn.graph.arrows.has(arrow)
+  }
+}
+
+task start_afresh_with_each_diagram {
+  restart on document.edition
+
+  select(:nothing)
+}
+
+pub fn select(target: Selection) {
+  finish_typing()
+  @chosen = target
+}
+
+pub fn pick(id: Id) {
+  if @selection is :tail(from) { connect(Arrow { from, to: id }) } else { select(:variable(id)) }
+}
+
+// Makes a change, or says why it's refused and returns false.
+fn attempt(make: fn(edit Diagram) fails diagram.Refusal) -> Bool {
+  document.change(make) catch refusal {
+    toasts.show(refusal.message(), kind: :warning, duration: 8s)
+    return false
+  }
+
+  true
+}
+
+pub fn add_variable(near: Point) {
+  name = document.drawn.unused_name("Variable")
+  if not attempt(it => { _ = it.add(name, layout.free_spot(it, near)) }) { return }
+  id = document.drawn.find(name) else panic("it has just been added")
+  select(:variable(id))
+  camera.bring_into_view(document.drawn.variables[id].at)
+
+  // The field starts empty, so that she can just type the real name.
+  @typed_name = ""
+  Window.focus("name")
+}
+
+pub fn connect(arrow: Arrow) {
+  _ = attempt(it => it.connect(arrow))
+  select(:variable(arrow.from))
+}
+
+pub fn reverse(arrow: Arrow) {
+  if attempt(it => it.reverse(arrow)) { select(:arrow(arrow.reversed())) }
+}
+
+pub fn delete_selection() {
+  match copy @selection {
+    :variable(id) => document.change(it => it.remove(id))
+    :arrow(arrow) => document.change(it => it.disconnect(arrow))
+    :nothing | :tail(_) => {}
+  }
+
+  select(:nothing)
+}
+
+pub fn tidy() {
+  document.change(it => layout.tidy(edit it))
+  camera.fit()
+}
+
+// The variable follows the field, and has its old name back whenever the field's can't be used.
+pub fn type_name(id: Id, text: Str) {
+  (@typed_name, @name_problem) = (text, none)
+  var renamed = document.drawn
+  renamed.rename(id, text) catch refusal {
+    @name_problem = refusal.message()
+    document.cancel_gesture()
+    return
+  }
+
+  document.continue_gesture(renamed)
+}
+
+pub fn finish_typing() {
+  if @typed_name is none { return }
+  (@typed_name, @name_problem) = (none, none)
+  document.end_gesture()
+}

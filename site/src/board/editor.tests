@@ -1,0 +1,101 @@
+import test_tabs { BrowserTab, css, open_tab, wait }
+import ../helpers { arrow, choose, node, suggestions, verdict }
+
+with test_tabs
+
+fn add(tab: BrowserTab, name: Str) {
+  tab.click("Add a variable")
+  expect tab.is_focused("Name")
+  tab.type("Name", name)
+}
+
+fn draw(tab: BrowserTab, from: Str, to: Str) {
+  tab.click(node(from))
+  tab.click("Draw an arrow")
+  tab.click(node(to))
+}
+
+test "a study is drawn from nothing" {
+  tab = open_tab("/")
+  choose(tab, "Blank diagram")
+  add(tab, "Ice cream")
+  tab.click("Cause")
+  add(tab, "Drowning")
+  expect verdict(tab) == "Which is the outcome?"
+  tab.click("Outcome")
+  expect tab.is_visible("Nothing at all")
+
+  add(tab, "Heat")
+  draw(tab, "Heat", "Ice cream")
+  draw(tab, "Heat", "Drowning")
+  expect verdict(tab) == "1 misleading path is open" and suggestions(tab) == ["Heat"]
+}
+
+test "a circular arrow is refused, and the circle is named" {
+  tab = open_tab("/")
+  draw(tab, "Melatonin", "Age")
+  expect tab.has_text(css(".toast"), "Melatonin → Age → Evening screen use → Melatonin.")
+  expect tab.count(css(".arrow")) == 16 and tab.is_disabled("Undo")
+}
+
+test "an arrow can be reversed unless that makes a circle, and deleted" {
+  tab = open_tab("/")
+  tab.press_in(arrow("Evening screen use → Sleep length"), "enter")
+  tab.click("Reverse")
+  expect tab.has_text(css(".toast"), "would close a circle") and tab.is_disabled("Undo")
+
+  tab.press_in(arrow("Age → Evening screen use"), "enter")
+  tab.click("Reverse")
+  expect suggestions(tab) == ["Workload", "Stress + Caffeine"]
+  tab.click("Delete")
+  expect tab.count(css(".arrow")) == 15 and tab.count(arrow("Evening screen use → Age")) == 0
+}
+
+test "an unmeasured variable is neither suggested nor adjusted for" {
+  tab = open_tab("/")
+  tab.click("Adjust for Age and Workload")
+  tab.click(node("Workload"))
+  tab.click("Measured")
+  expect suggestions(tab) == ["Age + Stress + Caffeine"] and tab.is_disabled("Adjusted")
+  expect verdict(tab) == "2 misleading paths are open"
+}
+
+test "a name that's taken is refused, and the old one comes back" {
+  tab = open_tab("/")
+  tab.click(node("Stress"))
+  tab.type("Name", "ag")
+  tab.type("Name", "age")
+  expect tab.is_visible("There's already a variable called Age.")
+  tab.click(node("Caffeine"))
+  expect tab.count(node("Stress")) == 1
+    and tab.value("Name") == "Caffeine"
+    and tab.is_disabled("Undo")
+}
+
+test "a name that's still being typed outlasts a reload" {
+  tab = open_tab("/")
+  tab.click(node("Stress"))
+  tab.type("Name", "Strain")
+  wait(1s)
+  tab.reload()
+  expect tab.count(node("Strain")) == 1
+}
+
+test "deleting a variable takes its arrows, and Undo brings them back" {
+  tab = open_tab("/")
+  tab.click("Paths")
+  tab.click(node("Workload"))
+  tab.click("Delete")
+  expect tab.count(css(".arrow")) == 13 and verdict(tab) == "1 misleading path is open"
+  tab.click("Undo")
+  expect tab.count(css(".arrow")) == 16
+}
+
+test "undoing a variable that an arrow is about to leave drops the arrow too" {
+  tab = open_tab("/")
+  tab.click("Add a variable")
+  tab.click("Draw an arrow")
+  tab.click("Undo")
+  tab.click(node("Age"))
+  expect tab.value("Name") == "Age" and tab.count(css(".arrow")) == 16
+}

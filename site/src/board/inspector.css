@@ -1,0 +1,42 @@
+.inspector {
+  display: grid;
+  grid-template-columns: minmax(0, 1fr);
+  align-content: safe center;
+  gap: 0.5rem;
+  /* The height is fixed, so that the board doesn't move when something is selected. */
+  height: 6.5rem;
+  overflow-y: auto;
+  padding: 0.4rem 1.25rem;
+  border-top: 1px solid var(--border);
+  background: var(--card);
+  outline: none;
+}
+
+p { margin: 0; }
+.first { flex-wrap: nowrap; }
+.first button { flex: none; }
+#name { flex: 0 1 18rem; min-width: 0; font-weight: 600; }
+.roles { --gap: 1rem; }
+
+.legend { display: flex; flex-wrap: wrap; gap: 0.1rem 1.25rem; margin: 0; padding: 0; color: var(--muted-foreground); }
+.legend li { display: flex; align-items: center; gap: 0.4rem; margin: 0; }
+
+.stroke { width: 30px; height: 8px; background: linear-gradient(currentColor 0 0) center / 100% 2px no-repeat; }
+.causal { color: var(--causal); }
+.misleading { color: var(--misleading); }
+
+.misleading::after {
+  content: "";
+  display: block;
+  height: 100%;
+  background: radial-gradient(circle, currentColor 3px, transparent 3.5px) 0 0 / 15px 8px;
+}
+
+.box { width: 22px; height: 14px; border: 1.5px dashed var(--line); border-radius: 6px; }
+.adjusted { border: 2px solid var(--adjusted); border-radius: 1px; background: var(--adjusted-fill); }
+
+@media (max-width: 799px) {
+  .inspector { padding-inline: 0.75rem; gap: 0.3rem; }
+  .roles { --gap: 0.6rem; }
+  .hint, .legend { font-size: 0.8rem; }
+}

@@ -1,0 +1,112 @@
+// The strip under the board, with the controls for whatever is selected.
+import icons { Icon }
+import ../causal/dag { Arrow, Id }
+import ../diagram/diagram { Role, Variable }
+import ../document
+import ./editor
+
+pub view Inspector() {
+  <section class="inspector" aria-label="Selection" tabindex="-1">
+    match editor.selection {
+      :nothing => <Legend/>
+      :variable(id) => <VariableControls key={id} id={id} variable={document.drawn.variables[id]}/>
+      :arrow(arrow) => <ArrowControls arrow={arrow}/>
+      :tail(id) => {
+        <div class="row">
+          <strong role="status">"Pick the variable that {document.drawn.name(id)} affects."</strong>
+          <button on.click={editor.select(:variable(id))}>"Cancel"</button>
+        </div>
+      }
+    }
+  </section>
+}
+
+view Legend() {
+  <p class="hint">"Select a variable or an arrow to change it."</p>
+  <ul class="legend" aria-label="Legend">
+    <li><span class="stroke causal"></span>"Real effect"</li>
+    <li><span class="stroke misleading"></span>"Open misleading path"</li>
+    <li><span class="box adjusted"></span>"Adjusted for"</li>
+    <li><span class="box"></span>"Unmeasured"</li>
+  </ul>
+}
+
+view VariableControls(id: Id, variable: Variable) {
+  <div class="row first">
+    <input
+      id="name"
+      aria-label="Name"
+      autocomplete="off"
+      placeholder="Type its name"
+      aria-invalid={editor.name_problem is not none}
+      value={editor.typed_name else variable.name}
+      on.input={editor.type_name(id, value)}
+      on.blur={editor.finish_typing()}
+      on.keydown.enter={if editor.name_problem is none { Window.focus("node-{id}") }}
+    />
+    <button
+      aria-label="Draw an arrow"
+      on.click={
+        editor.select(:tail(id))
+        Window.focus("node-{id}")
+      }
+    >
+      <Icon name={icons.move_up_right}/>"Draw an arrow"
+    </button>
+    <DeleteButton/>
+  </div>
+  if editor.name_problem is some(problem) {
+    <p class="danger" role="alert">{problem}</p>
+  } else {
+    <Roles id={id} role={variable.role}/>
+  }
+}
+
+view Roles(id: Id, role: Role) {
+  fn switch_role(wanted: Role, is_on: Bool) {
+    document.set_role(id, if is_on { wanted } else { :measured })
+  }
+
+  <div class="row roles">
+    <div class="segmented" role="group" aria-label="Part in the study">
+      <button aria-pressed={role == :cause} on.click={switch_role(:cause, role != :cause)}>
+        "Cause"
+      </button>
+      <button aria-pressed={role == :outcome} on.click={switch_role(:outcome, role != :outcome)}>
+        "Outcome"
+      </button>
+    </div>
+    <label>
+      <input
+        type="checkbox"
+        checked={role != :unmeasured}
+        disabled={role.is_studied()}
+        on.change={switch_role(:unmeasured, not checked)}
+      />
+      "Measured"
+    </label>
+    <label>
+      <input
+        type="checkbox"
+        checked={role == :adjusted}
+        disabled={role.is_studied() or role == :unmeasured}
+        on.change={switch_role(:adjusted, checked)}
+      />
+      "Adjusted"
+    </label>
+  </div>
+}
+
+view ArrowControls(arrow: Arrow) {
+  <div class="row first">
+    <strong>"{document.drawn.name(arrow.from)} → {document.drawn.name(arrow.to)}"</strong>
+    <button on.click={editor.reverse(arrow)}><Icon name={icons.arrow_left_right}/>"Reverse"</button>
+    <DeleteButton/>
+  </div>
+}
+
+view DeleteButton() {
+  <button class="ghost end" aria-label="Delete" on.click={editor.delete_selection()}>
+    <Icon name={icons.trash_2}/><span class="wide-only">"Delete"</span>
+  </button>
+}

@@ -6,6 +6,7 @@ import widgets/toasts
 import widgets/tooltips
 import ./board/board { Board }
 import ./board/inspector { Inspector }
+import ./keys
 import ./panel/panel { Panel }
 import ./toolbar { Toolbar }
 
@@ -31,7 +32,7 @@ task follow_window {
 }
 
 view Page() {
-  <div class="app">
+  <div class="app" on.keydown={keys.press(event)}>
     <header>
       <h1><Icon name={icons.waypoints}/>"What to Adjust For"</h1>
       <Toolbar/>

@@ -58,3 +58,14 @@ text { fill: var(--ink); font-size: 16px; text-anchor: middle; dominant-baseline
 .arrow:is(.selected, :focus-visible) .halo { stroke-opacity: 0.3; }
 
 .selected .body rect, .body:focus-visible rect { filter: drop-shadow(0 0 2px var(--ring)) drop-shadow(0 0 5px var(--ring)); }
+
+.handle { cursor: crosshair; opacity: 0; pointer-events: none; transition: opacity 0.15s; }
+.node:is(:hover, .selected) .handle { opacity: 1; pointer-events: all; }
+.picking .node:not(.selected) .handle { display: none; }
+.reach { fill: none; }
+.dot { fill: var(--primary); stroke: var(--paper); stroke-width: 2.5; }
+
+.draft { color: var(--primary); pointer-events: none; }
+.draft .line { stroke-width: 2.4; stroke-dasharray: 6 6; }
+.draft text { fill: currentColor; stroke: var(--paper); stroke-width: 7; stroke-linejoin: round; paint-order: stroke; font-weight: 600; }
+.refused { color: var(--misleading); }

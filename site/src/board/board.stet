@@ -5,6 +5,7 @@ import extra/gestures
 import extra/zoomable/buttons
 import ../causal/dag { Arrow, Id }
 import ../diagram/diagram { Role, Variable }
+import ../diagram/point { Point }
 import ../document
 import ../findings
 import ./camera
@@ -53,6 +54,7 @@ pub view Board() {
         for id, variable in document.drawn.variables key id {
           <Node id={id} variable={variable} tile={@tiles[id]}/>
         }
+        if pointer.draft is some(draft) { <DraftArrow draft={draft} tiles={@tiles}/> }
       </g>
     </svg>
     <buttons.Buttons
@@ -87,6 +89,41 @@ view Link(arrow: Arrow, curve: Curve) {
   </g>
 }
 
+view DraftArrow(draft: pointer.Draft, tiles: Map<Id, Tile>) {
+  tail = tiles.get(draft.from) else return
+  head = if draft.over is some(id) and tiles.get(id) is some(tile) {
+    tile
+  } else {
+    Tile { center: draft.tip }
+  }
+
+  curve = shapes.between(tail, head)
+  is_circular = draft.over is some(id) and document.drawn.graph.ancestors([draft.from]).has(id)
+
+  <g class="draft" class.refused={is_circular}>
+    <path class="line" d={curve.line()}/>
+    <path class="head" d={curve.head()}/>
+    if is_circular {
+      <text x={head.center.x} y={head.center.y - head.height / 2.0 - 16.0}>
+        "That would be circular"
+      </text>
+    }
+  </g>
+}
+
+table step_for(key: Str) -> Point? {
+  "ArrowLeft"  => Point { x: -15.0 }
+  "ArrowRight" => Point { x: 15.0 }
+  "ArrowUp"    => Point { y: -15.0 }
+  "ArrowDown"  => Point { y: 15.0 }
+  else         => none
+}
+
+fn press_on_variable(id: Id, event: KeyEvent) {
+  if is_press(event) { editor.pick(id) }
+  if step_for(event.key) is some(step) { editor.nudge(id, step) }
+}
+
 view Node(id: Id, variable: Variable, tile: Tile) {
   <g
     class="node is-{variable.role.name}"
@@ -101,7 +138,7 @@ view Node(id: Id, variable: Variable, tile: Tile) {
       role="button"
       tabindex="0"
       on.pointerdown={pointer.grab(:variable(id), event)}
-      on.keydown={if is_press(event) { editor.pick(id) }}
+      on.keydown={press_on_variable(id, event)}
     >
       <rect
         x={-tile.width / 2.0}
@@ -119,6 +156,15 @@ view Node(id: Id, variable: Variable, tile: Tile) {
           {line}
         </text>
       }
+    </g>
+    <g
+      id="handle-{id}"
+      class="handle"
+      aria-hidden="true"
+      on.pointerdown={pointer.grab(:handle(id), event)}
+    >
+      <circle class="reach" cx={tile.width / 2.0 + 8.0} r="19"/>
+      <circle class="dot" cx={tile.width / 2.0} r="8"/>
     </g>
   </g>
 }

@@ -86,6 +86,16 @@ pub fn delete_selection() {
   select(:nothing)
 }
 
+pub fn drag(id: Id, to: Point) {
+  var moved = document.drawn
+  moved.move(id, to)
+  document.continue_gesture(moved)
+}
+
+pub fn nudge(id: Id, step: Point) {
+  document.change(it => it.move(id, it.variables[id].at.plus(step)))
+}
+
 pub fn tidy() {
   document.change(it => layout.tidy(edit it))
   camera.fit()

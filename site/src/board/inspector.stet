@@ -22,7 +22,9 @@ pub view Inspector() {
 }
 
 view Legend() {
-  <p class="hint">"Select a variable or an arrow to change it."</p>
+  <p class="hint">
+    "Select anything to change it. To draw an arrow, drag from the dot at a variable's side."
+  </p>
   <ul class="legend" aria-label="Legend">
     <li><span class="stroke causal"></span>"Real effect"</li>
     <li><span class="stroke misleading"></span>"Open misleading path"</li>

@@ -1,15 +1,32 @@
 // Turns presses and drags on the board into edits.
-import extra/gestures { Motion, Pointers, Taps }
+import extra/gestures { Pointers, Taps }
 import ../causal/dag { Arrow, Id }
+import ../diagram/point { Point }
+import ../document
 import ./camera
 import ./editor
+import ./shapes
 
-// What a press began on.
-pub type Grip = nothing | board | variable(Id) | arrow(Arrow)
+// What a press began on. A handle is the dot that an arrow is drawn from.
+pub type Grip = nothing | board | variable(Id) | handle(Id) | arrow(Arrow)
+
+// An arrow that's being drawn. `over` is the variable under its tip.
+pub data Draft { from: Id, tip: Point, over: Id? }
+
+pub var draft: Draft? = none
 
 var grip = Grip.nothing
 var pointers = Pointers.new()
 var taps = Taps.new()
+
+// From the pointer to the middle of the variable that it holds.
+var offset = Point {}
+
+task let_go_of_a_replaced_diagram {
+  restart on document.edition
+
+  abandon()
+}
 
 // A variable or an arrow calls this, and then the same press bubbles up to the board.
 pub fn grab(target: Grip, event: PointerEvent) {
@@ -20,28 +37,57 @@ pub fn press(event: PointerEvent) {
   if event.button != 0 { return }
   editor.finish_typing()
   @pointers.press(event)
+
+  // A second finger means a pinch, whatever the first one came down on.
+  if @pointers.count() > 1 { abandon() }
   if @grip is :nothing { @grip = :board }
+  if @grip is :variable(id) {
+    @offset = document.drawn.variables[id].at.minus(camera.point_under(event.x, event.y))
+  }
 }
 
 pub fn move(event: PointerEvent) {
   motion = @pointers.move(event) else return
-  camera.follow(motion)
+  at = camera.point_under(event.x, event.y)
+  match copy @grip {
+    :nothing => {}
+    :board | :arrow(_) => camera.follow(motion)
+    :variable(id) => editor.drag(id, at.plus(@offset))
+    :handle(from) => @draft = Draft { from, tip: at, over: other_variable_at(at, from) }
+  }
+}
+
+fn other_variable_at(at: Point, own: Id) -> Id? {
+  tiles = shapes.tiles(document.drawn)
+  tiles.keys().last_where(id => id != own and tiles[id].covers(at, 8.0))
 }
 
 pub fn lift(event: PointerEvent) {
   if @pointers.lift(event) { tap(event) }
+  if @draft.take() is some(drawn) and drawn.over is some(to) {
+    editor.connect(Arrow { from: drawn.from, to })
+  }
+
+  document.end_gesture()
   if @pointers.count() == 0 { @grip = :nothing }
 }
 
 pub fn cancel(event: PointerEvent) {
   @pointers.cancel(event)
-  @grip = :nothing
+  abandon()
+}
+
+// Puts back whatever is being dragged, and ignores the rest of that drag.
+pub fn abandon() {
+  if @grip is :variable(_) { document.cancel_gesture() }
+  (@grip, @draft) = (:nothing, none)
 }
 
 fn tap(event: PointerEvent) {
   match copy @grip {
     :nothing => {}
     :variable(id) => editor.pick(id)
+    :handle(id) => editor.select(:tail(id))
     :arrow(arrow) => editor.select(:arrow(arrow))
     :board => {
       editor.select(:nothing)

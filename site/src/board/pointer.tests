@@ -1,0 +1,111 @@
+import test_tabs { BrowserTab, css, open_blank_tab, open_tab }
+import ../helpers { arrow, node }
+
+with test_tabs
+
+fn board() -> Text { css("#board") }
+
+fn hold_handle(tab: BrowserTab, name: Str) {
+  tab.hover(node(name))
+  tab.hover(css(".body[aria-label^='{name},'] + .handle"))
+  tab.pointer_down()
+}
+
+fn drag_to_corner(tab: BrowserTab, name: Str) {
+  tab.hover(node(name))
+  tab.pointer_down()
+  tab.point_at(board(), 100.0, 150.0)
+  tab.point_at(board(), 50.0, 140.0)
+}
+
+test "a variable follows the pointer, and the whole drag is one step" {
+  tab = open_tab("/")
+  before = tab.bounding_box(node("Age"))
+  drag_to_corner(tab, "Age")
+  tab.pointer_up()
+  after = tab.bounding_box(node("Age"))
+  expect (after.x + after.width / 2.0 - 50.0).abs() < 2.0
+  tab.press("ctrl+z")
+  expect tab.bounding_box(node("Age")) == before and tab.is_disabled("Undo")
+}
+
+test "Escape puts back what's being dragged" {
+  tab = open_tab("/")
+  before = tab.bounding_box(node("Age"))
+  drag_to_corner(tab, "Age")
+  tab.press("escape")
+  tab.point_at(board(), 60.0, 60.0)
+  tab.pointer_up()
+  expect tab.bounding_box(node("Age")) == before and tab.is_disabled("Undo")
+}
+
+test "an arrow is drawn by dragging, and drawing it again changes nothing" {
+  tab = open_tab("/")
+  for _ in 0..2 {
+    hold_handle(tab, "Stress")
+    tab.hover(node("Caffeine"))
+    tab.pointer_up()
+  }
+
+  expect tab.count(arrow("Stress → Caffeine")) == 1
+  tab.click("Undo")
+  expect tab.count(css(".arrow")) == 16
+}
+
+test "an arrow that would be circular says so, and one that's dropped on nothing goes" {
+  tab = open_tab("/")
+  hold_handle(tab, "Melatonin")
+  tab.hover(node("Workload"))
+  expect tab.is_visible("That would be circular")
+  tab.point_at(board(), 30.0, 30.0)
+  expect not tab.is_visible("That would be circular")
+  tab.pointer_up()
+  expect tab.count(css(".arrow")) == 16 and tab.count(css(".draft")) == 0
+}
+
+test "a variable can be deleted while an arrow is being drawn from it" {
+  tab = open_tab("/")
+  tab.click(node("Age"))
+  hold_handle(tab, "Age")
+  tab.hover(node("Stress"))
+  tab.press("delete")
+  tab.pointer_up()
+  expect tab.count(css(".node")) == 10 and tab.count(css(".arrow")) == 14
+}
+
+test "a double click adds a variable, and Backspace in its name doesn't delete it" {
+  tab = open_tab("/")
+  tab.point_at(board(), 50.0, 150.0)
+  for _ in 0..2 {
+    tab.pointer_down()
+    tab.pointer_up()
+  }
+
+  for key in ["n", "x", "backspace", "a", "p", "enter"] { tab.press(key) }
+  expect tab.count(node("nap")) == 1 and tab.count(css(".node")) == 12
+}
+
+test "a second finger zooms, and leaves the first one's variable where it was" {
+  tab = open_blank_tab()
+  tab.add_touch_screen()
+  tab.visit("/")
+  before = tab.bounding_box(node("Age"))
+  tab.finger_down(node("Age"), 20.0, 20.0)
+  tab.finger_move(board(), 300.0, 200.0)
+  tab.finger_down(board(), 200.0, 200.0, finger: 2)
+  tab.finger_move(board(), 100.0, 200.0, finger: 2)
+  tab.finger_up(finger: 2)
+  tab.finger_up()
+  expect tab.bounding_box(node("Age")).width > 1.5 * before.width and tab.is_disabled("Undo")
+}
+
+test "the keys alone can move a variable and draw an arrow" {
+  tab = open_tab("/")
+  before = tab.bounding_box(node("Age"))
+  tab.press_in(node("Age"), "left")
+  expect tab.bounding_box(node("Age")).x < before.x
+  tab.press("enter")
+  tab.press_in("Draw an arrow", "enter")
+  tab.press_in(node("Stress"), "enter")
+  expect tab.count(arrow("Age → Stress")) == 1
+}

@@ -1,17 +1,17 @@
-import test_tabs { css, open_tab }
-import ./helpers { arrow, choose, node, suggestions, verdict }
+import test_tabs { css }
+import ./helpers { arrow, choose, node, open_page, suggestions, verdict }
 
 with test_tabs
 
 test "the page opens on the sleep study" {
-  tab = open_tab("/")
+  tab = open_page()
   expect tab.count(css(".node")) == 11 and tab.count(css(".arrow")) == 16
   expect tab.attribute(node("Sleep length"), "aria-label") == "Sleep length, outcome"
   expect tab.count(arrow("Workload → Stress")) == 1 and tab.count(arrow("Stress → Workload")) == 0
 }
 
 test "a suggested set closes the open paths, and a second click puts it away" {
-  tab = open_tab("/")
+  tab = open_page()
   expect verdict(tab) == "3 misleading paths are open"
   expect tab.count(css(".arrow.misleading")) == 7 and tab.count(css(".arrow.causal")) == 3
   expect suggestions(tab) == ["Age + Workload", "Age + Stress + Caffeine"]
@@ -27,7 +27,7 @@ test "a suggested set closes the open paths, and a second click puts it away" {
 }
 
 test "adjusting for a shared effect spoils a set that was enough" {
-  tab = open_tab("/")
+  tab = open_page()
   tab.click("Adjust for Age and Workload")
   tab.click("Wears a tracker")
   expect verdict(tab) == "1 misleading path is open" and tab.count(css(".arrow.misleading")) == 4
@@ -38,7 +38,7 @@ test "adjusting for a shared effect spoils a set that was enough" {
 }
 
 test "adjusting for a consequence is flagged, though it opens no path" {
-  tab = open_tab("/")
+  tab = open_page()
   tab.click("Adjust for Age and Workload")
   tab.click("Melatonin")
   expect verdict(tab) == "You've adjusted for a consequence"
@@ -46,7 +46,7 @@ test "adjusting for a consequence is flagged, though it opens no path" {
 }
 
 test "each path is listed with the reason that it's open or blocked" {
-  tab = open_tab("/")
+  tab = open_page()
   tab.click("Workload")
   tab.click("Daytime tiredness")
   tab.click("Paths")
@@ -67,7 +67,7 @@ test "each path is listed with the reason that it's open or blocked" {
 }
 
 test "pointing at a path picks it out on the board" {
-  tab = open_tab("/")
+  tab = open_page()
   tab.click("Paths")
   tab.hover(css(".open-paths .path:first-of-type"))
   expect tab.count(css(".node:not(.dimmed)")) == 3 and tab.count(css(".arrow:not(.dimmed)")) == 2
@@ -77,7 +77,7 @@ test "pointing at a path picks it out on the board" {
 }
 
 test "a study that no set can save shows the path, and what to measure" {
-  tab = open_tab("/")
+  tab = open_page()
   choose(tab, "Coffee and the heart")
   expect suggestions(tab) == []
   expect tab.texts(css(".advice .route")) == ["Coffee ← Smoking → Heart disease"]

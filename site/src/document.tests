@@ -1,10 +1,10 @@
-import test_tabs { becomes_true, css, open_tab }
-import ./helpers { choose }
+import test_tabs { becomes_true, css }
+import ./helpers { choose, open_page }
 
 with test_tabs
 
 test "a change can be undone and redone, and outlasts a reload" {
-  tab = open_tab("/")
+  tab = open_page()
   expect tab.is_disabled("Undo")
   tab.click("Age")
   tab.click("Undo")
@@ -15,14 +15,14 @@ test "a change can be undone and redone, and outlasts a reload" {
 }
 
 test "a blank diagram stays blank after a reload" {
-  tab = open_tab("/")
+  tab = open_page()
   choose(tab, "Blank diagram")
   tab.reload()
   expect tab.count(css(".node")) == 0 and tab.is_visible("Start with two variables")
 }
 
 test "two tabs share the diagram, and neither can undo the other's work" {
-  (first, second) = (open_tab("/"), open_tab("/"))
+  (first, second) = (open_page(), open_page())
   first.click("Age")
   expect becomes_true(2s, () => second.is_checked("Age"))
   second.click("Stress")
@@ -31,7 +31,7 @@ test "two tabs share the diagram, and neither can undo the other's work" {
 }
 
 test "an example only replaces her own diagram if she agrees" {
-  tab = open_tab("/")
+  tab = open_page()
   tab.store(:unsent, "diagram", "Rain -> Mud")
   choose(tab, "Tutoring and exams")
   tab.click("Cancel")
@@ -44,7 +44,7 @@ test "an example only replaces her own diagram if she agrees" {
 }
 
 test "a saved diagram with a circle in it isn't opened" {
-  tab = open_tab("/")
+  tab = open_page()
   tab.store(:unsent, "diagram", "a -> b -> a")
   tab.reload()
   expect tab.count(css(".node")) == 11

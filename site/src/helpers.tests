@@ -1,5 +1,13 @@
 // Steps and questions that the page's tests share.
-import test_tabs { BrowserTab, css }
+import test_tabs { BrowserTab, css, open_blank_tab }
+
+// Animation makes a browser with no GPU slow, so the tests ask for none.
+pub fn open_page(address: Str = "/") -> BrowserTab {
+  tab = open_blank_tab()
+  tab.set_reduced_motion(true)
+  tab.visit(address)
+  tab
+}
 
 pub fn node(name: Str) -> Text { css(".node .body[aria-label^='{name},']") }
 

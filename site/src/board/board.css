@@ -25,10 +25,10 @@
 .leak { fill: none; stroke: var(--misleading); stroke-width: 7; stroke-linecap: round; stroke-dasharray: 0 26; }
 
 @media (prefers-reduced-motion: no-preference) {
-  .leak { animation: leak 1.6s linear infinite; }
+  .leak { animation: leak 4.5s ease-out; }
 }
 
-@keyframes leak { to { stroke-dashoffset: -26; } }
+@keyframes leak { to { stroke-dashoffset: -130; } }
 
 .node { --fill: var(--card); --edge: var(--line); --ink: var(--foreground); }
 .is-cause, .is-outcome { --fill: var(--studied); --edge: var(--studied); --ink: var(--paper); }
@@ -57,7 +57,9 @@ text { fill: var(--ink); font-size: 16px; text-anchor: middle; dominant-baseline
 .arrow:hover .halo { stroke-opacity: 0.12; }
 .arrow:is(.selected, :focus-visible) .halo { stroke-opacity: 0.3; }
 
-.selected .body rect, .body:focus-visible rect { filter: drop-shadow(0 0 2px var(--ring)) drop-shadow(0 0 5px var(--ring)); }
+.ring { fill: none; stroke-width: 2.5; pointer-events: none; }
+.node:has(:focus-visible) .ring { stroke: var(--ring); stroke-dasharray: 3 3; }
+.node.selected .ring { stroke: var(--ring); stroke-dasharray: none; }
 
 .handle { cursor: crosshair; opacity: 0; pointer-events: none; transition: opacity 0.15s; }
 .node:is(:hover, .selected) .handle { opacity: 1; pointer-events: all; }

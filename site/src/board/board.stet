@@ -131,6 +131,7 @@ view Node(id: Id, variable: Variable, tile: Tile) {
     class.selected={editor.selection == :variable(id) or editor.selection == :tail(id)}
     transform="translate({tile.center.x} {tile.center.y})"
   >
+    <Outline class="ring" tile={tile} is_square={variable.role == :adjusted} gap={5.0}/>
     <g
       id="node-{id}"
       class="body"
@@ -140,13 +141,7 @@ view Node(id: Id, variable: Variable, tile: Tile) {
       on.pointerdown={pointer.grab(:variable(id), event)}
       on.keydown={press_on_variable(id, event)}
     >
-      <rect
-        x={-tile.width / 2.0}
-        y={-tile.height / 2.0}
-        width={tile.width}
-        height={tile.height}
-        rx={if variable.role == :adjusted { 2 } else { 16 }}
-      />
+      <Outline tile={tile} is_square={variable.role == :adjusted}/>
       top = 11.0 - tile.height / 2.0
       if variable.role.is_studied() {
         <text class="role" y={top + 5.0}>{variable.role.name}</text>
@@ -167,4 +162,16 @@ view Node(id: Id, variable: Variable, tile: Tile) {
       <circle class="dot" cx={tile.width / 2.0} r="8"/>
     </g>
   </g>
+}
+
+// By convention, a variable that's adjusted for is drawn in a square box.
+view Outline(tile: Tile, is_square: Bool, gap: F64 = 0.0, ...rect) {
+  <rect
+    x={-tile.width / 2.0 - gap}
+    y={-tile.height / 2.0 - gap}
+    width={tile.width + 2.0 * gap}
+    height={tile.height + 2.0 * gap}
+    rx={gap + if is_square { 2.0 } else { 16.0 }}
+    ...
+  />
 }

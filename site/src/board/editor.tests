@@ -1,5 +1,5 @@
-import test_tabs { BrowserTab, css, open_tab, wait }
-import ../helpers { arrow, choose, node, suggestions, verdict }
+import test_tabs { BrowserTab, css, wait }
+import ../helpers { arrow, choose, node, open_page, suggestions, verdict }
 
 with test_tabs
 
@@ -16,7 +16,7 @@ fn draw(tab: BrowserTab, from: Str, to: Str) {
 }
 
 test "a study is drawn from nothing" {
-  tab = open_tab("/")
+  tab = open_page()
   choose(tab, "Blank diagram")
   add(tab, "Ice cream")
   tab.click("Cause")
@@ -32,14 +32,14 @@ test "a study is drawn from nothing" {
 }
 
 test "a circular arrow is refused, and the circle is named" {
-  tab = open_tab("/")
+  tab = open_page()
   draw(tab, "Melatonin", "Age")
   expect tab.has_text(css(".toast"), "Melatonin → Age → Evening screen use → Melatonin.")
   expect tab.count(css(".arrow")) == 16 and tab.is_disabled("Undo")
 }
 
 test "an arrow can be reversed unless that makes a circle, and deleted" {
-  tab = open_tab("/")
+  tab = open_page()
   tab.press_in(arrow("Evening screen use → Sleep length"), "enter")
   tab.click("Reverse")
   expect tab.has_text(css(".toast"), "would close a circle") and tab.is_disabled("Undo")
@@ -52,7 +52,7 @@ test "an arrow can be reversed unless that makes a circle, and deleted" {
 }
 
 test "an unmeasured variable is neither suggested nor adjusted for" {
-  tab = open_tab("/")
+  tab = open_page()
   tab.click("Adjust for Age and Workload")
   tab.click(node("Workload"))
   tab.click("Measured")
@@ -61,7 +61,7 @@ test "an unmeasured variable is neither suggested nor adjusted for" {
 }
 
 test "a name that's taken is refused, and the old one comes back" {
-  tab = open_tab("/")
+  tab = open_page()
   tab.click(node("Stress"))
   tab.type("Name", "ag")
   tab.type("Name", "age")
@@ -73,7 +73,7 @@ test "a name that's taken is refused, and the old one comes back" {
 }
 
 test "a name that's still being typed outlasts a reload" {
-  tab = open_tab("/")
+  tab = open_page()
   tab.click(node("Stress"))
   tab.type("Name", "Strain")
   wait(1s)
@@ -82,7 +82,7 @@ test "a name that's still being typed outlasts a reload" {
 }
 
 test "deleting a variable takes its arrows, and Undo brings them back" {
-  tab = open_tab("/")
+  tab = open_page()
   tab.click("Paths")
   tab.click(node("Workload"))
   tab.click("Delete")
@@ -92,7 +92,7 @@ test "deleting a variable takes its arrows, and Undo brings them back" {
 }
 
 test "undoing a variable that an arrow is about to leave drops the arrow too" {
-  tab = open_tab("/")
+  tab = open_page()
   tab.click("Add a variable")
   tab.click("Draw an arrow")
   tab.click("Undo")

@@ -1,5 +1,5 @@
-import test_tabs { BrowserTab, css, open_blank_tab, open_tab }
-import ../helpers { arrow, node }
+import test_tabs { BrowserTab, css, open_blank_tab }
+import ../helpers { arrow, node, open_page }
 
 with test_tabs
 
@@ -19,7 +19,7 @@ fn drag_to_corner(tab: BrowserTab, name: Str) {
 }
 
 test "a variable follows the pointer, and the whole drag is one step" {
-  tab = open_tab("/")
+  tab = open_page()
   before = tab.bounding_box(node("Age"))
   drag_to_corner(tab, "Age")
   tab.pointer_up()
@@ -30,7 +30,7 @@ test "a variable follows the pointer, and the whole drag is one step" {
 }
 
 test "Escape puts back what's being dragged" {
-  tab = open_tab("/")
+  tab = open_page()
   before = tab.bounding_box(node("Age"))
   drag_to_corner(tab, "Age")
   tab.press("escape")
@@ -40,7 +40,7 @@ test "Escape puts back what's being dragged" {
 }
 
 test "an arrow is drawn by dragging, and drawing it again changes nothing" {
-  tab = open_tab("/")
+  tab = open_page()
   for _ in 0..2 {
     hold_handle(tab, "Stress")
     tab.hover(node("Caffeine"))
@@ -53,7 +53,7 @@ test "an arrow is drawn by dragging, and drawing it again changes nothing" {
 }
 
 test "an arrow that would be circular says so, and one that's dropped on nothing goes" {
-  tab = open_tab("/")
+  tab = open_page()
   hold_handle(tab, "Melatonin")
   tab.hover(node("Workload"))
   expect tab.is_visible("That would be circular")
@@ -64,7 +64,7 @@ test "an arrow that would be circular says so, and one that's dropped on nothing
 }
 
 test "a variable can be deleted while an arrow is being drawn from it" {
-  tab = open_tab("/")
+  tab = open_page()
   tab.click(node("Age"))
   hold_handle(tab, "Age")
   tab.hover(node("Stress"))
@@ -74,7 +74,7 @@ test "a variable can be deleted while an arrow is being drawn from it" {
 }
 
 test "a double click adds a variable, and Backspace in its name doesn't delete it" {
-  tab = open_tab("/")
+  tab = open_page()
   tab.point_at(board(), 50.0, 150.0)
   for _ in 0..2 {
     tab.pointer_down()
@@ -100,7 +100,7 @@ test "a second finger zooms, and leaves the first one's variable where it was" {
 }
 
 test "the keys alone can move a variable and draw an arrow" {
-  tab = open_tab("/")
+  tab = open_page()
   before = tab.bounding_box(node("Age"))
   tab.press_in(node("Age"), "left")
   expect tab.bounding_box(node("Age")).x < before.x

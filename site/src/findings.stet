@@ -5,6 +5,8 @@ import ./causal/paths { Survey, Trail }
 import ./document
 
 pub live study = document.drawn.study()
+pub live graph = document.drawn.graph
+pub live measured = document.drawn.measured()
 pub live adjusted = document.drawn.with_role(:adjusted)
 live unmeasured = document.drawn.with_role(:unmeasured)
 

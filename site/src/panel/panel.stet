@@ -3,11 +3,13 @@ import widgets/tabs
 import ../findings
 import ./advice { Advice }
 import ./path_list { PathList }
+import ./predictions { Predictions }
 import ./verdict { Verdict }
 
-table Topic | title: Str {
-  advice    | "What to adjust for"
-  paths     | "Paths"
+table Topic   | title: Str {
+  advice      | "What to adjust for"
+  paths       | "Paths"
+  predictions | "Test the diagram"
 }
 
 var topic = Topic.advice
@@ -29,6 +31,7 @@ pub view Panel() {
     </div>
     <tabs.Panel id="topics" class="topics">
       match (@topic, findings.study) {
+        (:predictions, _) => <Predictions/>
         (_, none) => <p class="muted">
           "This fills in once the diagram has a cause and an outcome."
         </p>

@@ -92,6 +92,12 @@ pub fn drag(id: Id, to: Point) {
   document.continue_gesture(moved)
 }
 
+pub fn slide_strength(arrow: Arrow, strength: diagram.Strength) {
+  var changed = document.drawn
+  changed.set_strength(arrow, strength)
+  document.continue_gesture(changed)
+}
+
 pub fn nudge(id: Id, step: Point) {
   document.change(it => it.move(id, it.variables[id].at.plus(step)))
 }

@@ -13,9 +13,10 @@
 }
 
 p { margin: 0; }
-.first { flex-wrap: nowrap; }
-.first button { flex: none; }
+.one-line { flex-wrap: nowrap; }
+.one-line :is(button, label) { flex: none; }
 #name { flex: 0 1 18rem; min-width: 0; font-weight: 600; }
+#strength { flex: 0 1 14rem; min-width: 0; }
 .roles { --gap: 1rem; }
 
 .legend { display: flex; flex-wrap: wrap; gap: 0.1rem 1.25rem; margin: 0; padding: 0; color: var(--muted-foreground); }

@@ -3,6 +3,7 @@ import icons { Icon }
 import ../causal/dag { Arrow, Id }
 import ../diagram/diagram { Role, Variable }
 import ../document
+import ../wording
 import ./editor
 
 pub view Inspector() {
@@ -34,7 +35,7 @@ view Legend() {
 }
 
 view VariableControls(id: Id, variable: Variable) {
-  <div class="row first">
+  <div class="row one-line">
     <input
       id="name"
       aria-label="Name"
@@ -100,10 +101,27 @@ view Roles(id: Id, role: Role) {
 }
 
 view ArrowControls(arrow: Arrow) {
-  <div class="row first">
+  <div class="row one-line">
     <strong>"{document.drawn.name(arrow.from)} → {document.drawn.name(arrow.to)}"</strong>
     <button on.click={editor.reverse(arrow)}><Icon name={icons.arrow_left_right}/>"Reverse"</button>
     <DeleteButton/>
+  </div>
+
+  strength = document.drawn.strength(arrow)
+
+  <div class="row one-line">
+    <label for="strength">"Simulated strength"</label>
+    <input
+      id="strength"
+      type="range"
+      min="-100"
+      max="100"
+      step="5"
+      value={strength}
+      on.input={editor.slide_strength(arrow, value)}
+      on.change={document.end_gesture()}
+    />
+    <output class="number">{wording.signed(F64(strength) / 100.0)}</output>
   </div>
 }
 

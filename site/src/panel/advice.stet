@@ -7,6 +7,7 @@ import ../causal/study { Study }
 import ../document
 import ../findings
 import ../wording { listed }
+import ./estimates { Estimates }
 import ./path_list { PathCard }
 
 const sets_shown_at_first = 8
@@ -20,6 +21,7 @@ pub view Advice(plan: Study) {
     }
   </section>
   <OwnChoice plan={plan}/>
+  <Estimates plan={plan}/>
 }
 
 view Suggestions(listing: Listing) {

@@ -1,0 +1,31 @@
+import random
+import ../causal/helpers { random_dag }
+import ../causal/study { Study }
+import ../diagram/notation
+import ../diagram/point
+
+// With every strength at 1, y's variance before scaling is 3 + √2, and c and x correlate by √½.
+test "a shared cause inflates the estimate by the amount that's worked out by hand" {
+  world = World.of(notation.parse("x -> y <- c -> x [beta=1]"))
+  expect world.real_effect(0, 1).to_fixed(4) == "0.4760"
+  expect world.estimate(0, 1, [])?.to_fixed(4) == "0.8125"
+  expect world.estimate(0, 1, [2])?.to_fixed(4) == "0.4760"
+}
+
+// This knows nothing of paths, so it would catch a mistake in the definitions that the proofs use.
+test "adjusting for any suggested set recovers the real effect" (seed: u32) {
+  var rng = random.new(seed), drawn = Diagram()
+  for i in 0..10 { _ = drawn.add("{i}", point.Point {}) }
+  for arrow in random_dag(edit rng, 10).arrows {
+    drawn.connect(arrow)
+    drawn.set_strength(arrow, rng.between(-100, 100))
+  }
+
+  plan = Study { graph: drawn.graph, cause: 0, outcome: 1, measured: drawn.measured() }
+  :adjust_for(listing) = plan.advise() else return
+  world = World.of(drawn)
+  for set in listing.sets {
+    expect world.estimate(0, 1, set) is some(found)
+      and (found - world.real_effect(0, 1)).abs() < 1e-9
+  }
+}

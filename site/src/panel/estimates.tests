@@ -1,0 +1,28 @@
+import test_tabs { css }
+import ../helpers { arrow, choose, open_page }
+
+with test_tabs
+
+test "the chart follows the adjustment and the arrows' strengths" {
+  tab = open_page()
+  tab.store(:unsent, "diagram", "x [exposure] y [outcome] x -> y <- c -> x [beta=1]")
+  expect tab.texts(css(".estimate .number")) == ["+0.48", "+0.81", "+0.81"]
+  tab.click("Adjust for c")
+  expect tab.texts(css(".estimate .number")) == ["+0.48", "+0.81", "+0.48"]
+  expect tab.texts(css(".estimate.wrong dt")) == ["No adjustment"]
+
+  // Now y is (c + chance) / √2, and so is x, which makes their correlation a half.
+  tab.press_in(arrow("x → y"), "enter")
+  tab.type("Simulated strength", "0")
+  expect tab.texts(css(".estimate .number")) == ["0.00", "+0.50", "0.00"]
+  tab.click("Undo")
+  expect tab.value("Simulated strength") == "100"
+}
+
+test "in the birth-weight paradox, a harm is drawn to the right and its estimate to the left" {
+  tab = open_page()
+  choose(tab, "The birth-weight paradox")
+  track = tab.bounding_boxes(css(".track"))[0]
+  bars = tab.bounding_boxes(css(".estimate .bar"))
+  expect bars.map(bar => bar.x < track.x + track.width / 2.0 - 5.0) == [false, false, true]
+}

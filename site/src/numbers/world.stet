@@ -1,7 +1,9 @@
 // A made-up world in which the diagram is true. Each variable is the sum of its causes, weighted by
 // their arrows' strengths, and a unit of chance of its own. It's then scaled to a variance of one.
+import random
 import ../causal/dag { Arrow, Id }
 import ../diagram/diagram { Diagram }
+import ./dataset { Dataset }
 import ./vectors { Adjustment, Vector }
 
 // A variable's mix says how much it has of each variable's chance, in the order of `sources`. The
@@ -39,4 +41,19 @@ pub fn World.real_effect(self, cause: Id, outcome: Id) -> F64 {
 pub fn World.estimate(self, cause: Id, outcome: Id, adjusted: [Id]) -> F64? {
   rest = try Adjustment(adjusted.map(id => @mixes[id])).remainder(@mixes[cause])
   vectors.dot(rest, @mixes[outcome]) / vectors.dot(rest, rest)
+}
+
+// What she would measure in a study of this many cases.
+pub fn sample(drawn: Diagram, row_count: Size, seed: Int) -> Dataset {
+  world = World.of(drawn)
+  var rng = random.new(seed), measurements = Dataset(row_count)
+  cases = List.filled_by(row_count, _ => world.sources.map(_ => rng.normal()))
+  for id in drawn.measured() {
+    measurements.add(
+      drawn.name(id),
+      cases.map(chances => some(vectors.dot(world.mixes[id], chances))),
+    )
+  }
+
+  measurements
 }

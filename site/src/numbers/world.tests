@@ -1,4 +1,3 @@
-import random
 import ../causal/helpers { random_dag }
 import ../causal/study { Study }
 import ../diagram/notation

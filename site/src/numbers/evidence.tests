@@ -1,0 +1,35 @@
+import ../causal/independence
+import ../examples/examples { Example }
+import ./world
+
+expect both_tails(0.0).to_fixed(5) == "1.00000" and both_tails(-1.959964).to_fixed(5) == "0.05000"
+
+// The answers are from the textbook formula, (xy - xz yz) / √((1 - xz²)(1 - yz²)), on eight rows.
+test "a partial correlation leaves out the rows with gaps" {
+  rows = dataset.parse("x,y,z\n1,2,1\n2,1,3\n3,4,2\n50,-9,\n4,3,5\n5,7,4\n6,8,4\n7,6,8\n8,9,7\n")
+  found = weigh(rows, ["x", "y", "z"]) else panic("there's enough data")
+  expect found.correlation.to_fixed(5) == "0.98456" and found.p_value.to_fixed(5) == "0.00000"
+}
+
+test "there's no evidence without a column, without variation or without enough rows" {
+  rows = dataset.parse("x,y,same,twice\n1,2,0.1,2\n2,1,0.1,4\n3,5,0.1,6\n4,3,0.1,8\n")
+  expect weigh(rows, ["x", each("other", "same")]) is none
+  expect weigh(rows, ["x", "y", "same"]) is none
+  expect weigh(rows, ["x", "twice"]) is some(found) and found.contradicts(1)
+}
+
+test "more tests need stronger evidence" {
+  found = Evidence { correlation: 0.1, p_value: 0.02 }
+  expect found.contradicts(2) and not found.contradicts(3)
+}
+
+test "data that's made up from a diagram shows each of its independences" {
+  for example in Example.all {
+    drawn = example.diagram()
+    rows = world.sample(drawn, 1000, 1)
+    for predicted in independence.testable(drawn.graph, drawn.measured()) {
+      expect weigh(rows, drawn.names(predicted.ids())) is some(found)
+        and found.correlation.abs() < 0.12
+    }
+  }
+}

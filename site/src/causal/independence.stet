@@ -6,7 +6,7 @@ import ./dag { Dag, Id }
 // The two ends are unrelated among cases that are alike in all of `given`.
 pub data Independence { ends: Ends, given: List<Id> }
 
-pub fn Independence.ids(self) -> List<Id> { [@ends.from, @ends.to] + @given }
+pub fn Independence.ids(self) -> List<Id> { [@ends.from, @ends.to] + @given.sorted() }
 
 // It follows from the diagram, names only measured variables, and holds nothing fixed needlessly.
 pub spec fn is_testable(graph: Dag, measured: [Id], found: Independence) -> Bool {

@@ -1,4 +1,4 @@
-aside { --background: var(--card); position: relative; height: 100%; overflow-y: auto; overflow-wrap: anywhere; background: var(--card); }
+aside { position: relative; height: 100%; overflow-y: auto; overflow-wrap: anywhere; background: var(--card); }
 
 .topics { display: grid; grid-template-columns: minmax(0, 1fr); gap: 1.25rem; margin: 0; padding: 1rem 1.25rem 1.5rem; }
 

@@ -1,5 +1,5 @@
 import test_tabs { css }
-import ../helpers { choose, node, open_page }
+import ../helpers { arrow, choose, node, open_page }
 
 with test_tabs
 
@@ -19,4 +19,39 @@ test "the independences are listed, and only name what's measured" {
   choose(tab, "Blank diagram")
   tab.click("Replace")
   expect tab.is_visible("Nothing to test")
+}
+
+test "made-up data fits the diagram until an arrow is deleted" {
+  tab = open_page()
+  tab.click("Test the diagram")
+  tab.click("Try made-up data")
+  expect tab.is_visible("This data contradicts none of the 22 that it can test.")
+
+  // In the data, melatonin still affects sleep, and tiredness through that.
+  tab.press_in(arrow("Melatonin → Sleep length"), "enter")
+  tab.click("Delete")
+  expect tab.is_visible("This data contradicts 2 of the 23 that it can test.")
+  expect tab.texts(css(".pair"))[..2]
+    == ["Sleep length and Melatonin", "Melatonin and Daytime tiredness"]
+  tab.click("Put away")
+  expect tab.count(css(".outcome")) == 0
+}
+
+// Here c equals a, and b's deviations are at right angles to both.
+test "her own file is tested as far as its columns go, and a bad one doesn't replace it" {
+  tab = open_page()
+  tab.store(:unsent, "diagram", `{ a b c } -> d -> e`)
+  tab.click("Test the diagram")
+  tab.add_file("mine.csv", "text/csv", "A,B,C\n1,1,1\n2,0,2\n3,0,3\n4,1,4\n".bytes)
+  tab.drop_files(css(".source"), ["mine.csv"])
+  expect tab.is_visible("There's no column of numbers for d or e.")
+  expect tab.is_visible("This data contradicts 1 of the 3 that it can test.")
+  expect tab.texts(css(".pair"))[0] == "a and c"
+  expect tab.texts(css(".outcome"))[..4]
+    == ["Related r = +1.00", "Fits r = 0.00", "Fits r = 0.00", "Not tested"]
+
+  tab.add_file("sheet.xlsx", "application/zip", [0x50, 0x4b, 0xff])
+  tab.drop_files(css(".source"), ["sheet.xlsx"])
+  expect tab.is_visible("That file can't be used. Save it as CSV, in UTF-8.")
+  expect tab.is_visible("mine.csv, 4 rows")
 }

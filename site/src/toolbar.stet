@@ -5,29 +5,27 @@ import ./diagram/diagram { Diagram }
 import ./document
 import ./examples/examples { Example }
 import ./opening
+import ./sharing
 
 pub view Toolbar() {
+  var shows_text = false
+
   <div class="toolbar">
-    <button
-      class="ghost icon"
-      aria-label="Undo"
-      data-tip="Undo"
-      disabled={not document.can_undo}
-      on.click={document.undo()}
-    >
+    <Tool label="Undo" disabled={not document.can_undo} on.click={document.undo()}>
       <Icon name={icons.undo_2}/>
-    </button>
-    <button
-      class="ghost icon"
-      aria-label="Redo"
-      data-tip="Redo"
-      disabled={not document.can_redo}
-      on.click={document.redo()}
-    >
+    </Tool>
+    <Tool label="Redo" disabled={not document.can_redo} on.click={document.redo()}>
       <Icon name={icons.redo_2}/>
-    </button>
+    </Tool>
     <NewMenu/>
+    <Tool label="Edit as text" on.click={@shows_text = true}><Icon name={icons.code}/></Tool>
+    <Tool label="Copy a link" on.click={sharing.copy_link()}><Icon name={icons.link}/></Tool>
   </div>
+  if @shows_text { <sharing.TextDialog on.close={@shows_text = false}/> }
+}
+
+view Tool(label: Str, children: view(), ...button) {
+  <button class="ghost icon" aria-label={label} data-tip={label} ...>children()</button>
 }
 
 view NewMenu() {

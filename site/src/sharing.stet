@@ -1,0 +1,84 @@
+// Getting a diagram in and out of the page, as a link or as text.
+import browser
+import router
+import extra/code_view
+import widgets/dialog
+import widgets/toasts
+import ./diagram/diagram { Diagram }
+import ./diagram/notation
+import ./diagram/tokens { Unreadable }
+import ./document
+import ./opening
+
+task open_linked_diagram {
+  restart on router.fragment()
+
+  text = router.fragment()
+  if not text.starts_with("dag") { return }
+
+  // Left in the address, the link would replace her later changes at the next reload.
+  router.replace("#")
+  match reading_of(text) {
+    :readable(linked) => opening.open(linked)
+    :unreadable(problem) => toasts.show(
+      "That link's diagram can't be opened. {problem.message}",
+      kind: :error,
+      duration: 0s,
+    )
+  }
+}
+
+pub action copy_link() {
+  skip if running
+
+  (page_address, _) = router.url.cut('#')
+  link = "{window.origin}{page_address}#{notation.write(document.drawn).percent_encode()}"
+  if await Clipboard.write(link) {
+    toasts.show("Copied a link that holds the whole diagram.", kind: :success)
+  } else {
+    toasts.show(
+      "This browser wouldn't copy the link. You can share the diagram's text instead.",
+      kind: :error,
+    )
+  }
+}
+
+type Reading = readable(Diagram) | unreadable(Unreadable)
+
+fn reading_of(text: Str) -> Reading {
+  :readable(notation.parse(text) catch problem { return :unreadable(problem) })
+}
+
+pub view TextDialog(on.close) {
+  var text = notation.write(document.drawn)
+  live reading = reading_of(@text)
+
+  fn apply() {
+    :readable(edited) = @reading else return
+    document.open(edited)
+    on.close()
+  }
+
+  <dialog.AlertDialog class="text" aria-label="The diagram as text" on.close={on.close()}>
+    <h2>"The diagram as text"</h2>
+    <p class="muted">
+      "This is DAGitty's notation. Write arrows such as " <code>`Age -> "Sleep length"`</code>
+      ". If any variable has no position, they're all arranged for you."
+    </p>
+    <code_view.CodeField aria-label="Diagram text" value={edit @text}/>
+    <p role="status" class.danger={@reading is :unreadable(_)}>
+      match @reading {
+        :readable(
+          edited
+        ) => "{edited.variables.size.with_noun("variable", "variables")} and {edited.graph.arrows.size.with_noun("arrow", "arrows")}"
+        :unreadable(problem) => "Line {problem.line}: {problem.message}"
+      }
+    </p>
+    <footer class="row">
+      <button class="end" on.click={on.close()}>"Cancel"</button>
+      <button class="primary" disabled={@reading is :unreadable(_)} on.click={apply()}>
+        "Apply"
+      </button>
+    </footer>
+  </dialog.AlertDialog>
+}

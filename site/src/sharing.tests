@@ -1,0 +1,46 @@
+import test_tabs { css }
+import ./helpers { choose, open_page, suggestions }
+
+with test_tabs
+
+test "a link carries the diagram, and doesn't undo later changes at a reload" {
+  tab = open_page()
+  choose(tab, "Tutoring and exams")
+  tab.click("Aptitude")
+  tab.click("Copy a link")
+  (_, some(fragment)) = (tab.copied() else "").cut('#') else panic("no link was copied")
+  choose(tab, "Blank diagram")
+  tab.close()
+
+  linked = open_page("/#{fragment}")
+  expect linked.count(css(".arrow")) == 7 and linked.is_checked("Aptitude")
+  linked.click("Aptitude")
+  linked.reload()
+  expect not linked.is_checked("Aptitude")
+}
+
+test "a link that was cut short leaves the diagram alone" {
+  tab = open_page("/#dag%20%7B%20a%20-%3E%20b")
+  expect tab.has_text(css(".toast"), "The text stops too soon.") and tab.count(css(".node")) == 11
+}
+
+test "text is only applied once it has no circle" {
+  tab = open_page()
+  tab.click("Edit as text")
+  expect tab.is_visible("11 variables and 16 arrows")
+  tab.type("Diagram text", "x -> y\ny -> x")
+  expect tab.has_text(css("dialog"), "Line 2: Nothing can cause itself")
+    and tab.is_disabled("Apply")
+  tab.type("Diagram text", "x [exposure] y [outcome] x <- c -> y")
+  tab.click("Apply")
+  expect suggestions(tab) == ["c"]
+}
+
+test "text that's canceled is forgotten" {
+  tab = open_page()
+  tab.click("Edit as text")
+  tab.type("Diagram text", "x")
+  tab.click("Cancel")
+  tab.click("Edit as text")
+  expect tab.is_visible("11 variables and 16 arrows")
+}

@@ -17,3 +17,9 @@ h1 { display: flex; align-items: center; gap: 0.5rem; margin: 0; font-size: 1.25
   height: 100%;
   background: radial-gradient(var(--dots) 1px, transparent 1.3px) 0 0 / 22px 22px var(--paper);
 }
+
+@media (max-width: 799px) {
+  header { gap: 0; padding: 0.25rem 0.25rem 0.25rem 0.75rem; }
+  h1 { font-size: 1rem; line-height: 1; white-space: normal; }
+  h1 :global(svg) { display: none; }
+}

@@ -83,3 +83,23 @@ test "a study that no set can save shows the path, and what to measure" {
   expect tab.texts(css(".advice .route")) == ["Coffee ← Smoking → Heart disease"]
   expect tab.is_visible("Measuring Smoking would solve it.")
 }
+
+test "the help explains the three shapes, and its keys don't reach the board" {
+  tab = open_page()
+  tab.click(node("Age"))
+  tab.click("How it works")
+  expect tab.texts(css("dialog h3")) == ["A shared cause", "A step on the way", "A shared effect"]
+  tab.press("delete")
+  tab.click("Close")
+  expect tab.count(node("Age")) == 1
+}
+
+test "the whole diagram fits on a phone" {
+  tab = open_page()
+  tab.resize(360, 740)
+  expect not tab.overflows_horizontally(css("html"))
+  expect tab.bounding_boxes(css(".node .body"))
+    .all(box => box.x >= 0.0 and box.x + box.width <= 360.0)
+}
+
+test "random use causes no panic" { open_page().run_random_steps(60) }

@@ -4,11 +4,13 @@ import widgets/menus
 import ./diagram/diagram { Diagram }
 import ./document
 import ./examples/examples { Example }
+import ./help { Help }
 import ./opening
 import ./sharing
 
 pub view Toolbar() {
   var shows_text = false
+  var shows_help = false
 
   <div class="toolbar">
     <Tool label="Undo" disabled={not document.can_undo} on.click={document.undo()}>
@@ -20,7 +22,11 @@ pub view Toolbar() {
     <NewMenu/>
     <Tool label="Edit as text" on.click={@shows_text = true}><Icon name={icons.code}/></Tool>
     <Tool label="Copy a link" on.click={sharing.copy_link()}><Icon name={icons.link}/></Tool>
+    <Tool label="How it works" on.click={@shows_help = true}>
+      <Icon name={icons.circle_question_mark}/>
+    </Tool>
   </div>
+  if @shows_help { <Help on.close={@shows_help = false}/> }
   if @shows_text { <sharing.TextDialog on.close={@shows_text = false}/> }
 }
 

@@ -1,0 +1,53 @@
+// A short lesson in the three shapes that every path is made of.
+import widgets/dialog
+import widgets/shortcuts
+import ./keys
+
+pub view Help(on.close) {
+  <dialog.Dialog class="help" aria-label="How it works" on.close={on.close()}>
+    <header class="row">
+      <h2>"How it works"</h2>
+      <button class="end" on.click={on.close()}>"Close"</button>
+    </header>
+    <p>
+      "An arrow says that one thing may affect another. Association travels along arrows both ways, "
+      "so any path between the cause and the outcome can make them go together. "
+      "What a variable does to a path depends on how the arrows meet there."
+    </p>
+    <div class="lessons">
+      <Lesson title="A shared cause" middle="Age" points_in={(false, false)}>
+        "It makes a false association. " <strong>"Adjusting blocks the path."</strong>
+      </Lesson>
+      <Lesson title="A step on the way" middle="Melatonin" points_in={(true, false)}>
+        "It carries the real effect. " <strong>"Adjusting hides that."</strong>
+      </Lesson>
+      <Lesson title="A shared effect" middle="Tiredness" points_in={(true, true)}>
+        "It blocks the path by itself. " <strong>"Adjusting opens it."</strong>
+      </Lesson>
+    </div>
+    <p>
+      "To adjust for a variable is to compare cases that are alike in it, by regression, by matching "
+      "or by whom you recruit. The advice is only as good as the diagram, and its strongest "
+      "assumptions are the arrows that you leave out."
+    </p>
+    <div class="wide-only"><shortcuts.Sheet commands={keys.commands}/></div>
+  </dialog.Dialog>
+}
+
+// `points_in` says whether the left and the right arrow point at the variable in the middle.
+view Lesson(title: Str, middle: Str, points_in: (Bool, Bool), children: view()) {
+  <figure>
+    <svg viewBox="0 0 180 84" aria-hidden="true">
+      <text x="90" y="18" font-weight="600">{middle}</text>
+      <text x="34" y="78">"Screens"</text>
+      <text x="146" y="78">"Sleep"</text>
+      <SmallArrow x={58} degrees={if points_in.0 { -45 } else { 135 }}/>
+      <SmallArrow x={122} degrees={if points_in.1 { -135 } else { 45 }}/>
+    </svg>
+    <figcaption><h3>{title}</h3>children()</figcaption>
+  </figure>
+}
+
+view SmallArrow(x: Int, degrees: Int) {
+  <path d="M-21,0 H21 M13,-5 L21,0 L13,5" transform="translate({x} 44) rotate({degrees})"/>
+}

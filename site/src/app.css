@@ -1,25 +1,28 @@
-.app { display: grid; grid-template: auto minmax(0, 1fr) / minmax(0, 1fr); height: 100dvh; }
-
 header {
   display: flex;
   align-items: center;
   justify-content: space-between;
-  gap: 0.5rem;
-  padding: 0.5rem 1.25rem;
   border-bottom: 1px solid var(--border);
 }
 
-h1 { display: flex; align-items: center; gap: 0.5rem; margin: 0; font-size: 1.25rem; color: var(--studied); white-space: nowrap; }
+h1 { display: flex; align-items: center; gap: 0.5rem; margin: 0; color: var(--studied); }
+.tagline { flex: 1; margin: 0; }
 
-.workspace {
-  display: grid;
-  grid-template: auto minmax(0, 1fr) auto / minmax(0, 1fr);
-  height: 100%;
-  background: radial-gradient(var(--dots) 1px, transparent 1.3px) 0 0 / 22px 22px var(--paper);
+@media (max-width: 1149px) {
+  .tagline { display: none; }
+}
+
+/* A wide window is filled, and its two panes scroll by themselves. */
+@media (min-width: 800px) {
+  .app { display: grid; grid-template: auto minmax(0, 1fr) / minmax(0, 1fr); height: max(100dvh, 32rem); }
+  .workspace { display: grid; grid-template: auto minmax(0, 1fr) auto / minmax(0, 1fr); height: 100%; }
+  header { gap: 1rem; padding: 0.5rem 1.25rem; }
+  h1 { font-size: 1.25rem; }
 }
 
 @media (max-width: 799px) {
-  header { gap: 0; padding: 0.25rem 0.25rem 0.25rem 0.75rem; }
-  h1 { font-size: 1rem; line-height: 1; white-space: normal; }
+  .workspace { display: contents; }
+  header { padding: 0.25rem 0.25rem 0.25rem 0.75rem; }
+  h1 { font-size: 1rem; line-height: 1; }
   h1 :global(svg) { display: none; }
 }

@@ -11,15 +11,11 @@ import ./panel/panel { Panel }
 import ./toolbar { Toolbar }
 
 const side_by_side = [
-  Pane { label: "Diagram", least: 400 },
-  Pane { label: "Findings", size: 450, least: 340 },
+  Pane { label: "Diagram", least: 440 },
+  Pane { label: "Findings", size: 450, least: 350 },
 ]
 
-const stacked = [
-  Pane { label: "Diagram", least: 200 },
-  Pane { label: "Findings", size: 290, least: 100 },
-]
-
+// The style sheets switch at the same width.
 const narrow_window = "(max-width: 799px)"
 
 var is_narrow = Window.matches_media(narrow_window)
@@ -35,18 +31,22 @@ view Page() {
   <div class="app" on.keydown={keys.press(event)}>
     <header>
       <h1><Icon name={icons.waypoints}/>"What to Adjust For"</h1>
+      <p class="tagline muted">
+        "Draw what you think causes what, and see what could mislead your study."
+      </p>
       <Toolbar/>
     </header>
     <main>
-      <Panes
-        key={@is_narrow}
-        panes={if @is_narrow { stacked } else { side_by_side }}
-        is_stacked={@is_narrow}
-      >
-        view pane(index) {
-          if index == 0 { <Workspace/> } else { <Panel/> }
-        }
-      </Panes>
+      if @is_narrow {
+        <Workspace/>
+        <Panel/>
+      } else {
+        <Panes panes={side_by_side}>
+          view pane(index) {
+            if index == 0 { <Workspace/> } else { <Panel/> }
+          }
+        </Panes>
+      }
     </main>
     <dialog.ConfirmDialog/>
     <toasts.ToastList/>

@@ -37,7 +37,9 @@ p { margin: 0; }
 .adjusted { border: 2px solid var(--adjusted); border-radius: 1px; background: var(--adjusted-fill); }
 
 @media (max-width: 799px) {
-  .inspector { padding-inline: 0.75rem; gap: 0.3rem; }
+  .inspector { height: auto; min-height: 6.75rem; padding-inline: 0.75rem; gap: 0.3rem; }
+  .roles button { padding-inline: 0.5rem; }
+  .roles :is(button, label) { font-size: 0.875rem; }
   .roles { --gap: 0.6rem; }
   .hint, .legend { font-size: 0.8rem; }
 }

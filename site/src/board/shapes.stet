@@ -13,7 +13,7 @@ pub data Tile { center: Point, width: F64 = 0.0, height: F64 = 0.0, lines: List<
 
 pub fn Tile.of(variable: Variable) -> Tile {
   lines = wrap(variable.name)
-  var widest = 44.0
+  var widest = if variable.role.is_studied() { 60.0 } else { 44.0 }
   for line in lines { widest = max(widest, text_width(line)) }
   Tile {
     center: variable.at,

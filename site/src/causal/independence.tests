@@ -2,11 +2,15 @@ import random
 import ./helpers { dag_of, ids, random_dag }
 import ./model
 
+fn testable(graph: Dag, measured: [Id]) -> List<Independence> {
+  pairs(measured).filter_map(ends => between(graph, measured, ends))
+}
+
 fn listed(arrows: Str, measured: Str) -> List<List<Id>> {
   testable(dag_of(arrows), ids(measured)).map(found => found.ids())
 }
 
-expect listed("ab bc dc", "abcd") == [ids("ad"), ids("bd"), ids("acb")]
+expect listed("ab bc dc", "abcd") == [ids("acb"), ids("ad"), ids("bd")]
 expect listed("ab bc", "ac") == []
 
 test "every pair that the model can separate is listed once" (seed: u32) {

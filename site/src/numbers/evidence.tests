@@ -27,7 +27,8 @@ test "data that's made up from a diagram shows each of its independences" {
   for example in Example.all {
     drawn = example.diagram()
     rows = world.sample(drawn, 1000, 1)
-    for predicted in independence.testable(drawn.graph, drawn.measured()) {
+    for ends in independence.pairs(drawn.measured()) {
+      predicted = independence.between(drawn.graph, drawn.measured(), ends) else continue
       expect weigh(rows, drawn.names(predicted.ids())) is some(found)
         and found.correlation.abs() < 0.12
     }

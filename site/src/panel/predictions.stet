@@ -2,11 +2,11 @@
 import fields
 import extra/data_table
 import ../board/spotlight { Spot }
-import ../causal/independence
-import ../document
+import ../causal/dag { Id }
 import ../findings
 import ../numbers/evidence { Evidence }
 import ../wording { listed, signed }
+import ./checks
 import ./data_source { DataSource }
 
 // With fewer rows than this, a search box and page buttons would only be clutter.
@@ -16,49 +16,52 @@ const many_rows = 10
 data Row { index: Size, pair: Text, condition: Text, doubt: F64? }
 Row is fields.Fields
 
-live predicted = independence.testable(findings.graph, findings.measured)
-live names = @predicted.map(found => document.drawn.names(found.ids()))
-live results = @names.map(weigh)
-live test_count = @results.count(found => found is not none)
-
-fn weigh(variables: [Text]) -> Evidence? { evidence.weigh(try data_source.measurements, variables) }
-
 fn row_at(index: Size) -> Row {
-  given = listed(@names[index][2..])
+  check = checks.all[index]
+  given = listed(check.names[2..])
   Row {
     index,
-    pair: listed(@names[index][..2]),
+    pair: listed(check.names[..2]),
     condition: if given.is_empty() { "with no adjustment" } else { "after adjusting for {given}" },
-    doubt: @results[index].map(found => -found.p_value),
+    doubt: check.result.map(found => -found.p_value),
   }
 }
 
 pub view Predictions() {
+  task keep_up {
+    restart on findings.graph, findings.measured, checks.measured_names, data_source.measurements
+
+    await checks.work_out()
+  }
+
   <section class="topic">
-    if @predicted.is_empty() {
+    if checks.percent_done is some(percent) {
+      <h3>"Working through each pair of variables"</h3>
+      <progress aria-label="Progress" value={percent} max="100"></progress>
+    } else if checks.all.is_empty() {
       <h3>"Nothing to test"</h3>
       <p class="muted">"This diagram doesn't say that any two measured variables are unrelated."</p>
     } else {
-      <h3>"{@predicted.size.with_noun("independence", "independences")} to test"</h3>
+      <h3>"{checks.all.size.with_noun("independence", "independences")} to test"</h3>
       <p class="muted">
         "If one of these pairs is clearly related in your data, "
         "the diagram lacks something, or an arrow points the wrong way."
       </p>
       <DataSource/>
       if data_source.measurements is not none { <Summary/> }
-      <Results key={@test_count > 0}/>
+      <Results key={checks.test_count > 0}/>
     }
   </section>
 }
 
 view Summary() {
-  failed = @results.count(found => found?.contradicts(@test_count) else false)
+  failed = checks.all.count(check => check.result?.contradicts(checks.test_count) else false)
 
   <p class="summary" role="status" class.contradicted={failed > 0}>
-    if @test_count == 0 {
+    if checks.test_count == 0 {
       "This data can't test any of them."
     } else {
-      "This data contradicts {if failed == 0 { "none" } else { "{failed}" }} of the {@test_count} that it can test."
+      "This data contradicts {if failed == 0 { "none" } else { "{failed}" }} of the {checks.test_count} that it can test."
     }
   </p>
   <small class="muted">
@@ -77,13 +80,13 @@ fn columns_for(has_results: Bool) -> List<data_table.Column> {
 }
 
 view Results() {
-  live rows = List.filled_by(@predicted.size, i => row_at(i))
-  live columns = columns_for(@test_count > 0)
+  live rows = List.filled_by(checks.all.size, i => row_at(i))
+  live columns = columns_for(checks.test_count > 0)
   live table = data_table.table(
     @rows,
     row => "{row.index}",
     @columns,
-    default_sort: if @test_count > 0 { "-doubt" } else { "" },
+    default_sort: if checks.test_count > 0 { "-doubt" } else { "" },
   )
 
   if @rows.size >= many_rows or not @table.shown_query.search.is_empty() {
@@ -91,23 +94,28 @@ view Results() {
   }
   <data_table.Table table={@table} label="Independences" cards={false}>
     view cell(row, field) {
-      if field == "pair" { <Statement row={row}/> } else { <Outcome index={row.index}/> }
+      check = checks.all[row.index]
+      if field == "pair" {
+        <Statement row={row} ids={check.ids}/>
+      } else {
+        <Outcome result={check.result}/>
+      }
     }
   </data_table.Table>
   if @rows.size >= many_rows { <data_table.Footer table={@table}/> }
 }
 
-view Statement(row: Row) {
-  <spotlight.Pointer class="prediction" spot={Spot { ids: @predicted[row.index].ids() }}>
+view Statement(row: Row, ids: [Id]) {
+  <spotlight.Pointer class="prediction" spot={Spot { ids: ids }}>
     <span class="pair">{row.pair}</span>
     " "
     <small class="muted">{row.condition}</small>
   </spotlight.Pointer>
 }
 
-view Outcome(index: Size) {
-  if @results[index] is some(found) {
-    is_contradicted = found.contradicts(@test_count)
+view Outcome(result: Evidence?) {
+  if result is some(found) {
+    is_contradicted = found.contradicts(checks.test_count)
     <span class="outcome" class.contradicted={is_contradicted}>
       if is_contradicted { "Related " } else { "Fits " }
       <small class="muted">"r = {signed(found.correlation)}"</small>

@@ -1,0 +1,40 @@
+import test_tabs { becomes_true, css }
+import ./helpers { node, open_page, suggestions, verdict }
+
+with test_tabs
+
+// Forty variables and 108 arrows, with far more paths than can be listed.
+fn tangle() -> Text {
+  var text = "v30 [exposure] v39 [outcome]\n"
+  for gap in [1, 4, 7] {
+    for i in 0..40 - gap { text.add("v{i} -> v{i + gap}\n") }
+  }
+
+  text
+}
+
+test "the largest diagram gets advice, and the page says what it has left out" {
+  set_time_limit(120s)
+  tab = open_page()
+  tab.store(:unsent, "diagram", tangle())
+  expect verdict(tab).starts_with("At least ") and suggestions(tab)[0] == "v23 + v26 + v29"
+  tab.click("Adjust for v23, v26 and v29")
+  expect verdict(tab) == "No misleading path is open"
+  tab.click("Paths")
+  expect tab.is_visible("There are too many paths to list them all, so these are the shorter ones.")
+
+  // Of the 780 pairs, each that has no arrow has an independence.
+  tab.click("Test the diagram")
+  expect becomes_true(30s, () => tab.is_visible("672 independences to test"))
+}
+
+test "a variable can be deleted while the independences are being worked out" {
+  set_time_limit(120s)
+  tab = open_page()
+  tab.store(:unsent, "diagram", List.filled_by(40, i => "v{i}").join(" "))
+  tab.click("Test the diagram")
+  expect tab.is_visible("Working through each pair of variables")
+  tab.press_in(node("v39"), "enter")
+  tab.click("Delete")
+  expect becomes_true(30s, () => tab.is_visible("741 independences to test"))
+}

@@ -1,0 +1,45 @@
+// Works out the diagram's independences, and weighs each against the data. That can take seconds
+// for a large diagram or file, so it's done in slices, and the page goes on working meanwhile.
+import ../causal/dag { Id }
+import ../causal/independence { Independence }
+import ../document
+import ../findings
+import ../numbers/evidence { Evidence }
+import ./data_source
+
+const time_per_slice = 40ms
+const pairs_per_slice = 200
+
+// `ids` and `names` have the pair, and then what's adjusted for.
+pub data Check { ids: List<Id>, names: List<Text>, result: Evidence? }
+
+// The simplest come first. They're out of date for as long as `percent_done` has a value.
+pub var all = List<Check>()
+pub var percent_done: Int? = none
+
+pub live test_count = @all.count(check => check.result is not none)
+pub live measured_names = document.drawn.names(findings.measured)
+
+pub fn work_out() {
+  pairs = independence.pairs(findings.measured)
+  var found = List<Check>(), slice_start = Clock.monotonic()
+  for i, ends in pairs {
+    if (i + 1) % pairs_per_slice == 0 or Clock.monotonic() - slice_start > time_per_slice {
+      @percent_done = 100 * i / pairs.size
+      await sleep(1ms)
+      slice_start = Clock.monotonic()
+    }
+
+    if independence.between(findings.graph, findings.measured, ends) is some(predicted) {
+      found.push(check_of(predicted))
+    }
+  }
+
+  (@all, @percent_done) = (found.sorted_by(check => check.ids.size), none)
+}
+
+fn check_of(predicted: Independence) -> Check {
+  names = document.drawn.names(predicted.ids())
+  result = if data_source.measurements is some(rows) { evidence.weigh(rows, names) } else { none }
+  Check { ids: predicted.ids(), names, result }
+}

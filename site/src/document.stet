@@ -85,12 +85,21 @@ pub fn cancel_gesture() {
 
 pub fn undo() {
   end_gesture()
-  if @history.undo(edit @drawn) { save() }
+  before = copy @drawn
+  if @history.undo(edit @drawn) { arrive_from(before) }
 }
 
 pub fn redo() {
   end_gesture()
-  if @history.redo(edit @drawn) { save() }
+  before = copy @drawn
+  if @history.redo(edit @drawn) { arrive_from(before) }
+}
+
+// An edit moves or adds one variable at most, so a step that does more brings another diagram.
+fn arrive_from(before: Diagram) {
+  moved = @drawn.variables.count((id, variable) => before.variables.get(id)?.at != variable.at)
+  if moved > 1 { @edition += 1 }
+  save()
 }
 
 pub fn open(other: Diagram) {

@@ -49,3 +49,11 @@ test "a saved diagram with a circle in it isn't opened" {
   tab.reload()
   expect tab.count(css(".node")) == 11
 }
+
+test "undoing a replacement brings the old diagram back into view" {
+  tab = open_page()
+  before = tab.bounding_boxes(css(".node .body"))
+  choose(tab, "Blank diagram")
+  tab.click("Undo")
+  expect tab.bounding_boxes(css(".node .body")) == before
+}

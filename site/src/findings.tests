@@ -38,3 +38,13 @@ test "a variable can be deleted while the independences are being worked out" {
   tab.click("Delete")
   expect becomes_true(30s, () => tab.is_visible("741 independences to test"))
 }
+
+// Each of the four back doors can be blocked at either of two places.
+test "a long list of sets is shown in full when she asks" {
+  tab = open_page()
+  doors = List.filled_by(4, i => "x <- a{i} -> b{i} -> y").join("\n")
+  tab.store(:unsent, "diagram", "x [exposure] y [outcome] {doors}")
+  expect suggestions(tab).size == 8
+  tab.click("Show all 16 sets")
+  expect Set.of(suggestions(tab)).size == 16
+}

@@ -99,3 +99,11 @@ test "undoing a variable that an arrow is about to leave drops the arrow too" {
   tab.click(node("Age"))
   expect tab.value("Name") == "Age" and tab.count(css(".arrow")) == 16
 }
+
+test "Arrange puts a cause above its effect, and the arrow's head is at the effect" {
+  tab = open_page()
+  tab.click("Arrange")
+  (cause, effect) = (tab.bounding_box(node("Melatonin")), tab.bounding_box(node("Sleep length")))
+  head = tab.bounding_box(css("[aria-label='Melatonin → Sleep length'] .head"))
+  expect cause.y + cause.height + 20.0 < head.y and effect.y - head.y < 20.0
+}

@@ -22,8 +22,9 @@ var taps = Taps.new()
 // From the pointer to the middle of the variable that it holds.
 var offset = Point {}
 
-task let_go_of_a_replaced_diagram {
-  restart on document.edition
+// Another tab, or another finger, can take away the variable that's being held.
+task let_go {
+  restart on document.edition, document.drawn.variables.size
 
   abandon()
 }

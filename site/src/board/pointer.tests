@@ -109,3 +109,12 @@ test "the keys alone can move a variable and draw an arrow" {
   tab.press_in(node("Stress"), "enter")
   expect tab.count(arrow("Age → Stress")) == 1
 }
+
+test "a drag ends if another tab replaces the diagram" {
+  tab = open_page()
+  drag_to_corner(tab, "Age")
+  tab.store(:unsent, "diagram", "Rain -> Mud")
+  tab.point_at(board(), 60.0, 60.0)
+  tab.pointer_up()
+  expect tab.texts(css(".node")) == ["Rain", "Mud"] and tab.is_disabled("Undo")
+}

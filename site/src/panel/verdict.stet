@@ -64,7 +64,7 @@ view OpenPaths() {
     "{open.size.with_noun("misleading path is", "misleading paths are")} open"
   </h2>
   if opened == 0 {
-    <p>"The cause and the outcome would go together even if one did nothing to the other."</p>
+    <p>"The cause and the outcome could go together even if the cause had no effect at all."</p>
   } else if open.size == 1 {
     <p>"You opened it by adjusting for a shared effect, or for something that follows from one."</p>
   } else {

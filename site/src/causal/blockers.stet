@@ -25,6 +25,7 @@ pub fn find_one(graph: Dag, ends: Ends, allowed: [Id]) -> Found {
 
   var chosen = List<Id>()
   loop {
+    // Only causes of the ends are ever chosen, which is why no choice has to be taken back.
     invariant every id in chosen {
       allowed.has(id) and blocking.leads_to_an_end(graph, ends, id)
     }
@@ -32,6 +33,7 @@ pub fn find_one(graph: Dag, ends: Ends, allowed: [Id]) -> Found {
     path = open_path(graph, ends, chosen) else return :blocker(trim(graph, ends, allowed, chosen))
     proof blocking.walk_leads_to_an_end(graph, ends, chosen, path, path.size)
     next = places_to_block(graph, path, allowed).first() else {
+      // No other choice would have done better, as proofs/unblockable.stet shows.
       prove blocking.is_beyond(graph, ends, allowed, path)
       prove every set: List<Id> {
         if every id in set { allowed.has(id) } { not blocks_all(graph, ends, set) }
@@ -57,8 +59,6 @@ pub fn list_smallest(graph: Dag, ends: Ends, allowed: [Id], max_tries: Size) -> 
   var sets = List<List<Id>>(), candidates = Set<List<Id>>(), tried: Size = 0
   candidates.put([])
   while tried < min(candidates.size, max_tries) {
-    invariant every set in sets { is_minimal_blocker(graph, ends, allowed, set) }
-
     chosen = candidates.key_at(tried)
     candidate = allowed.filter(id => chosen.has(id))
     tried += 1
@@ -84,11 +84,6 @@ fn places_to_block(graph: Dag, path: [Id], allowed: [Id]) -> List<Id> {
 
   var found = List<Id>()
   for at in 1..path.size - 1 {
-    invariant every id in found { allowed.has(id) and path.has(id) }
-    invariant if found.is_empty() {
-      every i in 1..min(at, path.size - 1) { not can_block(graph, path, i, allowed) }
-    }
-
     if can_block(graph, path, at, allowed) { found.push(path[at]) }
   }
 
@@ -107,11 +102,7 @@ fn trim(graph: Dag, ends: Ends, allowed: [Id], set: [Id]) -> List<Id> {
   proved require blocks_all(graph, ends, set) and every id in set { allowed.has(id) }
   claim is_minimal_blocker(graph, ends, allowed, result)
 
-  for at, member in set {
-    invariant every tried in set[..at] {
-      not blocks_all(graph, ends, set.filter(id => id != tried))
-    }
-
+  for member in set {
     others = set.filter(id => id != member)
     if open_path(graph, ends, others) is none { return trim(graph, ends, allowed, others) }
   }

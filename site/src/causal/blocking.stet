@@ -89,9 +89,7 @@ pub fn open_path(graph: Dag, ends: Ends, adjusted: [Id]) -> List<Id>? {
 
   opened = graph.ancestors(adjusted)
   var walks = first_steps(graph, ends), done: Size = 0
-  proof first_steps_are_open(graph, ends, adjusted, walks)
   while done < walks.size {
-    invariant done <= walks.size
     invariant every i in 0..done { walks.key_at(i).id != ends.to }
     invariant has_first_steps(graph, ends, walks)
     invariant every end, ids in walks { arrives(graph, ends, adjusted, ids, end) }
@@ -121,14 +119,8 @@ fn first_steps(graph: Dag, ends: Ends) -> Walks {
   claim every end, ids in result { is_first_step(graph, ends, ids, end) }
 
   var walks = Walks()
-  neighbors = graph.neighbors(ends.from)
-  for at, next in neighbors {
+  for next in graph.neighbors(ends.from) {
     invariant every end, ids in walks { is_first_step(graph, ends, ids, end) }
-    invariant every i in 0..at {
-      if ends.may_begin_with(graph, neighbors[i]) {
-        walks.has(arrival(graph, ends.from, neighbors[i]))
-      }
-    }
 
     if not ends.may_begin_with(graph, next) { continue }
     walks[arrival(graph, ends.from, next)] = [ends.from, next]

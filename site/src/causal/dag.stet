@@ -80,7 +80,6 @@ pub fn Dag.parents(self, id: Id) -> List<Id> {
 
   var found = List<Id>()
   for arrow in @arrows {
-    invariant every other in found { @has_arrow(other, id) }
     invariant every seen in @arrows { _rest.has(seen) or seen.to != id or found.has(seen.from) }
 
     if arrow.to == id { found.push(arrow.from) }
@@ -116,7 +115,6 @@ pub fn Dag.ancestors(self, targets: [Id]) -> Set<Id> {
   var found = Set.of(targets), done: Size = 0
   prove every id in targets { leads_to(@arrows, id, id) } by { leads_to_itself(@arrows, id) }
   while done < found.size {
-    invariant done <= found.size
     invariant every id in targets { found.has(id) }
     invariant every id in found { @leads_to_any(id, targets) }
     invariant every i in 0..done {

@@ -55,7 +55,6 @@ fn gate_at(graph: Dag, adjusted: [Id], before: Id, middle: Id, after: Id) -> Gat
     return if adjusted.has(middle) { :adjusted } else { :passes }
   }
 
-  proof dag.leads_to_itself(graph.arrows, middle)
   if adjusted.has(middle) { return :opened(middle) }
   opener = adjusted.first_where(id => graph.ancestors([id]).has(middle)) else return :shared_effect
   :opened(opener)

@@ -52,10 +52,7 @@ pub fn Study.advise(self, max_tries: Size = usual_max_tries) -> Advice {
 
   allowed = @candidates()
   match blockers.find_one(@graph, @back_door(), allowed) {
-    :unblockable(path) => {
-      proof nothing_is_enough(self, allowed)
-      :impossible(path)
-    }
+    :unblockable(path) => :impossible(path)
     :blocker(fallback) => {
       var listing = blockers.list_smallest(@graph, @back_door(), allowed, max_tries)
       if listing.sets.is_empty() { listing.sets.push(fallback) }

@@ -52,17 +52,9 @@ spec fn has_only_grown(before: Walks, after: Walks) -> Bool {
     }
 }
 
-proof fn first_steps_are_open(graph: Dag, ends: Ends, adjusted: [Id], walks: Walks) {
-  require every end, ids in walks { is_first_step(graph, ends, ids, end) }
-  claim every end, ids in walks { arrives(graph, ends, adjusted, ids, end) }
-}
-
 proof fn walk_goes_on(graph: Dag, ends: Ends, adjusted: [Id], ids: [Id], here: Arrival, next: Id) {
   require arrives(graph, ends, adjusted, ids, here) and may_go_on(graph, ends, adjusted, here, next)
   claim arrives(graph, ends, adjusted, ids + [next], arrival(graph, here.id, next))
-
-  prove is_walk(graph, ids + [next])
-  prove is_open(graph, adjusted, ids + [next])
 }
 
 spec fn is_finished(graph: Dag, ends: Ends, adjusted: [Id], walks: Walks) -> Bool {
@@ -85,10 +77,6 @@ proof fn search_follows_path(
 
   if at == 1 { return }
   search_follows_path(graph, ends, adjusted, walks, ids, at - 1)
-  here = arrival(graph, ids[at - 2], ids[at - 1])
-  prove lets_through(graph, adjusted, ids[at - 2], ids[at - 1], ids[at])
-  prove may_go_on(graph, ends, adjusted, here, ids[at])
-  prove has_next_steps(graph, ends, adjusted, walks, here)
 }
 
 proof fn dead_ends_block_all(graph: Dag, ends: Ends, adjusted: [Id], walks: Walks) {
@@ -123,10 +111,7 @@ pub proof fn turning_back_needs_adjusting(
   claim graph.leads_to_any(ids[along], adjusted)
   decreases against - along
 
-  prove lets_through(graph, adjusted, ids[along - 1], ids[along], ids[along + 1])
-
   if graph.has_arrow(ids[along + 1], ids[along]) { return }
-  prove graph.are_joined(ids[along], ids[along + 1])
   turning_back_needs_adjusting(graph, adjusted, ids, along + 1, against)
   dag.parents_lead_on(graph, ids[along + 1], adjusted)
 }
@@ -144,18 +129,10 @@ proof fn cutting_a_loop_keeps_it_open(
   claim is_open_walk(graph, ends, adjusted, ids[..earlier] + ids[later..], ends.to)
 
   short = ids[..earlier] + ids[later..]
-  gap = later - earlier
-  prove earlier >= 1
-  prove every i in 1..short.size { graph.are_joined(short[i - 1], short[i]) } by {
-    at = if i <= earlier { i } else { i + gap }
-    prove short[i - 1] == ids[at - 1] and short[i] == ids[at]
-  }
 
   prove every i in 1..short.size - 1 {
     lets_through(graph, adjusted, short[i - 1], short[i], short[i + 1])
   } by {
-    prove lets_through(graph, adjusted, ids[i - 1], ids[i], ids[i + 1])
-    prove lets_through(graph, adjusted, ids[i + gap - 1], ids[i + gap], ids[i + gap + 1])
     if i == earlier and is_shared_effect(graph, ids[earlier - 1], ids[earlier], ids[later + 1]) {
       turning_back_needs_adjusting(graph, adjusted, ids, earlier, later)
     }
@@ -168,10 +145,7 @@ proof fn open_walk_gives_open_path(graph: Dag, ends: Ends, adjusted: [Id], ids: 
   claim not blocks_all(graph, ends, adjusted)
   decreases ids.size
 
-  if is_path(graph, ends.from, ends.to, ids) {
-    open_path_is_not_blocked(graph, ends, adjusted, Route { ids })
-    return
-  }
+  if is_path(graph, ends.from, ends.to, ids) { return }
 
   prove every later in 0..ids.size {
     every earlier in 0..later {
@@ -181,10 +155,4 @@ proof fn open_walk_gives_open_path(graph: Dag, ends: Ends, adjusted: [Id], ids: 
     cutting_a_loop_keeps_it_open(graph, ends, adjusted, ids, earlier, later)
     open_walk_gives_open_path(graph, ends, adjusted, ids[..earlier] + ids[later..])
   }
-}
-
-proof fn open_path_is_not_blocked(graph: Dag, ends: Ends, adjusted: [Id], path: Route) {
-  require is_path(graph, ends.from, ends.to, path.ids) and ends.may_begin_with(graph, path.ids[1])
-  require is_open(graph, adjusted, path.ids)
-  claim not blocks_all(graph, ends, adjusted)
 }

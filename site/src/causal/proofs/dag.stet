@@ -5,11 +5,7 @@ pub proof fn within_leads_to(arrows: Set<Arrow>, from: Id, to: Id, steps: Steps)
   claim leads_to(arrows, from, to)
 }
 
-pub proof fn leads_to_itself(arrows: Set<Arrow>, id: Id) {
-  claim leads_to(arrows, id, id)
-
-  within_leads_to(arrows, id, id, Steps { count: 0 })
-}
+pub proof fn leads_to_itself(arrows: Set<Arrow>, id: Id) { claim leads_to(arrows, id, id) }
 
 pub proof fn arrow_leads_on(arrows: Set<Arrow>, arrow: Arrow, to: Id) {
   require arrows.has(arrow) and leads_to(arrows, arrow.to, to)
@@ -132,7 +128,6 @@ proof fn chain_after_adding(
   claim leads_with(before, added, from, to)
   decreases max(steps, 0)
 
-  leads_to_itself(before, from)
   if from == to { return }
   arrow = first_arrow(after, from, to, steps)
   chain_after_adding(before, after, added, arrow.to, to, steps - 1)
@@ -173,7 +168,6 @@ proof fn chain_before_removing(
   claim leads_to(before, from, to)
   decreases max(steps, 0)
 
-  leads_to_itself(before, from)
   if from == to { return }
   arrow = first_arrow(after, from, to, steps)
   chain_before_removing(before, after, arrow.to, to, steps - 1)

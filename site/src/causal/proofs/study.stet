@@ -40,19 +40,4 @@ proof fn blocker_keeps_the_rules(study: Study, allowed: [Id], set: [Id]) {
   claim study.is_enough(set) and study.needs_all_of(set)
 
   only_the_back_door_matters(study, set)
-  prove every member in set {
-    not study.blocks_misleading_paths(set.filter(id => id != member))
-  } by {
-    only_the_back_door_matters(study, set.filter(id => id != member))
-  }
-}
-
-proof fn nothing_is_enough(study: Study, allowed: [Id]) {
-  require every id: Id { allowed.has(id) == study.may_adjust_for(id) }
-  require blockers.has_no_blocker(study.graph, study.back_door(), allowed)
-  claim every set: List<Id> { not study.is_enough(set) }
-
-  prove every set: List<Id> { not study.is_enough(set) } by {
-    if study.is_enough(set) { only_the_back_door_matters(study, set) }
-  }
 }

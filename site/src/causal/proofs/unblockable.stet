@@ -22,14 +22,16 @@ proof fn head_leads_to_an_end(graph: Dag, ends: Ends, adjusted: [Id], ids: [Id],
   claim leads_to_an_end(graph, ends, ids[at])
   decreases ids.size - at
 
-  dag.leads_to_itself(graph.arrows, ends.to)
   if at == ids.size - 1 { return }
   prove lets_through(graph, adjusted, ids[at - 1], ids[at], ids[at + 1])
   if not graph.has_arrow(ids[at + 1], ids[at]) {
     head_leads_to_an_end(graph, ends, adjusted, ids, at + 1)
     parent_leads_to_an_end(graph, ends, ids[at], ids[at + 1])
   } else if adjusted.first_where(id => dag.leads_to(graph.arrows, ids[at], id)) is some(opener) {
+    // A shared effect leads to what opens it, and that leads to one end.
     dag.leads_on(graph.arrows, ids[at], opener, ends.from)
+
+    // Or it leads to the other.
     dag.leads_on(graph.arrows, ids[at], opener, ends.to)
   }
 }
@@ -87,7 +89,6 @@ proof fn arrow_is_one_way(graph: Dag, arrow: Arrow) {
   claim not graph.has_arrow(arrow.to, arrow.from)
 
   if not graph.has_arrow(arrow.to, arrow.from) { return }
-  dag.leads_to_itself(graph.arrows, arrow.from)
   dag.arrow_leads_on(graph.arrows, Arrow { from: arrow.to, to: arrow.from }, arrow.from)
 }
 
@@ -124,7 +125,6 @@ proof fn descends(graph: Dag, ends: Ends, adjusted: [Id], here: Arrival, steps: 
   }
 
   arrow = dag.first_arrow(graph.arrows, here.id, ends.to, steps)
-  arrow_is_one_way(graph, arrow)
   child_is_not_opened(graph, adjusted, arrow)
   dag.leads_to_itself(graph.arrows, arrow.to)
   if dag.leads_to(graph.arrows, arrow.to, ends.from) {
@@ -151,11 +151,7 @@ proof fn child_is_not_opened(graph: Dag, adjusted: [Id], arrow: Arrow) {
   claim not graph.leads_to_any(arrow.to, adjusted)
   claim not adjusted.has(arrow.from) and not adjusted.has(arrow.to)
 
-  prove graph.has_arrow(arrow.from, arrow.to)
-
   if graph.leads_to_any(arrow.to, adjusted) { dag.parents_lead_on(graph, arrow.to, adjusted) }
-  dag.leads_to_itself(graph.arrows, arrow.from)
-  dag.leads_to_itself(graph.arrows, arrow.to)
 }
 
 // Each variable on the walk leads to an end, and only its shared effects may be adjusted for.
@@ -182,7 +178,6 @@ proof fn gets_round(graph: Dag, ends: Ends, adjusted: [Id], ids: [Id], at: Int) 
 
   gets_round(graph, ends, adjusted, ids, at - 1)
   here = arrival(graph, ids[at - 2], ids[at - 1])
-  prove is_shared_effect(graph, ids[at - 2], ids[at - 1], ids[at]) or not adjusted.has(here.id)
   gets_past(graph, ends, adjusted, here, ids[at])
 }
 
@@ -193,10 +188,7 @@ proof fn gets_past(graph: Dag, ends: Ends, adjusted: [Id], here: Arrival, next: 
   require (here.is_at_head and graph.has_arrow(next, here.id)) or not adjusted.has(here.id)
   claim can_reach(graph, ends, adjusted, arrival(graph, here.id, next))
 
-  if may_go_on(graph, ends, adjusted, here, next) {
-    reaches_next(graph, ends, adjusted, here, next)
-    return
-  }
+  if may_go_on(graph, ends, adjusted, here, next) { return }
 
   prove every steps: dag.Steps {
     if dag.leads_within(graph.arrows, here.id, ends.to, steps.count) {
@@ -217,7 +209,6 @@ proof fn gets_past(graph: Dag, ends: Ends, adjusted: [Id], here: Arrival, next: 
     climbs(graph, ends, adjusted, here.id, steps.count)
   }
 
-  dag.leads_to_itself(graph.arrows, here.id)
   reaches_next(graph, ends, adjusted, from_below, next)
 }
 

@@ -84,6 +84,13 @@ test "a study that no set can save shows the path, and what to measure" {
   expect tab.is_visible("Measuring Smoking would solve it.")
 }
 
+test "an arrow from the outcome into the cause can't be adjusted away" {
+  tab = open_page()
+  tab.store(:unsent, "diagram", "x [exposure] y [outcome] y -> x")
+  expect tab.has_text(css(".advice"), "The outcome has an arrow straight into the cause")
+  expect tab.texts(css(".advice .route")) == ["x ← y"] and tab.count(css(".remedy")) == 0
+}
+
 test "the help explains the three shapes, and its keys don't reach the board" {
   tab = open_page()
   tab.click(node("Age"))

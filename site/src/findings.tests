@@ -3,6 +3,8 @@ import ./helpers { node, open_page, suggestions, verdict }
 
 with test_tabs
 
+const cut_short = "There were too many sets to try them all, so others may work too."
+
 // Forty variables and 108 arrows, with far more paths than can be listed.
 fn tangle() -> Text {
   var text = "v30 [exposure] v39 [outcome]\n"
@@ -18,6 +20,7 @@ test "the largest diagram gets advice, and the page says what it has left out" {
   tab = open_page()
   tab.store(:unsent, "diagram", tangle())
   expect verdict(tab).starts_with("At least ") and suggestions(tab)[0] == "v23 + v26 + v29"
+  expect tab.is_visible(cut_short)
   tab.click("Adjust for v23, v26 and v29")
   expect verdict(tab) == "No misleading path is open"
   tab.click("Paths")
@@ -46,5 +49,5 @@ test "a long list of sets is shown in full when she asks" {
   tab.store(:unsent, "diagram", "x [exposure] y [outcome] {doors}")
   expect suggestions(tab).size == 8
   tab.click("Show all 16 sets")
-  expect Set.of(suggestions(tab)).size == 16
+  expect Set.of(suggestions(tab)).size == 16 and not tab.is_visible(cut_short)
 }

@@ -53,8 +53,10 @@ test "an arrow can be reversed unless that makes a circle, and deleted" {
 
 test "an unmeasured variable is neither suggested nor adjusted for" {
   tab = open_page()
-  tab.click("Adjust for Age and Workload")
+  tab.click("Age")
   tab.click(node("Workload"))
+  tab.click("Adjusted")
+  expect verdict(tab) == "No misleading path is open"
   tab.click("Measured")
   expect suggestions(tab) == ["Age + Stress + Caffeine"] and tab.is_disabled("Adjusted")
   expect verdict(tab) == "2 misleading paths are open"

@@ -118,3 +118,17 @@ test "a drag ends if another tab replaces the diagram" {
   tab.pointer_up()
   expect tab.texts(css(".node")) == ["Rain", "Mud"] and tab.is_disabled("Undo")
 }
+
+test "the board pans and zooms, and Show all puts it back" {
+  tab = open_page()
+  before = tab.bounding_box(node("Age"))
+  tab.point_at(board(), 20.0, 150.0)
+  tab.pointer_down()
+  tab.point_at(board(), 120.0, 150.0)
+  tab.pointer_up()
+  expect (tab.bounding_box(node("Age")).x - before.x).round() == 100.0
+  tab.click("Zoom in")
+  expect tab.bounding_box(node("Age")).width > 1.3 * before.width
+  tab.click("Show all")
+  expect tab.bounding_box(node("Age")) == before
+}

@@ -25,4 +25,8 @@ test "in the birth-weight paradox, a harm is drawn to the right and its estimate
   track = tab.bounding_boxes(css(".track"))[0]
   bars = tab.bounding_boxes(css(".estimate .bar"))
   expect bars.map(bar => bar.x < track.x + track.width / 2.0 - 5.0) == [false, false, true]
+
+  // The dashed line marks the end of the real effect's bar.
+  expect tab.bounding_boxes(css(".truth"))
+    .all(line => (line.x - bars[0].x - bars[0].width).abs() < 2.0)
 }

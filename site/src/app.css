@@ -14,8 +14,18 @@ h1 { display: flex; align-items: center; gap: 0.5rem; margin: 0; color: var(--st
 
 /* A wide window is filled, and its two panes scroll by themselves. */
 @media (min-width: 800px) {
-  .app { display: grid; grid-template: auto minmax(0, 1fr) / minmax(0, 1fr); height: max(100dvh, 32rem); }
-  .workspace { display: grid; grid-template: auto minmax(0, 1fr) auto / minmax(0, 1fr); height: 100%; }
+  .app {
+    display: grid;
+    grid-template: auto minmax(0, 1fr) / minmax(0, 1fr);
+    height: max(100dvh, 32rem);
+  }
+
+  .workspace {
+    display: grid;
+    grid-template: auto minmax(0, 1fr) auto / minmax(0, 1fr);
+    height: 100%;
+  }
+
   header { gap: 1rem; padding: 0.5rem 1.25rem; }
   h1 { font-size: 1.25rem; }
 }

@@ -6,7 +6,11 @@
   background: radial-gradient(var(--dots) 1px, transparent 1.3px) 0 0 / 22px 22px var(--paper);
 }
 
-.invitation { place-self: center; color: var(--muted-foreground); font: italic 1.25rem var(--font-heading); }
+.invitation {
+  place-self: center;
+  color: var(--muted-foreground);
+  font: italic 1.25rem var(--font-heading);
+}
 
 #board {
   position: absolute;
@@ -23,5 +27,11 @@
 
 /* On a phone, the diagram stays in view while the findings scroll under it. */
 @media (max-width: 799px) and (min-height: 600px) {
-  .board { position: sticky; top: 0; z-index: 10; height: min(78vw, 44vh); box-shadow: 0 1px var(--border); }
+  .board {
+    position: sticky;
+    top: 0;
+    z-index: 10;
+    height: min(78vw, 44vh);
+    box-shadow: 0 1px var(--border);
+  }
 }

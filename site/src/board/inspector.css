@@ -19,10 +19,23 @@ p { margin: 0; }
 #strength { flex: 0 1 14rem; min-width: 0; }
 .roles { --gap: 1rem; }
 
-.legend { display: flex; flex-wrap: wrap; gap: 0.1rem 1.25rem; margin: 0; padding: 0; color: var(--muted-foreground); }
+.legend {
+  display: flex;
+  flex-wrap: wrap;
+  gap: 0.1rem 1.25rem;
+  margin: 0;
+  padding: 0;
+  color: var(--muted-foreground);
+}
+
 .legend li { display: flex; align-items: center; gap: 0.4rem; margin: 0; }
 
-.stroke { width: 30px; height: 8px; background: linear-gradient(currentColor 0 0) center / 100% 2px no-repeat; }
+.stroke {
+  width: 30px;
+  height: 8px;
+  background: linear-gradient(currentColor 0 0) center / 100% 2px no-repeat;
+}
+
 .causal { color: var(--causal); }
 .misleading { color: var(--misleading); }
 
@@ -34,7 +47,12 @@ p { margin: 0; }
 }
 
 .box { width: 22px; height: 14px; border: 1.5px dashed var(--line); border-radius: 6px; }
-.adjusted { border: 2px solid var(--adjusted); border-radius: 1px; background: var(--adjusted-fill); }
+
+.adjusted {
+  border: 2px solid var(--adjusted);
+  border-radius: 1px;
+  background: var(--adjusted-fill);
+}
 
 @media (max-width: 799px) {
   .inspector { height: auto; min-height: 6.75rem; padding-inline: 0.75rem; gap: 0.3rem; }

@@ -10,7 +10,13 @@
 :is(.misleading, .causal) .line { stroke-width: 2.4; }
 
 /* Beads mark a misleading arrow without relying on color, and show on one that's causal too. */
-.leak { fill: none; stroke: var(--misleading); stroke-width: 7; stroke-linecap: round; stroke-dasharray: 0 26; }
+.leak {
+  fill: none;
+  stroke: var(--misleading);
+  stroke-width: 7;
+  stroke-linecap: round;
+  stroke-dasharray: 0 26;
+}
 
 @media (prefers-reduced-motion: no-preference) {
   .leak { animation: leak 4.5s ease-out; }
@@ -41,7 +47,14 @@ text { fill: var(--ink); font-size: 16px; text-anchor: middle; dominant-baseline
 .body, .arrow { outline: none; cursor: pointer; }
 :global(.picking) .body { cursor: crosshair; }
 
-.halo { fill: none; stroke: var(--primary); stroke-opacity: 0; stroke-width: 16; stroke-linecap: round; }
+.halo {
+  fill: none;
+  stroke: var(--primary);
+  stroke-opacity: 0;
+  stroke-width: 16;
+  stroke-linecap: round;
+}
+
 .arrow:hover .halo { stroke-opacity: 0.12; }
 .arrow:is(.selected, :focus-visible) .halo { stroke-opacity: 0.3; }
 
@@ -57,5 +70,14 @@ text { fill: var(--ink); font-size: 16px; text-anchor: middle; dominant-baseline
 
 .draft { color: var(--primary); pointer-events: none; }
 .draft .line { stroke-width: 2.4; stroke-dasharray: 6 6; }
-.draft text { fill: currentColor; stroke: var(--paper); stroke-width: 7; stroke-linejoin: round; paint-order: stroke; font-weight: 600; }
+
+.draft text {
+  fill: currentColor;
+  stroke: var(--paper);
+  stroke-width: 7;
+  stroke-linejoin: round;
+  paint-order: stroke;
+  font-weight: 600;
+}
+
 .refused { color: var(--misleading); }

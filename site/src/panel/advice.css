@@ -9,7 +9,12 @@
 }
 
 .suggestion:hover { border-color: var(--line); }
-.suggestion[aria-pressed="true"] { border-color: var(--causal); box-shadow: 0 0 0 1px var(--causal); background: none; }
+
+.suggestion[aria-pressed="true"] {
+  border-color: var(--causal);
+  box-shadow: 0 0 0 1px var(--causal);
+  background: none;
+}
 
 .members, .choices { display: flex; flex-wrap: wrap; gap: 0.375rem; }
 
@@ -20,7 +25,15 @@
   background: var(--adjusted-fill);
 }
 
-.use { display: flex; flex: none; align-items: center; gap: 0.25rem; font-weight: 600; color: var(--primary-text); }
+.use {
+  display: flex;
+  flex: none;
+  align-items: center;
+  gap: 0.25rem;
+  font-weight: 600;
+  color: var(--primary-text);
+}
+
 [aria-pressed="true"] .use { color: var(--causal); }
 
 .choice {
@@ -35,6 +48,15 @@
 }
 
 .choice input { margin: 0; }
-.choice:has(:checked) { border-color: var(--adjusted); border-radius: 2px; background: var(--adjusted-fill); }
 
-.remedy { padding: 0.6rem 0.75rem; border-radius: var(--radius); background: color-mix(in srgb, var(--causal) 10%, var(--card)); }
+.choice:has(:checked) {
+  border-color: var(--adjusted);
+  border-radius: 2px;
+  background: var(--adjusted-fill);
+}
+
+.remedy {
+  padding: 0.6rem 0.75rem;
+  border-radius: var(--radius);
+  background: color-mix(in srgb, var(--causal) 10%, var(--card));
+}

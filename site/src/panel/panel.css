@@ -1,6 +1,12 @@
 aside { position: relative; overflow-wrap: anywhere; background: var(--card); }
 
-.topics { display: grid; grid-template-columns: minmax(0, 1fr); gap: 1.25rem; margin: 0; padding: 1rem 1.25rem 1.5rem; }
+.topics {
+  display: grid;
+  grid-template-columns: minmax(0, 1fr);
+  gap: 1.25rem;
+  margin: 0;
+  padding: 1rem 1.25rem 1.5rem;
+}
 
 aside :global(.topic) { display: grid; grid-template-columns: minmax(0, 1fr); gap: 0.45rem; }
 aside :global(.topic > *) { margin: 0; }

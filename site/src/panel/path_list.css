@@ -16,7 +16,13 @@
 .path[data-tone="causal"] { --tone: var(--causal); }
 
 .joint { color: var(--tone); font-weight: 700; }
-.adjusted { padding: 0 0.2rem; background: var(--adjusted-fill); box-shadow: 0 0 0 1px var(--adjusted); }
+
+.adjusted {
+  padding: 0 0.2rem;
+  background: var(--adjusted-fill);
+  box-shadow: 0 0 0 1px var(--adjusted);
+}
+
 .badge { font-family: var(--font-sans); vertical-align: middle; }
 small { color: var(--muted-foreground); }
 p { margin: 0; }

@@ -5,6 +5,7 @@
 //       "Screen use" [exposure, pos="0,120"]
 //       Age -> { "Screen use" Sleep }
 //     }
+import unicode
 import ../causal/dag { Arrow, Id }
 import ./diagram { Diagram, Role, Strength }
 import ./layout
@@ -65,7 +66,11 @@ fn Reader.problem(self, message: Str) -> Unreadable {
 }
 
 fn Reader.has_sign(self, sign: Str, ahead: Size = 0) -> Bool {
-  @tokens.get(@at + ahead) is some(token) and not token.is_word and token.text == sign
+  @tokens.get(@at + ahead) is some(token) and token.kind == :sign and token.text == sign
+}
+
+fn Reader.has_keyword(self, word: Str, next_sign: Str) -> Bool {
+  @has_sign(next_sign, ahead: 1) and @tokens[@at].kind == :bare and @tokens[@at].text == word
 }
 
 fn Reader.skip(edit self, sign: Str) -> Bool {
@@ -77,12 +82,12 @@ fn Reader.skip(edit self, sign: Str) -> Bool {
 fn Reader.read_word(edit self) -> Text {
   token = @tokens.get(@at) else fail @problem("The text stops too soon.")
   @at += 1
-  if not token.is_word { fail @problem("“{token.text}” doesn't belong here.") }
+  if token.kind == :sign { fail @problem("“{token.text}” doesn't belong here.") }
   token.text
 }
 
 fn Reader.read_diagram(edit self) {
-  if @tokens.first()?.text == "dag" and @has_sign(`{`, ahead: 1) {
+  if @has_keyword("dag", `{`) {
     @at = 2
     while not @skip(`}`) { @read_statement() }
   }
@@ -91,9 +96,10 @@ fn Reader.read_diagram(edit self) {
 }
 
 fn Reader.read_statement(edit self) {
-  // A setting for the whole graph, such as DAGitty's bounding box, is of no use here.
-  if @has_sign("=", ahead: 1) {
-    _ = @read_setting()
+  // DAGitty's bounding box is of no use here. Any other setting could be a mistyped arrow.
+  if @has_keyword("bb", "=") {
+    (_, box) = @read_setting()
+    if parse_numbers(box)?.size != 4 { fail @problem("A bounding box is four numbers.") }
     return
   }
 
@@ -133,12 +139,25 @@ fn Reader.read_group(edit self) -> List<Id> {
   if not @skip(`{`) { return [@read_variable()] }
   var ids = List<Id>()
   while not @skip(`}`) { ids.push(@read_variable()) }
+  if ids.is_empty() { fail @problem("There's no variable between the braces.") }
   ids
 }
 
 fn Reader.read_variable(edit self) -> Id {
   name = @read_word()
+  if @tokens[@at - 1].kind == :bare and not is_plain_name(name) {
+    fail @problem("“{name}” isn't an arrow such as ->. If it's a name, put it in quotation marks.")
+  }
+
   @drawn.find(name) else @drawn.add(name, Point {})
+}
+
+// Without this, a mistyped arrow, as in "a > b" or "a→b", would become a variable.
+fn is_plain_name(word: Str) -> Bool {
+  word.split('-').all(part => {
+    part.chars.any(c => unicode.is_word_char(c) or c == '_')
+      and part.chars.all(c => unicode.is_word_char(c) or c is '_' | '.' | '\'' | '’')
+  })
 }
 
 fn Reader.read_setting(edit self) -> (Text, Text) {
@@ -183,9 +202,15 @@ fn parse_strength(text: Str) -> Strength? {
   Strength.of(try ((try text.to_float()) * 100.0).round().to_int())
 }
 
+fn parse_numbers(text: Str) -> List<F64>? {
+  var numbers = List<F64>()
+  for part in text.split(',') { numbers.push(try part.trim().to_float()) }
+  numbers
+}
+
 fn parse_point(text: Str) -> Point? {
-  (x, some(y)) = text.cut(',') else return none
-  at = Point { x: try x.trim().to_float(), y: try y.trim().to_float() }
+  [x, y] = (try parse_numbers(text)) else return none
+  at = Point { x, y }
   if at.length().is_finite() { at } else { none }
 }
 

@@ -44,6 +44,42 @@ test "a mistake is reported with its line" {
   expect complaint(`a [pos="nan,1"]`).starts_with("1: A position is two numbers")
 }
 
+test "a mistyped arrow is refused" {
+  expect complaint("x [exposure] y [outcome] x -> y c -> x c => y")
+    == "1: “=>” doesn't belong here."
+  expect complaint(each("c = y", "c <= y", `"bb" = "0,0,1,1"`)) != "none"
+  expect complaint("bb = y") == "1: A bounding box is four numbers."
+  expect complaint("c→y")
+    == "1: “c→y” isn't an arrow such as ->. If it's a name, put it in quotation marks."
+  expect complaint(`c -> {}`) == "1: There's no variable between the braces."
+}
+
+// Every ASCII sign but the underscore, which is part of a name, and some that look like arrows.
+const marks = "!\"#$%&'()*+,-./:;<=>?@[\\]^`\{|}~→←↔⇒–—−"
+
+test "signs between two names draw an arrow or are refused, unless they only separate" {
+  singles = marks.chars.map(mark => "{mark}").list()
+  doubles = singles.flat_map(first => singles.map(second => first + second))
+  around_arrows = singles.flat_map(mark => ["{mark}->", "->{mark}", "{mark}<-", "<-{mark}"])
+  for joint in singles + doubles + around_arrows {
+    text = "c {joint} y"
+    match joint.replace(",", "").replace(";", "") {
+      "" | "[]" => expect parse(text) == parse("c y")
+      "->" => expect arrows_in(text) == ["c>y"]
+      "<-" => expect arrows_in(text) == ["y>c"]
+      "<->" => expect arrows_in(text) == ["Hidden cause 1>c", "Hidden cause 1>y"]
+      else => expect parse(text) fails Unreadable { .. }
+    }
+  }
+}
+
+test "a name needs no quotation marks in any script, or for a hyphen or an apostrophe" {
+  name = each("Größe", "नींद", "睡眠", "Warm-up", "Mother's", "bmi.2", "_", "dag", "bb")
+  expect arrows_in("{name}->y") == ["{name}>y"]
+}
+
+expect arrows_in(`"dag" { a } -> "=>"`) == ["a>=>"] and parse(`"dag" { a }`).variables.size == 2
+
 type Few = Id where it < 5
 
 test "what's written reads back the same" (

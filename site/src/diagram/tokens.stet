@@ -3,10 +3,11 @@
 pub data Unreadable { line: Size, message: Text }
 
 // A word in quotes is never a sign, whatever it has in it.
-pub data Token { text: Text, is_word: Bool, line: Size }
+pub type Kind = sign | bare | quoted
+pub data Token { text: Text, kind: Kind, line: Size }
 
 // Longer signs come first, so that "<->" isn't read as "<-".
-const signs: List<Text> = ["<->", "->", "<-", "--", "[", "]", `{`, `}`, "="]
+const signs: List<Text> = ["<->", "->", "<-", "--", "=>", "[", "]", `{`, `}`, "="]
 const separators = ascii_set(" \t\r,;")
 
 pub fn split(text: Str) -> List<Token> {
@@ -19,16 +20,16 @@ fn split_line(bytes: [u8], line: Size, edit tokens: List<Token>) {
   var at = bytes.skip(0, separators)
   while at < bytes.size {
     rest = bytes[at..]
-    sign = sign_at(rest)
-    (text, size) = if sign is some(found) {
-      (copy found, found.size)
+    (kind, (text, size)) = if sign_at(rest) is some(found) {
+      (Kind.sign, (copy found, found.size))
     } else if rest[0] == '"' {
-      quoted(rest) else fail Unreadable { line, message: "A quotation mark isn't closed." }
+      word = quoted(rest) else fail Unreadable { line, message: "A quotation mark isn't closed." }
+      (Kind.quoted, word)
     } else {
-      bare(rest)
+      (Kind.bare, bare(rest))
     }
 
-    tokens.push(Token { text, is_word: sign is none, line })
+    tokens.push(Token { text, kind, line })
     at = bytes.skip(at + size, separators)
   }
 }

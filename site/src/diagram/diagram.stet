@@ -62,7 +62,7 @@ pub fn Diagram.strength(self, arrow: Arrow) -> Strength {
 }
 
 pub fn Diagram.find(self, name: Str) -> Id? {
-  key = unicode.name_key(name)
+  key = key_for(name)
   @variables.keys().first_where(id => unicode.name_key(@name(id)) == key)
 }
 
@@ -108,17 +108,25 @@ pub fn Diagram.rename(edit self, id: Id, name: Str) {
 }
 
 fn Diagram.checked_name(self, id: Id, typed: Str) -> Text {
-  name = unicode.trim(typed).words().list().join(" ")
+  name = tidy(typed)
   if name.is_empty() { fail Refusal.blank_name }
   if name.char_count() > max_name_length { fail Refusal.long_name }
   if @find(name) is some(other) and other != id { fail Refusal.name_taken(@name(other)) }
   name
 }
 
+fn tidy(name: Str) -> Text { unicode.trim(name).words().list().join(" ") }
+
+fn key_for(name: Str) -> Text { unicode.name_key(tidy(name)) }
+
 // The first of "Variable 1", "Variable 2" and so on that's free.
-pub fn Diagram.unused_name(self, stem: Str) -> Text {
+pub fn Diagram.unused_name(self, stem: Str, reserved: [Text] = []) -> Text {
+  reserved_keys = Set.of(reserved.map(name => key_for(name)))
   var number = 1
-  while @find("{stem} {number}") is not none { number += 1 }
+  while @find("{stem} {number}") is not none or reserved_keys.has(key_for("{stem} {number}")) {
+    number += 1
+  }
+
   "{stem} {number}"
 }
 

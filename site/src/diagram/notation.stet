@@ -58,7 +58,10 @@ type Reader {
   tokens: List<Token>,
   at: Size = 0,
   drawn: Diagram = Diagram(),
+  // What the text has said so far, which a later line mustn't overrule.
+  roles: Map<Id, Role> = Map(),
   positions: Map<Id, Point> = Map(),
+  strengths: Map<Arrow, Strength> = Map(),
 }
 
 fn Reader.problem(self, message: Str) -> Unreadable {
@@ -99,7 +102,7 @@ fn Reader.read_statement(edit self) {
   // DAGitty's bounding box is of no use here. Any other setting could be a mistyped arrow.
   if @has_keyword("bb", "=") {
     (_, box) = @read_setting()
-    if parse_numbers(box)?.size != 4 { fail @problem("A bounding box is four numbers.") }
+    if parse_numbers(box else "")?.size != 4 { fail @problem("A bounding box is four numbers.") }
     return
   }
 
@@ -130,9 +133,14 @@ fn Reader.read_statement(edit self) {
 fn Reader.arrows_for(edit self, sign: Str, arrow: Arrow) -> List<Arrow> {
   if sign == "->" { return [arrow] }
   if sign == "<-" { return [arrow.reversed()] }
-  hidden = @drawn.add(@drawn.unused_name("Hidden cause"), Point {})
+  hidden = @drawn.add(@hidden_name(), Point {})
   @drawn.set_role(hidden, :unmeasured)
   [Arrow { from: hidden, to: arrow.from }, Arrow { from: hidden, to: arrow.to }]
+}
+
+// If a later line had this name too, two variables would become one.
+fn Reader.hidden_name(self) -> Text {
+  @drawn.unused_name("Hidden cause", reserved: @tokens.map(token => token.text))
 }
 
 fn Reader.read_group(edit self) -> List<Id> {
@@ -160,27 +168,33 @@ fn is_plain_name(word: Str) -> Bool {
   })
 }
 
-fn Reader.read_setting(edit self) -> (Text, Text) {
+fn Reader.read_setting(edit self) -> (Text, Text?) {
   name = @read_word()
-  (name, if @skip("=") { @read_word() } else { "" })
+  (name, if @skip("=") { @read_word() } else { none })
 }
 
 // An unknown setting is refused, since to skip a misspelled "latent" would change the advice.
-fn Reader.describe_variables(edit self, ids: [Id], name: Str, value: Str) {
+fn Reader.describe_variables(edit self, ids: [Id], name: Str, value: Text?) {
   if name == "pos" {
-    at = parse_point(value) else fail @problem("A position is two numbers, as in pos=\"40,120\".")
-    for id in ids { @positions[id] = at }
+    at = @position_in(value)
+    for id in ids {
+      if @positions.get_or_insert(id, at) != at {
+        fail @problem("{@drawn.name(id)} can only have one position.")
+      }
+    }
+
     return
   }
 
   role = Role.all.first_where(known => keyword(known) == name or known.name == name)
     else fail @problem("“{name}” isn't one of exposure, outcome, latent, adjusted or pos.")
+  if value is not none { fail @problem("“{name}” doesn't take a value.") }
   for id in ids {
     if role.is_studied() and @drawn.with_role(role).any(other => other != id) {
       fail @problem("There can only be one {name}.")
     }
 
-    if @drawn.role(id) is some(had) and had != :measured and had != role {
+    if @roles.get_or_insert(id, role) != role {
       fail @problem("{@drawn.name(id)} can only have one role.")
     }
 
@@ -188,14 +202,30 @@ fn Reader.describe_variables(edit self, ids: [Id], name: Str, value: Str) {
   }
 }
 
-fn Reader.describe_arrows(edit self, arrows: [Arrow], name: Str, value: Str) {
-  if name == "pos" { return }
+fn Reader.describe_arrows(edit self, arrows: [Arrow], name: Str, value: Text?) {
+  // This is where DAGitty bends the arrow. The board finds its own curves.
+  if name == "pos" {
+    _ = @position_in(value)
+    return
+  }
+
   if name != "beta" {
     fail @problem("“{name}” can't describe an arrow. Give the variable a line of its own.")
   }
 
-  strength = parse_strength(value) else fail @problem("An arrow's beta is a number from -1 to 1.")
-  for arrow in arrows { @drawn.set_strength(arrow, strength) }
+  strength =
+    parse_strength(value else "") else fail @problem("An arrow's beta is a number from -1 to 1.")
+  for arrow in arrows {
+    if @strengths.get_or_insert(arrow, strength) != strength {
+      fail @problem("An arrow can only have one beta.")
+    }
+
+    @drawn.set_strength(arrow, strength)
+  }
+}
+
+fn Reader.position_in(self, value: Text?) -> Point {
+  parse_point(value else "") else fail @problem("A position is two numbers, as in pos=\"40,120\".")
 }
 
 fn parse_strength(text: Str) -> Strength? {

@@ -80,6 +80,22 @@ test "a name needs no quotation marks in any script, or for a hyphen or an apost
 
 expect arrows_in(`"dag" { a } -> "=>"`) == ["a>=>"] and parse(`"dag" { a }`).variables.size == 2
 
+test "a setting that would be lost or overruled is refused" {
+  expect complaint("a [latent=false]") == "1: “latent” doesn't take a value."
+  expect complaint("a [measured]\na [latent]") == "2: a can only have one role."
+  expect complaint(`a [pos="1,1"] a [pos="2,1"]`) == "1: a can only have one position."
+  expect complaint("a -> b [beta=0.1] b <- a [beta=0.9]") == "1: An arrow can only have one beta."
+  expect complaint("a -> b [pos={each("latent", "1", `"1,2,3"`)}]")
+    .starts_with("1: A position is two numbers")
+}
+
+test "a two-headed arrow's hidden cause isn't one that the text goes on to name" {
+  expect arrows_in(`a <-> b; " hidden  cause 1" -> c`)
+    == ["Hidden cause 2>a", "Hidden cause 2>b", "hidden cause 1>c"]
+}
+
+expect arrows_in(`"a  b" -> c; "a  b" -> d`) == ["a b>c", "a b>d"]
+
 type Few = Id where it < 5
 
 test "what's written reads back the same" (
@@ -121,4 +137,82 @@ test "no jumble of tokens causes a panic" (picks: List<u8>) {
     "1",
   ]
   _ = complaint(picks.map(pick => words[pick % 16]).join(" "))
+}
+
+// A statement of the notation, from which a test builds the text, and knows what that should mean.
+type Name = a | b | c | d | e | f
+type Group = List<Name> where 1 <= it.size <= 2
+type Sign = forward | backward | both
+type Statement = describe(Group, Role?) | join(Group, Sign, Group, Strength?)
+type Statements = List<Statement> where it.size <= 8
+
+table spelling(sign: Sign) -> Str {
+  :forward  => "->"
+  :backward => "<-"
+  :both     => "<->"
+}
+
+fn spelled(group: [Name]) -> Text {
+  names = group.map(name => name.name).join(" ")
+  if group.size == 1 { names } else { "\{{names}}" }
+}
+
+fn text_of(statement: Statement) -> Text {
+  match statement {
+    :describe(group, role) => spelled(group) + (role.map(it => " [{it.name}]") else "")
+    :join(left, sign, right, strength) => "{spelled(left)}{spelling(sign)}{spelled(right)}"
+      + (strength.map(it => " [beta={F64(it) / 100.0}]") else "")
+  }
+}
+
+fn id_in(drawn: Diagram, name: Name) -> Id { drawn.find(name.name) else panic("a name is lost") }
+
+// Expects the diagram to have all that the statement says, and returns the arrows that it's about.
+fn expect_kept(drawn: Diagram, statement: Statement) -> List<Arrow> {
+  match statement {
+    :describe(group, role) => {
+      for name in group {
+        expect drawn.role(id_in(drawn, name)) == role or role is none
+      }
+
+      []
+    }
+    :join(left, sign, right, strength) => {
+      pairs = left.flat_map(from => right.map(to => (id_in(drawn, from), id_in(drawn, to))))
+      pairs.flat_map(((from, to)) => expect_joined(drawn, from, sign, to, strength))
+    }
+  }
+}
+
+fn fan(from: Id, heads: [Id]) -> List<Arrow> { heads.map(to => Arrow { from, to }) }
+
+fn expect_joined(drawn: Diagram, left: Id, sign: Sign, right: Id, beta: Strength?) -> List<Arrow> {
+  hidden = drawn.with_role(:unmeasured).filter(id => drawn.name(id).starts_with("Hidden cause"))
+  ways = match sign {
+    :forward => [fan(left, [right])].list()
+    :backward => [fan(right, [left])].list()
+    :both => hidden
+      .filter(id => drawn.graph.neighbors(id).all(end => end == left or end == right))
+      .map(id => fan(id, [left, right]))
+  }
+
+  present = ways.filter(way => way.all(arrow => drawn.graph.arrows.has(arrow)))
+  expect present.any(way => beta is none or way.all(arrow => drawn.strength(arrow) == beta))
+  present.flat_map(way => way)
+}
+
+test "text that's accepted keeps all that it says, and has no other arrow" (
+  statements: Statements,
+) {
+  var accepted = List<Statement>(), drawn = Diagram()
+  for statement in statements {
+    drawn = parse((accepted + [statement]).map(text_of).join(" ")) catch problem {
+      expect ["circle", "only"].any(reason => problem.message.contains(reason))
+      continue
+    }
+
+    accepted.push(statement)
+  }
+
+  expect Set.of(accepted.flat_map(statement => expect_kept(drawn, statement))) == drawn.graph.arrows
 }

@@ -29,6 +29,13 @@ pub spec fn leads_to(arrows: Set<Arrow>, from: Id, to: Id) -> Bool {
   any steps: Steps { leads_within(arrows, from, to, steps.count) }
 }
 
+// Whether a chain that begins with another arrow also gets from this one's tail to its head.
+pub spec fn has_detour(arrows: Set<Arrow>, arrow: Arrow) -> Bool {
+  any first in arrows {
+    first != arrow and first.from == arrow.from and leads_to(arrows, first.to, arrow.to)
+  }
+}
+
 pub type Dag { pub readonly arrows: Set<Arrow> }
   // There's no way back from the head of an arrow to its tail.
   claim every arrow in @arrows { not leads_to(@arrows, arrow.to, arrow.from) }

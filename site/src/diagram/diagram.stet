@@ -35,6 +35,7 @@ pub fn Refusal.message(self) -> Text {
   }
 }
 
+// Each edit claims what it changes, and that it leaves all the rest as it was.
 pub type Diagram {
   pub readonly variables: Map<Id, Variable> = Map(),
   pub readonly graph: Dag = Dag(),
@@ -45,9 +46,41 @@ pub type Diagram {
   // There's at most one cause and one outcome.
   claim every a, first in @variables {
     every b, second in @variables {
-      if first.role.is_studied() and first.role == second.role { a == b }
+      if first.role is :cause | :outcome and first.role == second.role { a == b }
     }
   }
+  claim @variables.size <= max_variables
+  // Text refers to a variable by its name, so two with one name would merge at the next reload.
+  claim every a, first in @variables {
+    every b, second in @variables {
+      if unicode.name_key(first.name) == unicode.name_key(second.name) { a == b }
+    }
+  }
+
+// The same variables in the same order, with the same names and places, and the same arrows.
+spec fn differs_only_in_roles(before: Diagram, after: Diagram) -> Bool {
+  identical(after.graph, before.graph)
+    and identical(after.strengths, before.strengths)
+    and after.variables.keys() == before.variables.keys()
+    and every id, was in before.variables {
+      after.variables.get(id) is some(now) and now.name == was.name and identical(now.at, was.at)
+    }
+}
+
+// Both have the arrow or neither does, and its strength is the same.
+spec fn treat_alike(before: Diagram, after: Diagram, arrow: Arrow) -> Bool {
+  after.graph.arrows.has(arrow) == before.graph.arrows.has(arrow)
+    and after.strength(arrow) == before.strength(arrow)
+}
+
+// Only this one variable may differ.
+spec fn differs_only_in(before: Diagram, after: Diagram, id: Id) -> Bool {
+  identical(after.graph, before.graph)
+    and identical(after.strengths, before.strengths)
+    and every other: Id {
+      other == id or identical(after.variables.get(other), before.variables.get(other))
+    }
+}
 
 pub fn Diagram.new() -> Diagram { Diagram {} }
 
@@ -61,8 +94,9 @@ pub fn Diagram.strength(self, arrow: Arrow) -> Strength {
   @strengths.get(arrow) else usual_strength
 }
 
-pub fn Diagram.find(self, name: Str) -> Id? {
-  key = key_for(name)
+pub fn Diagram.find(self, name: Str) -> Id? { @with_key(key_for(name)) }
+
+fn Diagram.with_key(self, key: Str) -> Id? {
   @variables.keys().first_where(id => unicode.name_key(@name(id)) == key)
 }
 
@@ -96,6 +130,13 @@ pub fn Diagram.study(self) -> Study? {
 }
 
 pub fn Diagram.add(edit self, name: Str, at: Point) -> Id {
+  claim if fails { identical(self, old self) }
+  claim if succeeds {
+    old @role(result) is none
+      and @role(result) == :measured
+      and differs_only_in(old self, self, result)
+  }
+
   if @variables.size >= max_variables { fail Refusal.full }
   id = @variables.keys().max().map(last => last + 1) else 0
   @variables[id] = Variable { name: @checked_name(id, name), at: on_board(at) }
@@ -103,15 +144,27 @@ pub fn Diagram.add(edit self, name: Str, at: Point) -> Id {
 }
 
 pub fn Diagram.rename(edit self, id: Id, name: Str) {
+  claim if fails { identical(self, old self) }
+  claim differs_only_in(old self, self, id) and @role(id) == old @role(id)
+
   checked = @checked_name(id, name)
   @variables[id].name = checked
 }
 
 fn Diagram.checked_name(self, id: Id, typed: Str) -> Text {
+  claim if succeeds {
+    every other, variable in @variables {
+      other == id or unicode.name_key(variable.name) != unicode.name_key(result)
+    }
+  }
+
   name = tidy(typed)
   if name.is_empty() { fail Refusal.blank_name }
   if name.char_count() > max_name_length { fail Refusal.long_name }
-  if @find(name) is some(other) and other != id { fail Refusal.name_taken(@name(other)) }
+  if @with_key(unicode.name_key(name)) is some(other) and other != id {
+    fail Refusal.name_taken(@name(other))
+  }
+
   name
 }
 
@@ -130,7 +183,12 @@ pub fn Diagram.unused_name(self, stem: Str, reserved: [Text] = []) -> Text {
   "{stem} {number}"
 }
 
-pub fn Diagram.move(edit self, id: Id, to: Point) { @variables[id].at = on_board(to) }
+pub fn Diagram.move(edit self, id: Id, to: Point) {
+  claim differs_only_in(old self, self, id) and @role(id) == old @role(id)
+  claim @variables.get(id)?.name == (old @variables).get(id)?.name
+
+  @variables[id].at = on_board(to)
+}
 
 fn on_board(at: Point) -> Point {
   Point {
@@ -141,6 +199,12 @@ fn on_board(at: Point) -> Point {
 
 // A new cause or outcome takes over from the old one, which stays as a measured variable.
 pub fn Diagram.set_role(edit self, id: Id, role: Role) {
+  claim differs_only_in_roles(old self, self) and @role(id) == role
+  claim every other, was in old @variables {
+    is_replaced = role is :cause | :outcome and was.role == role
+    other == id or @role(other) == if is_replaced { :measured } else { was.role }
+  }
+
   if role.is_studied() and @with_role(role).first() is some(holder) {
     @variables[holder].role = :measured
   }
@@ -150,12 +214,40 @@ pub fn Diagram.set_role(edit self, id: Id, role: Role) {
 
 // Adjusts for these and no others.
 pub fn Diagram.adjust_for(edit self, set: [Id]) {
-  for id in @with_role(:adjusted) + @with_role(:measured) {
+  claim differs_only_in_roles(old self, self)
+  claim every id, was in old @variables {
+    @role(id) == match was.role {
+      :adjusted | :measured => if set.has(id) { :adjusted } else { :measured }
+      :cause | :outcome | :unmeasured => was.role
+    }
+  }
+
+  choices = @with_role(:adjusted) + @with_role(:measured)
+  for at, id in choices {
+    invariant differs_only_in_roles(old self, self)
+    invariant every other: Id { choices.has(other) or @role(other) == (old self).role(other) }
+    invariant every done in choices[..at] {
+      @role(done) == if set.has(done) { :adjusted } else { :measured }
+    }
+
     @set_role(id, if set.has(id) { :adjusted } else { :measured })
   }
 }
 
 pub fn Diagram.remove(edit self, id: Id) {
+  claim not @variables.has(id)
+  claim every other: Id {
+    other == id or identical(@variables.get(other), (old @variables).get(other))
+  }
+
+  claim every arrow: Arrow {
+    if arrow.from == id or arrow.to == id {
+      not @graph.arrows.has(arrow) and @strength(arrow) == usual_strength
+    } else {
+      treat_alike(old self, self, arrow)
+    }
+  }
+
   @graph.detach(id)
   @strengths.retain((arrow, _) => not arrow.touches(id))
   @variables.retain((other, _) => other != id)
@@ -165,6 +257,8 @@ pub fn Diagram.connect(edit self, arrow: Arrow) {
   require @variables.has(arrow.from) and @variables.has(arrow.to)
   claim fails == dag.leads_to(old @graph.arrows, arrow.to, arrow.from)
   claim if fails { identical(self, old self) } else { @graph.arrows.has(arrow) }
+  claim identical(@variables, old @variables) and identical(@strengths, old @strengths)
+  claim every other: Arrow { other == arrow or treat_alike(old self, self, other) }
 
   @graph.add(arrow) catch _ {
     way_back = paths.chain(@graph, arrow.to, arrow.from) else panic("a circle has a way back")
@@ -173,15 +267,35 @@ pub fn Diagram.connect(edit self, arrow: Arrow) {
 }
 
 pub fn Diagram.disconnect(edit self, arrow: Arrow) {
+  claim not @graph.arrows.has(arrow) and @strength(arrow) == usual_strength
+  claim identical(@variables, old @variables)
+  claim every other: Arrow { other == arrow or treat_alike(old self, self, other) }
+
   @graph.remove(arrow)
   _ = @strengths.swap_remove(arrow)
 }
 
 pub fn Diagram.reverse(edit self, arrow: Arrow) {
+  require @graph.arrows.has(arrow)
+  spec back = Arrow { from: arrow.to, to: arrow.from }
+
+  // Turned round, the arrow closes a circle just if some other chain goes the way that it went.
+  claim fails == dag.has_detour(old @graph.arrows, arrow)
   claim if fails { identical(self, old self) }
+  claim if succeeds {
+    not @graph.arrows.has(arrow)
+      and @graph.arrows.has(back)
+      and @strength(back) == old @strength(arrow)
+  }
+
+  claim identical(@variables, old @variables)
+  claim every other: Arrow {
+    other == arrow or other == back or treat_alike(old self, self, other)
+  }
 
   var changed = self
   changed.disconnect(arrow)
+  proof dag.only_a_detour_is_left(@graph, changed.graph.arrows, arrow)
   changed.connect(arrow.reversed())
   changed.set_strength(arrow.reversed(), @strength(arrow))
   self = changed
@@ -189,6 +303,10 @@ pub fn Diagram.reverse(edit self, arrow: Arrow) {
 
 // The usual strength isn't stored, so that diagrams which mean the same are equal.
 pub fn Diagram.set_strength(edit self, arrow: Arrow, strength: Strength) {
+  claim @strength(arrow) == strength
+  claim identical(@variables, old @variables) and identical(@graph, old @graph)
+  claim every other: Arrow { other == arrow or treat_alike(old self, self, other) }
+
   if strength == usual_strength {
     _ = @strengths.swap_remove(arrow)
   } else {

@@ -1,3 +1,7 @@
+import random
+import ../causal/helpers { random_dag }
+import ../causal/model
+
 const age_to_stress = Arrow { from: 0, to: 1 }
 const stress_to_sleep = Arrow { from: 1, to: 2 }
 const age_to_sleep = Arrow { from: 0, to: 2 }
@@ -68,4 +72,25 @@ test "a removed variable leaves nothing behind for the next one" {
   expect drawn.add("Mood", Point {}) == 2
   expect drawn.graph.arrows.keys() == [age_to_stress]
   expect drawn.strength(stress_to_sleep) == usual_strength
+}
+
+// The claims say nothing of a call that panics, or of the circle that a refusal names.
+test "an arrow is turned round unless another chain goes its way, which is then named" (seed: u32) {
+  var rng = random.new(seed), drawn = Diagram()
+  for i in 0..6 { _ = drawn.add("{i}", Point {}) }
+  for arrow in random_dag(edit rng, 6).arrows { drawn.connect(arrow) }
+  for arrow in drawn.graph.arrows {
+    circles = model.paths(drawn.graph, [arrow.from], arrow.to)
+      .filter(path => path.size > 2 and model.is_causal(drawn.graph, path))
+      .map(path => drawn.names([arrow.to] + path))
+    var changed = copy drawn
+    changed.reverse(arrow) catch refusal {
+      expect refusal is :circular(names) and circles.has(names)
+      continue
+    }
+
+    expect circles.is_empty()
+    changed.reverse(arrow.reversed())
+    expect changed == drawn
+  }
 }

@@ -189,3 +189,52 @@ proof fn removing_makes_no_circle(before: Set<Arrow>, after: Set<Arrow>) {
     }
   }
 }
+
+// A chain that can't get to an arrow's tail doesn't need that arrow.
+proof fn chain_avoids(dag: Dag, after: Set<Arrow>, removed: Arrow, from: Id, to: Id, steps: Int) {
+  require every arrow in dag.arrows { arrow == removed or after.has(arrow) }
+  require leads_within(dag.arrows, from, to, steps) and not leads_to(dag.arrows, from, removed.from)
+  claim leads_to(after, from, to)
+  decreases max(steps, 0)
+
+  if from == to { return }
+  arrow = first_arrow(dag.arrows, from, to, steps)
+  leads_to_itself(dag.arrows, from)
+  if leads_to(dag.arrows, arrow.to, removed.from) {
+    arrow_leads_on(dag.arrows, arrow, removed.from)
+  }
+
+  chain_avoids(dag, after, removed, arrow.to, to, steps - 1)
+  arrow_leads_on(after, arrow, to)
+}
+
+pub proof fn only_a_detour_is_left(dag: Dag, after: Set<Arrow>, removed: Arrow) {
+  require dag.arrows.has(removed)
+  require every arrow: Arrow {
+    after.has(arrow) == (arrow != removed and dag.arrows.has(arrow))
+  }
+
+  claim leads_to(after, removed.from, removed.to) == has_detour(dag.arrows, removed)
+
+  leads_to_itself(dag.arrows, removed.from)
+  prove every steps: Steps {
+    if leads_within(after, removed.from, removed.to, steps.count) {
+      has_detour(dag.arrows, removed)
+    }
+  } by {
+    first = first_arrow(after, removed.from, removed.to, steps.count)
+    chain_before_removing(dag.arrows, after, first.to, removed.to, steps.count - 1)
+  }
+
+  prove every first in after {
+    every steps: Steps {
+      if first.from == removed.from
+          and leads_within(dag.arrows, first.to, removed.to, steps.count) {
+        leads_to(after, removed.from, removed.to)
+      }
+    }
+  } by {
+    chain_avoids(dag, after, removed, first.to, removed.to, steps.count)
+    arrow_leads_on(after, first, removed.to)
+  }
+}

@@ -14,13 +14,23 @@ pub spec fn has_no_blocker(graph: Dag, ends: Ends, allowed: [Id]) -> Bool {
   }
 }
 
+// A path between the ends, on which only shared effects may be adjusted for.
+pub spec fn is_out_of_reach(graph: Dag, ends: Ends, allowed: [Id], ids: [Id]) -> Bool {
+  blocking.is_path(graph, ends.from, ends.to, ids)
+    and ends.may_begin_with(graph, ids[1])
+    and every i in 1..ids.size - 1 {
+      is_shared_effect(graph, ids[i - 1], ids[i], ids[i + 1]) or not allowed.has(ids[i])
+    }
+}
+
 pub type Found = blocker(set: List<Id>) | unblockable(path: List<Id>)
 
 // Finds one such set among the allowed variables, or else a path that shows there's none.
 pub fn find_one(graph: Dag, ends: Ends, allowed: [Id]) -> Found {
   claim match result {
     :blocker(set) => is_minimal_blocker(graph, ends, allowed, set)
-    :unblockable(_) => has_no_blocker(graph, ends, allowed)
+    :unblockable(path) =>
+      has_no_blocker(graph, ends, allowed) and is_out_of_reach(graph, ends, allowed, path)
   }
 
   var chosen = List<Id>()

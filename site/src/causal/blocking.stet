@@ -6,6 +6,7 @@
 import ./dag { Arrow, Dag, Id }
 
 part proofs/blocking
+part proofs/no_loops
 part proofs/unblockable
 
 // The paths between two variables. A back-door path is one that begins with an arrow into `from`.
@@ -85,7 +86,9 @@ pub spec fn is_open_walk(graph: Dag, ends: Ends, adjusted: [Id], ids: [Id], last
 // Finds one of the shortest open paths between the ends, or none if they're all blocked.
 pub fn open_path(graph: Dag, ends: Ends, adjusted: [Id]) -> List<Id>? {
   claim (result is none) == blocks_all(graph, ends, adjusted)
-  claim if result is some(ids) { is_open_walk(graph, ends, adjusted, ids, ends.to) }
+  claim if result is some(ids) {
+    is_path(graph, ends.from, ends.to, ids) and is_open_walk(graph, ends, adjusted, ids, ends.to)
+  }
 
   opened = graph.ancestors(adjusted)
   var walks = first_steps(graph, ends), done: Size = 0
@@ -93,17 +96,21 @@ pub fn open_path(graph: Dag, ends: Ends, adjusted: [Id]) -> List<Id>? {
     invariant every i in 0..done { walks.key_at(i).id != ends.to }
     invariant has_first_steps(graph, ends, walks)
     invariant every end, ids in walks { arrives(graph, ends, adjusted, ids, end) }
+    invariant every _, ids in walks { is_direct(graph, ends, adjusted, walks, ids) }
     invariant every i in 0..done {
       has_next_steps(graph, ends, adjusted, walks, walks.key_at(i))
     }
 
     here = copy walks.key_at(done)
     if here.id == ends.to {
+      proof direct_walk_is_a_path(graph, ends, adjusted, walks, walks[here])
       proof open_walk_gives_open_path(graph, ends, adjusted, walks[here])
       return walks[here]
     }
 
+    spec before = walks
     take_next_steps(graph, ends, adjusted, opened, here, edit walks)
+    proof walks_stay_direct(graph, ends, adjusted, before, walks, here)
     done += 1
   }
 
@@ -144,12 +151,14 @@ fn take_next_steps(
   claim every end, ids in walks { arrives(graph, ends, adjusted, ids, end) }
   claim has_next_steps(graph, ends, adjusted, walks, here)
   claim has_only_grown(old walks, walks)
+  claim has_only_gone_on(graph, ends, adjusted, old walks, walks, here)
 
   walk = copy walks[here]
   neighbors = graph.neighbors(here.id)
   for at, next in neighbors {
     invariant every end, ids in walks { arrives(graph, ends, adjusted, ids, end) }
     invariant has_only_grown(old walks, walks)
+    invariant has_only_gone_on(graph, ends, adjusted, old walks, walks, here)
     invariant every i in 0..at {
       if may_go_on(graph, ends, adjusted, here, neighbors[i]) {
         walks.has(arrival(graph, here.id, neighbors[i]))

@@ -50,6 +50,14 @@ pub fn Study.advise(self, max_tries: Size = usual_max_tries) -> Advice {
     every set: List<Id> { not @is_enough(set) }
   }
 
+  // The path that she's shown then is a misleading one, and no safe variable on it would block it.
+  claim if result is :impossible(ids) {
+    @is_misleading(ids) and every i in 1..ids.size - 1 {
+      blocking.is_shared_effect(@graph, ids[i - 1], ids[i], ids[i + 1])
+        or not @may_adjust_for(ids[i])
+    }
+  }
+
   allowed = @candidates()
   match blockers.find_one(@graph, @back_door(), allowed) {
     :unblockable(path) => :impossible(path)

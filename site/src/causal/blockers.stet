@@ -2,6 +2,18 @@
 import ./blocking { Ends, blocks_all, is_shared_effect, open_path }
 import ./dag { Dag, Id }
 
+part proofs/listing
+
+pub spec fn is_part_of(some_ids: [Id], ids: [Id]) -> Bool {
+  every id in some_ids { ids.has(id) }
+}
+
+pub spec fn has_no_repeats(ids: [Id]) -> Bool { ids.all_distinct(id => id) }
+
+pub spec fn is_blocker(graph: Dag, ends: Ends, allowed: [Id], set: [Id]) -> Bool {
+  is_part_of(set, allowed) and blocks_all(graph, ends, set)
+}
+
 pub spec fn is_minimal_blocker(graph: Dag, ends: Ends, allowed: [Id], set: [Id]) -> Bool {
   blocks_all(graph, ends, set) and every member in set {
     allowed.has(member) and not blocks_all(graph, ends, set.filter(id => id != member))
@@ -28,7 +40,7 @@ pub type Found = blocker(set: List<Id>) | unblockable(path: List<Id>)
 // Finds one such set among the allowed variables, or else a path that shows there's none.
 pub fn find_one(graph: Dag, ends: Ends, allowed: [Id]) -> Found {
   claim match result {
-    :blocker(set) => is_minimal_blocker(graph, ends, allowed, set)
+    :blocker(set) => is_minimal_blocker(graph, ends, allowed, set) and has_no_repeats(set)
     :unblockable(path) =>
       has_no_blocker(graph, ends, allowed) and is_out_of_reach(graph, ends, allowed, path)
   }
@@ -39,6 +51,8 @@ pub fn find_one(graph: Dag, ends: Ends, allowed: [Id]) -> Found {
     invariant every id in chosen {
       allowed.has(id) and blocking.leads_to_an_end(graph, ends, id)
     }
+
+    invariant has_no_repeats(chosen)
 
     path = open_path(graph, ends, chosen) else return :blocker(trim(graph, ends, allowed, chosen))
     proof blocking.walk_leads_to_an_end(graph, ends, chosen, path, path.size)
@@ -61,39 +75,92 @@ pub fn find_one(graph: Dag, ends: Ends, allowed: [Id]) -> Found {
 // A crowded diagram can have thousands of minimal sets, so a listing may stop short.
 pub data Listing { sets: List<List<Id>>, is_complete: Bool }
 
+// A smaller set never comes after a larger one, and no set is there twice or is part of a later
+// one.
+pub spec fn are_in_order(sets: [List<Id>]) -> Bool {
+  every later in 0..sets.size {
+    has_no_repeats(sets[later]) and every earlier in 0..later {
+      sets[earlier].size <= sets[later].size and not is_part_of(sets[earlier], sets[later])
+    }
+  }
+}
+
+// The set is one that's listed, or is one of those with more members added.
+pub spec fn has_part_of(sets: [List<Id>], set: [Id]) -> Bool {
+  any listed in sets { is_part_of(listed, set) }
+}
+
 // Lists minimal sets, smallest first. A set that leaves a path open can only be mended by adding a
 // variable from that path, so those are the only larger sets worth trying.
 pub fn list_smallest(graph: Dag, ends: Ends, allowed: [Id], max_tries: Size) -> Listing {
   claim every set in result.sets { is_minimal_blocker(graph, ends, allowed, set) }
+  claim are_in_order(result.sets)
 
-  var sets = List<List<Id>>(), candidates = Set<List<Id>>(), tried: Size = 0
-  candidates.put([])
-  while tried < min(candidates.size, max_tries) {
-    chosen = candidates.key_at(tried)
-    candidate = allowed.filter(id => chosen.has(id))
-    tried += 1
-    if sets.any(set => set.all(id => candidate.has(id))) { continue }
-    if open_path(graph, ends, candidate) is some(path) {
-      for id in places_to_block(graph, path, allowed) {
-        candidates.put((candidate + [id]).sorted())
-      }
-    } else {
-      sets.push(trim(graph, ends, allowed, candidate))
+  // A set is only left out if the listing says so, and then it's no smaller than any that's listed.
+  claim every set: List<Id> {
+    if is_blocker(graph, ends, allowed, set) and not has_part_of(result.sets, set) {
+      not result.is_complete and every listed in result.sets { listed.size <= set.size }
     }
   }
 
+  var sets = List<List<Id>>(), candidates = Candidates(), tried: Size = 0
+  spec var level = 0
+  candidates.put([])
+  while tried < min(candidates.size, max_tries) {
+    invariant every set in sets { is_minimal_blocker(graph, ends, allowed, set) }
+    invariant are_in_order(sets) and every set in sets { set.size <= level }
+    invariant is_queue(candidates.keys(), tried, level, allowed)
+    invariant misses_nothing(graph, ends, allowed, sets, candidates.keys(), tried)
+
+    candidate = copy candidates.key_at(tried)
+    spec queue = candidates.keys()
+    spec found = sets
+    proof next_is_smallest(queue, tried, level, allowed)
+    spec level = candidate.size
+    tried += 1
+    if sets.any(set => set.all(id => candidate.has(id))) {
+      proof covered_misses_nothing(graph, ends, allowed, found, sets, queue, tried)
+    } else if open_path(graph, ends, candidate) is some(path) {
+      places = places_to_block(graph, path, allowed)
+      proof places_mend(graph, ends, allowed, candidate, path, places)
+      add_larger(edit candidates, candidate, places)
+      proof larger_keep_the_queue(queue, candidates.keys(), tried, allowed, places)
+      proof larger_miss_nothing(graph, ends, allowed, sets, queue, candidates.keys(), tried, places)
+    } else {
+      proof unlisted_is_no_smaller(graph, ends, allowed, sets, queue, tried - 1, level)
+      sets.push(trim(graph, ends, allowed, candidate))
+      proof covered_misses_nothing(graph, ends, allowed, found, sets, queue, tried)
+    }
+  }
+
+  proof unlisted_is_no_smaller(graph, ends, allowed, sets, candidates.keys(), tried, level)
   Listing { sets, is_complete: tried == candidates.size }
+}
+
+// The sets to try, in the order that they're tried. Each is sorted, so that none is tried twice.
+type Candidates = Set<List<Id>>
+
+fn add_larger(edit candidates: Candidates, candidate: [Id], places: [Id]) {
+  proved require has_no_repeats(candidate) and every id in places { not candidate.has(id) }
+  claim adds_larger((old candidates).keys(), candidates.keys(), candidate, places)
+
+  for at, id in places {
+    invariant adds_larger((old candidates).keys(), candidates.keys(), candidate, places[..at])
+
+    larger = (candidate + [id]).sorted()
+    prove is_one_larger(larger, candidate, id)
+    candidates.put(larger)
+  }
 }
 
 // The allowed variables that would each block this path.
 fn places_to_block(graph: Dag, path: [Id], allowed: [Id]) -> List<Id> {
-  claim every id in result { allowed.has(id) and path.has(id) }
-  claim if result.is_empty() {
-    every i in 1..path.size - 1 { not can_block(graph, path, i, allowed) }
-  }
+  claim are_places(graph, path, allowed, result, path.size - 1)
 
   var found = List<Id>()
   for at in 1..path.size - 1 {
+    invariant are_places(graph, path, allowed, found, at)
+
     if can_block(graph, path, at, allowed) { found.push(path[at]) }
   }
 
@@ -111,6 +178,8 @@ fn can_block(graph: Dag, path: [Id], at: Int, allowed: [Id]) -> Bool {
 fn trim(graph: Dag, ends: Ends, allowed: [Id], set: [Id]) -> List<Id> {
   proved require blocks_all(graph, ends, set) and every id in set { allowed.has(id) }
   claim is_minimal_blocker(graph, ends, allowed, result)
+  claim is_part_of(result, set) and result.size <= set.size
+  claim if has_no_repeats(set) { has_no_repeats(result) }
 
   for member in set {
     others = set.filter(id => id != member)

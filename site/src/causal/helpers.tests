@@ -26,3 +26,16 @@ pub fn random_dag(edit rng: random.Rng, size: Int) -> Dag {
 
   dag
 }
+
+// A diagram in which nothing follows from variable 0 but variable 1, and the others cause both by
+// several routes. It has far more ways to adjust than `random_dag` tends to.
+pub fn confounded_dag(edit rng: random.Rng, size: Int) -> Dag {
+  var dag = dag_of("ab")
+  for from in 2..Id(size) {
+    for _ in 0..2 {
+      dag.add(Arrow { from, to: Id(rng.below(from)) }) catch _ { panic("arrows only go down") }
+    }
+  }
+
+  dag
+}

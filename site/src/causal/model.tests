@@ -43,3 +43,16 @@ pub fn is_causal(graph: Dag, path: [Id]) -> Bool {
 
   true
 }
+
+pub fn misleading_paths(graph: Dag, cause: Id, outcome: Id) -> List<List<Id>> {
+  paths(graph, [cause], outcome).filter(path => not is_causal(graph, path))
+}
+
+// The safe sets that block every misleading path. This asks more than the claims do: no smaller
+// part of a set may be enough.
+pub fn minimal_sets(graph: Dag, cause: Id, outcome: Id, measured: [Id]) -> List<List<Id>> {
+  misleading = misleading_paths(graph, cause, outcome)
+  enough = subsets(measured.filter(id => id != outcome and not leads_to(graph, cause, id)))
+    .filter(set => not misleading.any(path => is_open(graph, path, set)))
+  enough.filter(set => subsets(set).count(subset => enough.has(subset)) == 1)
+}

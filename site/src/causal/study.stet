@@ -45,6 +45,17 @@ pub fn Study.advise(self, max_tries: Size = usual_max_tries) -> Advice {
     listing.sets.size > 0 and every set in listing.sets { @is_enough(set) and @needs_all_of(set) }
   }
 
+  // A list that calls itself whole has every set that's enough, or a part of it. One that's cut
+  // short still has all that are smaller than its last, unless it only has one set to offer.
+  claim if result is :adjust_for(listing) {
+    blockers.are_in_order(listing.sets) and every set: List<Id> {
+      if @is_enough(set) and not blockers.has_part_of(listing.sets, set) {
+        not listing.is_complete
+          and (listing.sets.size == 1 or every listed in listing.sets { listed.size <= set.size })
+      }
+    }
+  }
+
   // Nobody is told to give up on a study that some set would have saved.
   claim if result is :impossible(_) {
     every set: List<Id> { not @is_enough(set) }
@@ -59,6 +70,12 @@ pub fn Study.advise(self, max_tries: Size = usual_max_tries) -> Advice {
   }
 
   allowed = @candidates()
+  prove every set: List<Id> {
+    if @is_enough(set) { blockers.is_blocker(@graph, @back_door(), allowed, set) }
+  } by {
+    only_the_back_door_matters(self, set)
+  }
+
   match blockers.find_one(@graph, @back_door(), allowed) {
     :unblockable(path) => :impossible(path)
     :blocker(fallback) => {

@@ -1,5 +1,5 @@
 import random
-import ./helpers { dag_of, id, ids, random_dag }
+import ./helpers { confounded_dag, dag_of, id, ids, random_dag }
 import ./model
 
 fn study_of(arrows: Str, measured: Str) -> Study {
@@ -44,15 +44,64 @@ test "the suggestions are all the model's minimal sets" (seed: u32) {
   var rng = random.new(seed)
   graph = random_dag(edit rng, 7)
   others = ids("cdefg").filter(_ => rng.chance(0.8))
-  misleading = model.paths(graph, [0], 1).filter(path => not model.is_causal(graph, path))
-  enough = model.subsets(others.filter(id => not model.leads_to(graph, 0, id)))
-    .filter(set => not misleading.any(path => model.is_open(graph, path, set)))
-
-  // This asks more than the claim does: no smaller part of a set may be enough.
-  minimal = enough.filter(set => model.subsets(set).count(subset => enough.has(subset)) == 1)
+  misleading = model.misleading_paths(graph, 0, 1)
+  minimal = model.minimal_sets(graph, 0, 1, others)
   study = Study { graph, cause: 0, outcome: 1, measured: ids("ab") + others }
   match study.advise() {
     :adjust_for(listing) => expect listing.is_complete and listing.sets.sorted() == minimal.sorted()
     :impossible(path) => expect minimal.is_empty() and misleading.has(path)
   }
+}
+
+test "wherever the tries run out, a list says so, and has the smallest sets" (seed: u32) {
+  var rng = random.new(seed)
+  graph = confounded_dag(edit rng, 9)
+  study = Study { graph, cause: 0, outcome: 1, measured: ids("ihgfedcba") }
+  minimal = model.minimal_sets(graph, 0, 1, ids("cdefghi"))
+
+  // Seven variables have 128 subsets, so that many tries are always enough.
+  for max_tries in 0..=128 {
+    :adjust_for(listing) = study.advise(max_tries: max_tries) else panic("all of them are measured")
+    sets = listing.sets.map(set => set.sorted())
+    expect not sets.is_empty() and sets.all(set => minimal.has(set))
+    expect sets == sets.sorted_by(set => set.size)
+    if listing.is_complete {
+      expect sets.sorted() == minimal.sorted()
+      return
+    }
+
+    left_out = minimal.filter(set => not sets.has(set))
+    expect sets.size == 1 or left_out.all(set => set.size >= sets[sets.size - 1].size)
+  }
+
+  panic("the list was never whole")
+}
+
+// Each back door is a chain of its own, so a minimal set is one variable from each.
+fn study_of_doors(lengths: [Int]) -> Study {
+  var graph = dag_of("ab"), next: Id = 2
+  for length in lengths {
+    graph.add(dag.Arrow { from: next, to: 0 })
+    for i in 1..=length {
+      graph.add(dag.Arrow { from: next, to: if i == length { 1 } else { next + 1 } })
+      next += 1
+    }
+  }
+
+  Study { graph, cause: 0, outcome: 1, measured: List.filled_by(Int(next), i => Id(i)) }
+}
+
+fn count_of(study: Study) -> (Int, Bool) {
+  :adjust_for(listing) = study.advise() else panic("all of them are measured")
+  (Set.of(listing.sets).size, listing.is_complete)
+}
+
+// The shortest door is blocked first, so doors of 19 and 20 take 1 + 19 + 380 tries, which is all
+// there are, and doors of 16 and 24 would take one more. Eight doors of 2 take 255 before any set.
+test "the usual limit falls at 400 tries" {
+  expect count_of(study_of_doors([19, 20])) == (380, true)
+  expect count_of(study_of_doors([16, 24])) == (383, false)
+  expect count_of(study_of_doors([2, 2, 2, 2, 2, 2, 2])) == (128, true)
+  expect count_of(study_of_doors([2, 2, 2, 2, 2, 2, 2, 2])) == (145, false)
+  expect count_of(study_of_doors([2, 2, 2, 2, 2, 2, 2, 2, 2])) == (1, false)
 }

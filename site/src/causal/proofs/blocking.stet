@@ -140,7 +140,7 @@ proof fn cutting_a_loop_keeps_it_open(
 }
 
 // Cutting out one loop after another leaves a path.
-proof fn open_walk_gives_open_path(graph: Dag, ends: Ends, adjusted: [Id], ids: [Id]) {
+pub proof fn open_walk_gives_open_path(graph: Dag, ends: Ends, adjusted: [Id], ids: [Id]) {
   require is_open_walk(graph, ends, adjusted, ids, ends.to)
   claim not blocks_all(graph, ends, adjusted)
   decreases ids.size

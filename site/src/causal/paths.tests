@@ -39,3 +39,30 @@ test "a survey that's cut short still shows an open back door" {
   found = survey(plan, [], max_steps: 2)
   expect not found.is_complete and sorted_ids(found.open) == [ids("xabcdy")]
 }
+
+test "wherever a survey is cut short, it has real paths, shortest first" (seed: u32) {
+  var rng = random.new(seed)
+  graph = random_dag(edit rng, 7)
+  adjusted = ids("cdefg").filter(_ => rng.chance(0.3))
+  all = model.paths(graph, [0], 1)
+  open = model.misleading_paths(graph, 0, 1).filter(path => model.is_open(graph, path, adjusted))
+  plan = Study { graph, cause: 0, outcome: 1, measured: ids("abcdefg") }
+  for max_steps in [0, 1, 2, 3, 5, 8, 13, 21, 34] {
+    found = survey(plan, adjusted, max_steps: max_steps)
+    listed = sorted_ids(found.open + found.blocked + found.causal)
+    expect listed.all(path => all.has(path)) and (listed == all.sorted() or not found.is_complete)
+    expect sorted_ids(found.open) == listed.filter(path => open.has(path))
+    expect not found.open.is_empty() or not open.any(path => graph.has_arrow(path[1], 0))
+    for trails in [found.open, found.blocked, found.causal] {
+      expect trails == trails.sorted_by(trail => trail.ids.size)
+    }
+  }
+}
+
+// The first search spends its steps behind the shared effect m, which the second doesn't go past.
+test "blocked paths don't crowd out one that was opened at a shared effect" {
+  graph = dag_of("xm am bm cm dm em xf gf hg hy")
+  plan = Study { graph, cause: id("x"), outcome: id("y"), measured: [] }
+  found = survey(plan, ids("f"), max_steps: 5)
+  expect not found.is_complete and sorted_ids(found.open) == [ids("xfghy")]
+}

@@ -101,6 +101,20 @@ pub fn Study.approves(self, set: [Id]) -> Bool {
 }
 
 pub fn Study.open_back_door(self, adjusted: [Id]) -> List<Id>? {
+  claim if result is some(ids) {
+    @is_misleading(ids) and blocking.is_open(@graph, adjusted, ids)
+  }
+
+  claim if every id in adjusted { @may_adjust_for(id) } {
+    (result is none) == @blocks_misleading_paths(adjusted)
+  }
+
+  prove if every id in adjusted { @may_adjust_for(id) } {
+    @blocks_misleading_paths(adjusted) == blocking.blocks_all(@graph, @back_door(), adjusted)
+  } by {
+    only_the_back_door_matters(self, adjusted)
+  }
+
   open_path(@graph, @back_door(), adjusted)
 }
 

@@ -84,7 +84,7 @@ proof fn reaches_next(graph: Dag, ends: Ends, adjusted: [Id], here: Arrival, nex
   }
 }
 
-proof fn arrow_is_one_way(graph: Dag, arrow: Arrow) {
+pub proof fn arrow_is_one_way(graph: Dag, arrow: Arrow) {
   require graph.arrows.has(arrow)
   claim not graph.has_arrow(arrow.to, arrow.from)
 

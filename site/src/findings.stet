@@ -1,6 +1,6 @@
 // What the rules make of the open diagram. Nothing slow here depends on where the variables are, so
 // dragging one doesn't start a search.
-import ./causal/dag { Arrow, Id }
+import ./causal/dag { Arrow }
 import ./causal/paths { Survey, Trail }
 import ./document
 
@@ -17,15 +17,7 @@ pub live survey = if @study is some(plan) { paths.survey(plan, @adjusted) } else
 pub live misleading_arrows = arrows_on(@survey.open)
 pub live causal_arrows = if @study is some(plan) { paths.causal_arrows(plan) } else { Set<Arrow>() }
 
-pub type Verdict = no_question | sound | adjusts_consequences(List<Id>) | leaves_paths_open
-
-pub live verdict = judge()
-
-fn judge() -> Verdict {
-  plan = @study else return :no_question
-  if plan.approves(@adjusted) { return :sound }
-  consequences = @adjusted.filter(id => plan.is_consequence(id))
-  if consequences.is_empty() { :leaves_paths_open } else { :adjusts_consequences(consequences) }
-}
+// There's none until the diagram has a cause and an outcome.
+pub live verdict = @study?.judge(@adjusted)
 
 fn arrows_on(trails: [Trail]) -> Set<Arrow> { Set.of(trails.flat_map(trail => trail.arrows())) }

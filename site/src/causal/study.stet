@@ -100,6 +100,29 @@ pub fn Study.approves(self, set: [Id]) -> Bool {
   @open_back_door(set) is none
 }
 
+pub type Verdict = sound | adjusts_consequences(List<Id>) | leaves_paths_open
+
+// Says what's wrong with her choice, if anything. She can only choose from the measured variables.
+pub fn Study.judge(self, set: [Id]) -> Verdict {
+  spec has_consequence = any id in set { dag.leads_to(@graph.arrows, @cause, id) }
+  claim (result is :sound) == @is_enough(set)
+  claim (result is :adjusts_consequences(_)) == has_consequence
+  claim if result is :adjusts_consequences(ids) {
+    every id: Id {
+      ids.has(id) == (set.has(id) and dag.leads_to(@graph.arrows, @cause, id))
+    }
+  }
+
+  claim if result is :leaves_paths_open
+      and every id in set { @measured.has(id) and id != @outcome } {
+    not @blocks_misleading_paths(set)
+  }
+
+  if @approves(set) { return :sound }
+  consequences = set.filter(id => @is_consequence(id))
+  if consequences.is_empty() { :leaves_paths_open } else { :adjusts_consequences(consequences) }
+}
+
 pub fn Study.open_back_door(self, adjusted: [Id]) -> List<Id>? {
   claim if result is some(ids) {
     @is_misleading(ids) and blocking.is_open(@graph, adjusted, ids)

@@ -9,14 +9,14 @@ pub view Verdict() {
   <div
     class="verdict"
     role="status"
-    class.sound={findings.verdict is :sound}
-    class.idle={findings.verdict is :no_question}
+    class.sound={findings.verdict is some(:sound)}
+    class.idle={findings.verdict is none}
   >
     match findings.verdict {
-      :no_question => <NoQuestion/>
-      :sound => <Sound/>
-      :adjusts_consequences(ids) => <Consequences ids={ids}/>
-      :leaves_paths_open => <OpenPaths/>
+      none => <NoQuestion/>
+      some(:sound) => <Sound/>
+      some(:adjusts_consequences(ids)) => <Consequences ids={ids}/>
+      some(:leaves_paths_open) => <OpenPaths/>
     }
   </div>
 }

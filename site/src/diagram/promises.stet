@@ -1,0 +1,65 @@
+// The brief's promises, from the diagram that she drew to the advice that she takes. Nothing calls
+// these: they're here to be proved, and cover the steps between the edits and the search.
+import ../causal/blocking
+import ../causal/dag { Id }
+import ../causal/study { Study }
+import ./diagram { Diagram }
+
+pub spec fn is_a_choice(drawn: Diagram, id: Id) -> Bool {
+  drawn.role(id) is some(:measured | :adjusted)
+}
+
+// No suggestion has a variable that she has marked as unmeasured, as the cause or as the outcome.
+pub proof fn suggestions_respect_roles(drawn: Diagram) {
+  claim if drawn.study() is some(plan) and plan.advise() is :adjust_for(listing) {
+    every set in listing.sets {
+      every id in set { is_a_choice(drawn, id) }
+    }
+  }
+
+  plan = drawn.study() else return
+  dag.leads_to_itself(plan.graph.arrows, plan.cause)
+  prove every id: Id {
+    if plan.may_adjust_for(id) { is_a_choice(drawn, id) }
+  } by {
+    prove drawn.measured().has(id) and id != plan.cause
+  }
+}
+
+// Whatever she had adjusted for before, using a set that's enough gets her the all-clear.
+pub fn using_a_set_is_sound(take drawn: Diagram, set: [Id]) -> Bool {
+  proved require drawn.study() is some(plan) and plan.is_enough(set)
+  claim result
+
+  plan = drawn.study() else return false
+  var used = drawn
+  used.adjust_for(set)
+  now = used.study() else return false
+  adjusted = used.with_role(:adjusted)
+  proof dag.leads_to_itself(plan.graph.arrows, plan.cause)
+  prove every id: Id { adjusted.has(id) == set.has(id) }
+  prove now.cause == plan.cause and now.outcome == plan.outcome
+  prove every id: Id { now.measured.has(id) == plan.measured.has(id) }
+  proof only_members_matter(plan, now, set, adjusted)
+  now.judge(adjusted) is :sound
+}
+
+proof fn only_members_matter(before: Study, after: Study, set: [Id], same: [Id]) {
+  require identical(after.graph, before.graph)
+    and after.cause == before.cause
+    and after.outcome == before.outcome
+  require every id: Id { same.has(id) == set.has(id) }
+  require before.blocks_misleading_paths(set)
+  claim after.blocks_misleading_paths(same)
+
+  prove every id: Id {
+    after.graph.leads_to_any(id, same) == before.graph.leads_to_any(id, set)
+  }
+
+  prove every path: blocking.Route {
+    if after.is_misleading(path.ids) { not blocking.is_open(after.graph, same, path.ids) }
+  } by {
+    prove before.is_misleading(path.ids)
+    prove not blocking.is_open(before.graph, set, path.ids)
+  }
+}

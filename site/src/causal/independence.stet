@@ -10,6 +10,14 @@ pub fn Independence.ids(self) -> List<Id> { [@ends.from, @ends.to] + @given.sort
 
 // Each pair of these variables, once.
 pub fn pairs(ids: [Id]) -> List<Ends> {
+  claim every ends: Ends {
+    result.has(ends)
+      == (ids.has(ends.from)
+        and ids.has(ends.to)
+        and ends.from < ends.to
+        and not ends.only_back_door)
+  }
+
   var all = List<Ends>()
   for from in ids {
     for to in ids {

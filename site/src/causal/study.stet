@@ -147,13 +147,36 @@ pub fn Study.is_consequence(self, id: Id) -> Bool {
   @graph.ancestors([id]).has(@cause)
 }
 
+// The set would be enough if these were measured too.
+pub spec fn Study.would_do(self, set: [Id], also_measured: [Id]) -> Bool {
+  @blocks_misleading_paths(set) and every id in set {
+    (@measured.has(id) or also_measured.has(id))
+      and id != @outcome
+      and not dag.leads_to(@graph.arrows, @cause, id)
+  }
+}
+
+pub spec fn Study.is_saved_by(self, also_measured: [Id]) -> Bool {
+  opaque
+
+  any set: List<Id> { @would_do(set, also_measured) }
+}
+
 // For a study that's impossible: each unmeasured variable that would make it possible by itself, or
 // if there's none, one group that would.
 pub fn Study.worth_measuring(self, unmeasured: [Id]) -> List<List<Id>> {
+  claim every group in result {
+    blockers.is_part_of(group, unmeasured) and @is_saved_by(group)
+  }
+
+  claim if result.is_empty() { not @is_saved_by(unmeasured) }
+
   alone: List<List<Id>> = unmeasured.filter(id => @is_possible_with([id])).map(id => [id])
   if not alone.is_empty() or not @is_possible_with(unmeasured) { return alone }
   var group = unmeasured.list()
   for spare in unmeasured {
+    invariant blockers.is_part_of(group, unmeasured) and @is_saved_by(group)
+
     others = group.filter(id => id != spare)
     if @is_possible_with(others) { group = others }
   }
@@ -162,8 +185,12 @@ pub fn Study.worth_measuring(self, unmeasured: [Id]) -> List<List<Id>> {
 }
 
 fn Study.is_possible_with(self, also_measured: [Id]) -> Bool {
+  claim result == @is_saved_by(also_measured)
+
   wider = Study { ..self, measured: @measured + also_measured }
-  blockers.find_one(@graph, @back_door(), wider.candidates()) is :blocker(_)
+  allowed = wider.candidates()
+  proof measuring_more(self, wider, also_measured, allowed)
+  blockers.find_one(@graph, @back_door(), allowed) is :blocker(_)
 }
 
 fn Study.back_door(self) -> Ends { Ends { from: @cause, to: @outcome, only_back_door: true } }

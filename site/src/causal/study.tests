@@ -105,3 +105,21 @@ test "the usual limit falls at 400 tries" {
   expect count_of(study_of_doors([2, 2, 2, 2, 2, 2, 2, 2])) == (145, false)
   expect count_of(study_of_doors([2, 2, 2, 2, 2, 2, 2, 2, 2])) == (1, false)
 }
+
+test "what's worth measuring is each variable that would do, or a group with none to spare" (
+  seed: u32,
+) {
+  var rng = random.new(seed)
+  graph = confounded_dag(edit rng, 8)
+  measured = ids("cdefgh").filter(_ => rng.chance(0.3))
+  unmeasured = ids("cdefgh").filter(id => not measured.has(id))
+  if not model.minimal_sets(graph, 0, 1, measured).is_empty() { return }
+  remedies = model.remedies(graph, 0, 1, measured, unmeasured)
+  alone = remedies.filter(group => group.size == 1)
+  advised = Study { graph, cause: 0, outcome: 1, measured }.worth_measuring(unmeasured)
+  if alone.is_empty() {
+    expect advised.size == 1 and remedies.has(advised[0])
+  } else {
+    expect advised == alone
+  }
+}

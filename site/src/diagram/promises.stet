@@ -1,8 +1,7 @@
 // The brief's promises, from the diagram that she drew to the advice that she takes. Nothing calls
 // these: they're here to be proved, and cover the steps between the edits and the search.
-import ../causal/blocking
 import ../causal/dag { Id }
-import ../causal/study { Study }
+import ../causal/study
 import ./diagram { Diagram }
 
 pub spec fn is_a_choice(drawn: Diagram, id: Id) -> Bool {
@@ -40,26 +39,6 @@ pub fn using_a_set_is_sound(take drawn: Diagram, set: [Id]) -> Bool {
   prove every id: Id { adjusted.has(id) == set.has(id) }
   prove now.cause == plan.cause and now.outcome == plan.outcome
   prove every id: Id { now.measured.has(id) == plan.measured.has(id) }
-  proof only_members_matter(plan, now, set, adjusted)
+  proof study.only_members_matter(plan, now, set, adjusted)
   now.judge(adjusted) is :sound
-}
-
-proof fn only_members_matter(before: Study, after: Study, set: [Id], same: [Id]) {
-  require identical(after.graph, before.graph)
-    and after.cause == before.cause
-    and after.outcome == before.outcome
-  require every id: Id { same.has(id) == set.has(id) }
-  require before.blocks_misleading_paths(set)
-  claim after.blocks_misleading_paths(same)
-
-  prove every id: Id {
-    after.graph.leads_to_any(id, same) == before.graph.leads_to_any(id, set)
-  }
-
-  prove every path: blocking.Route {
-    if after.is_misleading(path.ids) { not blocking.is_open(after.graph, same, path.ids) }
-  } by {
-    prove before.is_misleading(path.ids)
-    prove not blocking.is_open(before.graph, set, path.ids)
-  }
 }

@@ -41,3 +41,43 @@ proof fn blocker_keeps_the_rules(study: Study, allowed: [Id], set: [Id]) {
 
   only_the_back_door_matters(study, set)
 }
+
+pub proof fn only_members_matter(before: Study, after: Study, set: [Id], same: [Id]) {
+  require identical(after.graph, before.graph)
+    and after.cause == before.cause
+    and after.outcome == before.outcome
+  require every id: Id { same.has(id) == set.has(id) }
+  require before.blocks_misleading_paths(set)
+  claim after.blocks_misleading_paths(same)
+
+  prove every id: Id {
+    after.graph.leads_to_any(id, same) == before.graph.leads_to_any(id, set)
+  }
+
+  prove every path: blocking.Route {
+    if after.is_misleading(path.ids) { not blocking.is_open(after.graph, same, path.ids) }
+  } by {
+    prove before.is_misleading(path.ids)
+    prove not blocking.is_open(before.graph, set, path.ids)
+  }
+}
+
+proof fn measuring_more(study: Study, wider: Study, also_measured: [Id], allowed: [Id]) {
+  require identical(wider, Study { ..study, measured: wider.measured })
+  require every id: Id {
+    wider.measured.has(id) == (study.measured.has(id) or also_measured.has(id))
+  }
+
+  require every id: Id { allowed.has(id) == wider.may_adjust_for(id) }
+  claim study.is_saved_by(also_measured)
+    == not blockers.has_no_blocker(study.graph, study.back_door(), allowed)
+
+  prove every set: List<Id> {
+    study.would_do(set, also_measured)
+      == blockers.is_blocker(study.graph, study.back_door(), allowed, set)
+  } by {
+    if blockers.is_part_of(set, allowed) { only_the_back_door_matters(wider, set) }
+    if study.blocks_misleading_paths(set) { only_members_matter(study, wider, set, set) }
+    if wider.blocks_misleading_paths(set) { only_members_matter(wider, study, set, set) }
+  }
+}

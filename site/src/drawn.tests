@@ -1,10 +1,11 @@
 // The page against the slow model, on random diagrams.
 import random
 import test_tabs { BrowserTab }
-import ./causal/dag { Id }
+import ./causal/dag { Arrow, Id }
 import ./causal/helpers as causal_helpers { confounded_dag, dag_of, id, ids, random_dag }
+import ./causal/model
 import ./diagram/diagram { Role }
-import ./helpers { open_page }
+import ./helpers { node, open_page }
 import ./reading { Sketch, letter }
 
 with test_tabs
@@ -42,6 +43,12 @@ fn expect_topic(tab: BrowserTab, sketch: Sketch, topic: Topic) {
     :paths => reading.expect_paths(tab, sketch)
     :predictions => reading.expect_independences(tab, sketch)
   }
+}
+
+fn expect_view(tab: BrowserTab, sketch: Sketch, topic: Topic) {
+  reading.expect_board(tab, sketch)
+  reading.expect_verdict(tab, sketch)
+  expect_topic(tab, sketch, topic)
 }
 
 fn expect_page(tab: BrowserTab, sketch: Sketch) {
@@ -92,4 +99,102 @@ test "the page agrees with the model on shapes that random diagrams seldom have"
   tab = open_page()
   open_sketch(tab, sketch)
   expect_page(tab, sketch)
+}
+
+type Edit = adjust | measure | study | draw | reverse | erase | remove
+
+// Makes an edit with the page's controls, and returns the diagram that it should leave.
+fn make(tab: BrowserTab, take before: Sketch, kind: Edit, edit rng: random.Rng) -> Sketch {
+  var sketch = before
+  other = rng.choice(sketch.having([:measured, :adjusted, :unmeasured])) else return sketch
+  role = sketch.roles[other]
+  tab.press_in(node(letter(other)), "enter")
+  match kind {
+    :adjust if role != :unmeasured => {
+      tab.click("Adjusted")
+      sketch.roles[other] = if role == :adjusted { :measured } else { :adjusted }
+    }
+    :adjust | :measure => {
+      tab.click("Measured")
+      sketch.roles[other] = if role == :unmeasured { :measured } else { :unmeasured }
+    }
+    :study => {
+      (part, button) = if rng.chance(0.5) {
+        (Role.cause, "Cause")
+      } else {
+        (Role.outcome, "Outcome")
+      }
+
+      tab.click(button)
+      holder = sketch.having([part])[0]
+      sketch.roles[holder] = :measured
+      sketch.roles[other] = part
+    }
+    :draw => {
+      to = rng.choice(sketch.roles.keys()) else return sketch
+      tab.click("Draw an arrow")
+      tab.press_in(node(letter(to)), "enter")
+      if not model.leads_to(sketch.graph, to, other) { sketch.graph.add(Arrow { from: other, to }) }
+    }
+    :reverse | :erase => {
+      arrow = rng.choice(sketch.graph.arrows.keys()) else return sketch
+      tab.press_in(helpers.arrow(reading.label(arrow)), "enter")
+      tab.click(if kind == :reverse { "Reverse" } else { "Delete" })
+      sketch.graph.remove(arrow)
+      is_circular = model.leads_to(sketch.graph, arrow.from, arrow.to)
+      if kind == :reverse {
+        sketch.graph.add(if is_circular { arrow } else { arrow.reversed() })
+      }
+    }
+    :remove => {
+      tab.click("Delete")
+      sketch.graph.detach(other)
+      _ = sketch.roles.swap_remove(other)
+    }
+  }
+
+  sketch
+}
+
+// The topic stays open throughout, so anything that it fails to work out again is left showing.
+test "a topic keeps up with every kind of edit, and with Undo, Redo and a reload" {
+  set_time_limit(120s)
+  topic = each(Topic.advice, :paths, :predictions)
+  var rng = random.new(each(0..3) * 3 + Int(topic)), edits = Edit.all.list()
+  var sketch = random_sketch(edit rng)
+  tab = open_page()
+  open_sketch(tab, sketch)
+  tab.click(test_tabs.role(:tab, topic.title))
+  rng.shuffle(edit edits)
+  for i, kind in edits {
+    before = copy sketch
+    sketch = make(tab, before, kind, edit rng)
+    expect_view(tab, sketch, topic)
+    if i % 3 == 0 and sketch != before {
+      tab.click("Undo")
+      expect_view(tab, before, topic)
+      tab.click("Redo")
+    }
+  }
+
+  tab.reload()
+  expect_page(tab, sketch)
+}
+
+test "each suggested set, when it's used, is all that's adjusted for and closes every path" {
+  set_time_limit(120s)
+  var sketch = sketch_of("ax bx ca cb cd dy uc xm my xy", unmeasured: "u", adjusted: "m")
+  tab = open_page()
+  open_sketch(tab, sketch)
+  sets = helpers.suggestions(tab).map(text => reading.named_in(text))
+  expect sets.size == 3
+  for i, set in sets {
+    tab.click(test_tabs.css(".suggestion:nth-of-type({i + 1})"))
+    for variable in sketch.having([:measured, :adjusted]) {
+      sketch.roles[variable] = if set.has(variable) { :adjusted } else { :measured }
+    }
+
+    expect helpers.verdict(tab) == "No misleading path is open"
+    expect_view(tab, sketch, :advice)
+  }
 }

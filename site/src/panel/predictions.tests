@@ -55,3 +55,17 @@ test "her own file is tested as far as its columns go, and a bad one doesn't rep
   expect tab.is_visible("That file can't be used. Save it as CSV, in UTF-8.")
   expect tab.is_visible("mine.csv, 4 rows")
 }
+
+test "her file isn't saved" {
+  tab = open_page()
+  tab.store(:unsent, "diagram", "a b")
+  tab.click("Test the diagram")
+  tab.add_file("mine.csv", "text/csv", "a,b\n1,1\n2,0\n3,0\n4,1\n".bytes)
+  tab.drop_files(css(".source"), ["mine.csv"])
+  expect tab.is_visible("mine.csv, 4 rows")
+  expect tab.stored_keys(:unsent) == ["diagram"] and tab.stored(:unsent, "diagram") == "a b"
+  expect tab.stored_keys(:local).is_empty() and tab.stored_keys(:session).is_empty()
+  tab.reload()
+  tab.click("Test the diagram")
+  expect tab.is_visible("Try made-up data") and not tab.is_visible("mine.csv, 4 rows")
+}

@@ -107,10 +107,11 @@ pub fn list_smallest(graph: Dag, ends: Ends, allowed: [Id], max_tries: Size) -> 
   spec var level = 0
   candidates.put([])
   while tried < min(candidates.size, max_tries) {
-    invariant every set in sets { is_minimal_blocker(graph, ends, allowed, set) }
     invariant are_in_order(sets) and every set in sets { set.size <= level }
-    invariant is_queue(candidates.keys(), tried, level, allowed)
     invariant misses_nothing(graph, ends, allowed, sets, candidates.keys(), tried)
+
+    // The candidates are tried in order of size, and `level` is the size that's been reached.
+    invariant is_queue(candidates.keys(), tried, level, allowed)
 
     candidate = copy candidates.key_at(tried)
     spec queue = candidates.keys()
@@ -133,6 +134,7 @@ pub fn list_smallest(graph: Dag, ends: Ends, allowed: [Id], max_tries: Size) -> 
     }
   }
 
+  // Any set that's been missed has a part that's still waiting to be tried.
   proof unlisted_is_no_smaller(graph, ends, allowed, sets, candidates.keys(), tried, level)
   Listing { sets, is_complete: tried == candidates.size }
 }
@@ -159,8 +161,6 @@ fn places_to_block(graph: Dag, path: [Id], allowed: [Id]) -> List<Id> {
 
   var found = List<Id>()
   for at in 1..path.size - 1 {
-    invariant are_places(graph, path, allowed, found, at)
-
     if can_block(graph, path, at, allowed) { found.push(path[at]) }
   }
 

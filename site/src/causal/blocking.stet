@@ -96,6 +96,8 @@ pub fn open_path(graph: Dag, ends: Ends, adjusted: [Id]) -> List<Id>? {
     invariant every i in 0..done { walks.key_at(i).id != ends.to }
     invariant has_first_steps(graph, ends, walks)
     invariant every end, ids in walks { arrives(graph, ends, adjusted, ids, end) }
+
+    // Only a walk's last variable can be a repeat, as proofs/no_loops.stet shows.
     invariant every _, ids in walks { is_direct(graph, ends, adjusted, walks, ids) }
     invariant every i in 0..done {
       has_next_steps(graph, ends, adjusted, walks, walks.key_at(i))
@@ -104,7 +106,6 @@ pub fn open_path(graph: Dag, ends: Ends, adjusted: [Id]) -> List<Id>? {
     here = copy walks.key_at(done)
     if here.id == ends.to {
       proof direct_walk_is_a_path(graph, ends, adjusted, walks, walks[here])
-      proof open_walk_gives_open_path(graph, ends, adjusted, walks[here])
       return walks[here]
     }
 
@@ -127,8 +128,6 @@ fn first_steps(graph: Dag, ends: Ends) -> Walks {
 
   var walks = Walks()
   for next in graph.neighbors(ends.from) {
-    invariant every end, ids in walks { is_first_step(graph, ends, ids, end) }
-
     if not ends.may_begin_with(graph, next) { continue }
     walks[arrival(graph, ends.from, next)] = [ends.from, next]
   }

@@ -58,7 +58,13 @@ pub fn minimal_sets(graph: Dag, cause: Id, outcome: Id, measured: [Id]) -> List<
 }
 
 // The groups of unmeasured variables that would make some set enough, with none to spare.
-pub fn remedies(graph: Dag, cause: Id, outcome: Id, measured: [Id], unmeasured: [Id]) -> List<List<Id>> {
+pub fn remedies(
+  graph: Dag,
+  cause: Id,
+  outcome: Id,
+  measured: [Id],
+  unmeasured: [Id],
+) -> List<List<Id>> {
   needs = minimal_sets(graph, cause, outcome, measured + unmeasured)
     .map(set => set.filter(id => unmeasured.has(id)))
   subsets(unmeasured).filter(group => subsets(group).filter(part => needs.has(part)) == [group])

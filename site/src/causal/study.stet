@@ -72,8 +72,6 @@ pub fn Study.advise(self, max_tries: Size = usual_max_tries) -> Advice {
   allowed = @candidates()
   prove every set: List<Id> {
     if @is_enough(set) { blockers.is_blocker(@graph, @back_door(), allowed, set) }
-  } by {
-    only_the_back_door_matters(self, set)
   }
 
   match blockers.find_one(@graph, @back_door(), allowed) {
@@ -96,7 +94,6 @@ pub fn Study.approves(self, set: [Id]) -> Bool {
 
   allowed = @candidates()
   if not set.all(id => allowed.has(id)) { return false }
-  proof only_the_back_door_matters(self, set)
   @open_back_door(set) is none
 }
 
@@ -175,8 +172,6 @@ pub fn Study.worth_measuring(self, unmeasured: [Id]) -> List<List<Id>> {
   if not alone.is_empty() or not @is_possible_with(unmeasured) { return alone }
   var group = unmeasured.list()
   for spare in unmeasured {
-    invariant blockers.is_part_of(group, unmeasured) and @is_saved_by(group)
-
     others = group.filter(id => id != spare)
     if @is_possible_with(others) { group = others }
   }

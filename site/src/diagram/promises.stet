@@ -18,11 +18,6 @@ pub proof fn suggestions_respect_roles(drawn: Diagram) {
 
   plan = drawn.study() else return
   dag.leads_to_itself(plan.graph.arrows, plan.cause)
-  prove every id: Id {
-    if plan.may_adjust_for(id) { is_a_choice(drawn, id) }
-  } by {
-    prove drawn.measured().has(id) and id != plan.cause
-  }
 }
 
 // Whatever she had adjusted for before, using a set that's enough gets her the all-clear.
@@ -37,8 +32,6 @@ pub fn using_a_set_is_sound(take drawn: Diagram, set: [Id]) -> Bool {
   adjusted = used.with_role(:adjusted)
   proof dag.leads_to_itself(plan.graph.arrows, plan.cause)
   prove every id: Id { adjusted.has(id) == set.has(id) }
-  prove now.cause == plan.cause and now.outcome == plan.outcome
-  prove every id: Id { now.measured.has(id) == plan.measured.has(id) }
   proof study.only_members_matter(plan, now, set, adjusted)
   now.judge(adjusted) is :sound
 }

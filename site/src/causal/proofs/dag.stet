@@ -199,13 +199,11 @@ proof fn chain_avoids(dag: Dag, after: Set<Arrow>, removed: Arrow, from: Id, to:
 
   if from == to { return }
   arrow = first_arrow(dag.arrows, from, to, steps)
-  leads_to_itself(dag.arrows, from)
   if leads_to(dag.arrows, arrow.to, removed.from) {
     arrow_leads_on(dag.arrows, arrow, removed.from)
   }
 
   chain_avoids(dag, after, removed, arrow.to, to, steps - 1)
-  arrow_leads_on(after, arrow, to)
 }
 
 pub proof fn only_a_detour_is_left(dag: Dag, after: Set<Arrow>, removed: Arrow) {
@@ -216,7 +214,6 @@ pub proof fn only_a_detour_is_left(dag: Dag, after: Set<Arrow>, removed: Arrow) 
 
   claim leads_to(after, removed.from, removed.to) == has_detour(dag.arrows, removed)
 
-  leads_to_itself(dag.arrows, removed.from)
   prove every steps: Steps {
     if leads_within(after, removed.from, removed.to, steps.count) {
       has_detour(dag.arrows, removed)

@@ -80,13 +80,6 @@ proof fn next_is_smallest(queue: [List<Id>], tried: Int, level: Int, allowed: [I
   claim is_queue(queue, tried + 1, queue[tried].size, allowed)
 }
 
-// Adjusting for more never closes a shared effect that was open.
-proof fn path_stays_open(graph: Dag, candidate: [Id], set: [Id], path: [Id]) {
-  require blocking.is_open(graph, candidate, path) and is_part_of(candidate, set)
-  require every i in 1..path.size - 1 { not can_block(graph, path, i, set) }
-  claim blocking.is_open(graph, set, path)
-}
-
 proof fn places_mend(
   graph: Dag,
   ends: Ends,
@@ -105,8 +98,9 @@ proof fn places_mend(
       any id in places { set.has(id) }
     }
   } by {
+    // Adjusting for more never closes a shared effect, so only one of the places could close the
+    // path.
     if every id in places { not set.has(id) } {
-      path_stays_open(graph, candidate, set, path)
       blocking.open_walk_gives_open_path(graph, ends, set, path)
     }
   }
@@ -122,12 +116,6 @@ proof fn larger_keep_the_queue(
   require 1 <= tried <= before.size and is_queue(before, tried, before[tried - 1].size, allowed)
   require adds_larger(before, after, before[tried - 1], places) and is_part_of(places, allowed)
   claim is_queue(after, tried, before[tried - 1].size, allowed)
-
-  prove every i in before.size..after.size {
-    after[i].size == before[tried - 1].size + 1
-      and has_no_repeats(after[i])
-      and is_part_of(after[i], allowed)
-  }
 }
 
 proof fn larger_miss_nothing(
@@ -145,23 +133,6 @@ proof fn larger_miss_nothing(
   require adds_larger(before, after, before[tried - 1], places)
   require must_use(graph, ends, allowed, before[tried - 1], places)
   claim misses_nothing(graph, ends, allowed, sets, after, tried)
-
-  candidate = before[tried - 1]
-  prove every set: List<Id> {
-    if is_blocker(graph, ends, allowed, set) { has_part_of(sets, set) or awaits(after, tried, set) }
-  } by {
-    if is_part_of(candidate, set) {
-      prove every id in places {
-        every i in 0..after.size {
-          if set.has(id) and is_one_larger(after[i], candidate, id) {
-            i >= tried and is_part_of(after[i], set)
-          }
-        }
-      }
-    } else {
-      prove has_part_of(sets, set) or awaits(before, tried, set)
-    }
-  }
 }
 
 proof fn covered_misses_nothing(

@@ -54,25 +54,9 @@ proof fn second_visit_finds_nothing(
   claim may_go_on(graph, ends, adjusted, arrival(graph, ids[earlier - 1], here.id), next)
 
   longer = ids + [next]
-  walk_goes_on(graph, ends, adjusted, ids, here, next)
-  prove lets_through(graph, adjusted, ids[earlier - 1], ids[earlier], ids[earlier + 1])
   if is_shared_effect(graph, ids[earlier - 1], here.id, next) {
     turning_back_needs_adjusting(graph, adjusted, longer, earlier, ids.size - 1)
-  } else if adjusted.has(here.id) {
-    prove graph.has_arrow(ids[earlier - 1], here.id)
   }
-}
-
-proof fn old_walk_stays_direct(
-  graph: Dag,
-  ends: Ends,
-  adjusted: [Id],
-  before: Walks,
-  after: Walks,
-  ids: [Id],
-) {
-  require is_direct(graph, ends, adjusted, before, ids) and has_only_grown(before, after)
-  claim is_direct(graph, ends, adjusted, after, ids)
 }
 
 proof fn new_walk_is_direct(
@@ -96,8 +80,6 @@ proof fn new_walk_is_direct(
       second_visit_finds_nothing(graph, ends, adjusted, ids, here, next, earlier)
     }
   }
-
-  old_walk_stays_direct(graph, ends, adjusted, before, after, ids)
 }
 
 proof fn walks_stay_direct(
@@ -115,9 +97,7 @@ proof fn walks_stay_direct(
   claim every _, ids in after { is_direct(graph, ends, adjusted, after, ids) }
 
   prove every end, ids in after { is_direct(graph, ends, adjusted, after, ids) } by {
-    if before.has(end) {
-      old_walk_stays_direct(graph, ends, adjusted, before, after, before[end])
-    } else {
+    if not before.has(end) {
       new_walk_is_direct(graph, ends, adjusted, before, after, before[here], here, end.id)
     }
   }

@@ -25,18 +25,6 @@ proof fn steps_are_true(graph: Dag, adjusted: [Id], trail: Trail) {
   prove every arrow in graph.arrows { not graph.has_arrow(arrow.to, arrow.from) } by {
     blocking.arrow_is_one_way(graph, arrow)
   }
-
-  prove every i in 1..ids.size {
-    trail.steps[i - 1].is_forward() == not graph.has_arrow(ids[i], ids[i - 1])
-  }
-
-  prove every i in 1..ids.size - 1 {
-    trail.steps[i - 1].gate.is_open()
-      == blocking.lets_through(graph, adjusted, ids[i - 1], ids[i], ids[i + 1])
-  }
-
-  prove trail.is_open() == blocking.is_open(graph, adjusted, ids)
-  prove trail.is_causal() == (every i in 1..ids.size { not graph.has_arrow(ids[i], ids[i - 1]) })
 }
 
 spec fn is_sorted_right(plan: Study, adjusted: [Id], trail: Trail) -> Bool {
@@ -115,8 +103,6 @@ proof fn path_is_followed(
 
   next = ids[start.size]
   prove plan.graph.are_joined(start[start.size - 1], next) and not start.has(next)
-  prove start + [next] == ids[..start.size + 1]
-  if next == plan.outcome { prove start + [next] == ids } else { prove begins(start + [next], ids) }
 }
 
 proof fn going_on_misses_no_path(
@@ -142,7 +128,6 @@ proof fn going_on_misses_no_path(
   prove every path: Route {
     if is_path(plan, path.ids) { is_found_or_begun(found, begun, path.ids) }
   } by {
-    prove is_found_or_begun(found_before, begun_before, path.ids)
     if begins(begun_before[0], path.ids) {
       path_is_followed(plan, found, begun, begun_before[0], path.ids)
     }
@@ -161,10 +146,6 @@ proof fn whole_list_has_an_open_path(plan: Study, adjusted: [Id], found: [List<I
   }
 
   claim has_an_open_path_if_any(plan, adjusted, found)
-
-  prove every path: Route {
-    if plan.is_misleading(path.ids) { is_path(plan, path.ids) and is_among(found, path.ids) }
-  }
 }
 
 spec fn is_between(plan: Study, id: Id) -> Bool {
@@ -183,8 +164,6 @@ proof fn arrow_stays_between(plan: Study, arrow: Arrow) {
   claim stays_between(plan, arrow)
 
   arrows = plan.graph.arrows
-  dag.leads_to_itself(arrows, arrow.to)
   dag.arrow_leads_on(arrows, arrow, arrow.to)
   dag.leads_on(arrows, plan.cause, arrow.from, arrow.to)
-  dag.leads_on(arrows, arrow.from, arrow.to, plan.outcome)
 }

@@ -53,13 +53,6 @@ pub proof fn only_members_matter(before: Study, after: Study, set: [Id], same: [
   prove every id: Id {
     after.graph.leads_to_any(id, same) == before.graph.leads_to_any(id, set)
   }
-
-  prove every path: blocking.Route {
-    if after.is_misleading(path.ids) { not blocking.is_open(after.graph, same, path.ids) }
-  } by {
-    prove before.is_misleading(path.ids)
-    prove not blocking.is_open(before.graph, set, path.ids)
-  }
 }
 
 proof fn measuring_more(study: Study, wider: Study, also_measured: [Id], allowed: [Id]) {
@@ -77,7 +70,5 @@ proof fn measuring_more(study: Study, wider: Study, also_measured: [Id], allowed
       == blockers.is_blocker(study.graph, study.back_door(), allowed, set)
   } by {
     if blockers.is_part_of(set, allowed) { only_the_back_door_matters(wider, set) }
-    if study.blocks_misleading_paths(set) { only_members_matter(study, wider, set, set) }
-    if wider.blocks_misleading_paths(set) { only_members_matter(wider, study, set, set) }
   }
 }

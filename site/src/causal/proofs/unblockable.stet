@@ -23,7 +23,6 @@ proof fn head_leads_to_an_end(graph: Dag, ends: Ends, adjusted: [Id], ids: [Id],
   decreases ids.size - at
 
   if at == ids.size - 1 { return }
-  prove lets_through(graph, adjusted, ids[at - 1], ids[at], ids[at + 1])
   if not graph.has_arrow(ids[at + 1], ids[at]) {
     head_leads_to_an_end(graph, ends, adjusted, ids, at + 1)
     parent_leads_to_an_end(graph, ends, ids[at], ids[at + 1])

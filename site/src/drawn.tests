@@ -86,6 +86,7 @@ test "the page agrees with the model on shapes that random diagrams seldom have"
   sketch = each(
     // Blocking one path opens another, which can't be blocked.
     sketch_of("ux um vm vy mx my", unmeasured: "uv"),
+    sketch_of("ux um vm vy mx my", unmeasured: "uv", adjusted: "m"),
     // Only measuring two variables together would help.
     sketch_of("ux uy vx vy wy", unmeasured: "uvw"),
     // The sets have different sizes.

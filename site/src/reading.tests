@@ -142,11 +142,49 @@ pub fn expect_paths(tab: BrowserTab, sketch: Sketch) {
     routes = tab.texts(css("{group} .route"))
     expect routes.sorted() == paths.map(path => sketch.route(path)).sorted()
     expect routes == routes.sorted_by(route => route.size)
+    for i, note in tab.texts(css("{group} small")) {
+      expect_reason(sketch, named_in(routes[i]), note)
+    }
+
     expect tab.texts(css("{group} .badge")).join("")
       == if paths.is_empty() { "" } else { "{paths.size}" }
   }
 
   expect not tab.has_text(css(".topics"), "too many")
+}
+
+fn expect_reason(sketch: Sketch, path: [Id], note: Str) {
+  adjusted = sketch.having([:adjusted])
+  shared = List
+    .filled_by(path.size - 2, i => i + 1)
+    .filter(
+      i => sketch.graph.has_arrow(path[i - 1], path[i])
+        and sketch.graph.has_arrow(path[i + 1], path[i])
+    )
+    .map(i => path[i])
+  blocking = path.filter(id => adjusted.has(id) and not shared.has(id))
+  closed = shared.filter(id => not adjusted.any(other => model.leads_to(sketch.graph, id, other)))
+  named = named_in(note.replace(", a shared effect", "").replace(" is a cause", " is the cause"))
+  if model.is_causal(sketch.graph, path) {
+    expect note.starts_with(if blocking.is_empty() { "Counted" } else { "Lost" })
+      and named == blocking
+  } else if not blocking.is_empty() {
+    expect note.starts_with("Blocked by adjusting") and named == blocking
+  } else if not closed.is_empty() {
+    expect note.starts_with("Blocked at") and named == closed[..1]
+  } else if not shared.is_empty() {
+    openings = note.split_text("Opened by").list()
+    expect openings.size == shared.size + 1
+    for i, effect in shared {
+      opener = named_in(openings[i + 1])[0]
+      expect adjusted.has(opener) and model.leads_to(sketch.graph, effect, opener)
+    }
+  } else {
+    sources = path[1..path.size - 1].filter(
+      id => sketch.arrows_on([path.list()]).all(arrow => arrow.to != id)
+    )
+    expect named == sources and note.starts_with("It runs backward") == sources.is_empty()
+  }
 }
 
 pub fn expect_independences(tab: BrowserTab, sketch: Sketch) {

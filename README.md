@@ -23,35 +23,57 @@ A path between the cause and the outcome is *misleading* unless all its arrows p
 
 **Proved,** for every diagram, of calls that return:
 
+*The advice*
+
 - Every suggested set blocks all the misleading paths, and would leave one open without any one of its members.
 - No suggested set has an unmeasured variable, the cause, the outcome or a consequence of the cause.
 - If any set keeps those rules, at least one is suggested.
-- A set of your own is approved exactly when it blocks all the misleading paths and has none of those variables.
-- An arrow is refused exactly when it would close a circle, and the diagram is then unchanged. No diagram has a circle, a dangling arrow, two causes or two outcomes.
-- The independence that's found for a pair of variables follows from the diagram, and adjusts only for measured variables that are all needed. If none is found, the pair has none. Going through each pair of measured variables is only tested.
+- Smaller sets come first, and none is listed twice. Unless the list says that it's cut short, every set that's enough is on it, or contains one that is. A list of two or more that's cut short leaves out none that's smaller than its last. If it has just one set, that may not be the smallest.
+- When no set will do, the path that's given is a misleading one, and no safe variable on it would block it. Measuring what's advised would make some set enough, and there's such advice whenever measuring could help.
+- A set of your own is approved exactly when it blocks all the misleading paths and has none of the forbidden variables. Otherwise the verdict names just the consequences in it, or if there are none, a misleading path really is open. Using a suggested set always leads to approval.
+
+*The paths and independences*
+
+- Each listed path is a real one, and is rightly grouped as open, blocked or causal. No open one is counted twice, and every path is listed unless the list says that it's cut short. Even then, an open path is listed if there's any, as long as you haven't adjusted for a consequence.
+- The arrows that count as the real effect are just those on a chain from the cause to the outcome.
+- The independence that's found for a pair of variables follows from the diagram, and adjusts only for measured variables that are all needed. If none is found, the pair has none. The list of pairs to try has every pair.
+
+*The edits*
+
+- An arrow is refused exactly when it would close a circle, and so is reversing one. The diagram is then unchanged.
+- No diagram has a circle, a dangling arrow, two causes, two outcomes, more than 40 variables, or two names that differ only in case.
+- Drawing, reversing or deleting an arrow, setting its strength, deleting a variable, setting a role and using a set each make just that change. A new cause or outcome leaves the old one as a measured variable, and a deleted variable takes its arrows. Adding, renaming or moving a variable leaves the other variables and all the arrows alone.
+
+The proofs stop at the functions in causal/ and diagram/. They take as given the definitions above, the one-line helpers that those share with the code, such as `has_arrow` and `is_shared_effect`, and Stet's comparison of Unicode names.
+
+**Checked by the compiler:** the page's code can't make a request or load an address ([package.stet](package.stet)). That doesn't cover its style sheets.
+
+**Checked at run time:** a new arrow joins variables that exist, and an arrow that's reversed exists.
 
 **Only tested:**
 
-- That the searches end, and that the lists of sets and of paths are whole unless the page says otherwise. They're compared with a slow model that tries every path and subset of small random diagrams.
-- The advice on what else to measure, and the path that's shown when no set will do.
+- That the searches end, that a small diagram's lists aren't cut short, and that shorter paths come first. The searches are compared with a slow model that tries every path and subset of small random diagrams, with many different limits on their tries.
+- That the advice on what to measure has every variable that would do by itself, or else a group with none to spare.
+- All that the page shows, and all that its controls do, including the loop that goes through the pairs. For random diagrams of seven variables, and after random edits, the board, verdict, sets, paths, reasons and independences are read back and compared with the slow model ([drawn.tests](site/src/drawn.tests)).
+- That text which is accepted keeps every variable, arrow, role and strength that it gives, and that what's written reads back the same. The notation hasn't been tried against DAGitty itself.
+- Links, CSV, Undo and what's saved. Which names are refused, where a variable is put, and the circle that a refusal names.
 - The chart and the statistics. One test checks the proofs' definitions from outside: in random linear worlds, adjusting for each suggested set recovers the real effect.
-- Reading and writing text, links, CSV and what's saved. The notation hasn't been tried against DAGitty itself.
-- All that the page shows, and all that its controls do.
 
 ## Choices and limits
 
 - The question is always the total effect of one cause on one outcome, and those two count as measured. Adjusting for any consequence of the cause gets a warning, even where it happens to be harmless. "No set is enough" is only about adjustment: another design, such as an instrument, may still work.
 - A diagram has up to 40 variables. Their names have up to 40 characters, and must differ by more than case.
-- A crowded diagram can have too many sets or paths to list. The page then lists some, and says so. Only the listed misleading paths are colored, but whether any is open is still decided exactly.
+- A crowded diagram can have too many sets or paths to list. The page then lists some, and says so. Only the listed misleading paths are colored, but the verdict is still decided exactly.
 - One independence is listed for each pair that has any, though the diagram may imply more.
 - The browser keeps one diagram, which its tabs share. An example or a link asks before it replaces your own work. Undo goes back 200 steps, until you reload or another tab saves.
-- In text, `a <-> b` becomes an unmeasured shared cause. Undirected edges and unknown attributes are refused.
+- In text, `a <-> b` becomes an unmeasured shared cause. Any other arrow than that, `->` and `<-` is refused, as are unknown attributes, empty braces, a value for a role, and a second role, position or beta that disagrees with the first. DAGitty's bounding box and an arrow's bend are read and not used, and a beta is rounded to hundredths.
+- A name in text needs quotation marks unless it's only letters, digits, `_`, `.`, apostrophes and inner hyphens. Spaces and commas just separate things, so `c -> x, y` draws one arrow, and `c -> {x y}` draws two. Names that differ only in case are one variable.
 - A CSV file can be up to 5 MB of UTF-8, and isn't saved. A heading matches a name whatever its case, with `_` or `.` for a space. A column has to hold numbers, or just two labels. Each test is a partial correlation on the rows that are complete for it, and a pair is "Related" if p is under 0.05 divided by the number of tests.
 - The examples are for teaching, and their numbers are made up.
 
 ## The code
 
-In site/src, causal/ has the rules, with their lemmas in causal/proofs/. diagram/ has the drawn diagram and its notation, and numbers/ has the statistics. None of those has vars or views. board/ and panel/ are the two halves of the page.
+In site/src, causal/ has the rules, with their lemmas in causal/proofs/. diagram/ has the drawn diagram, its notation and the proofs that join its edits to the advice, and numbers/ has the statistics. None of those has vars or views. board/ and panel/ are the two halves of the page.
 
 It uses Stet's look, icons, panes, gestures, undo, data table, code field, uploads, dialogs, toasts, tabs, menus, tooltips and shortcuts. These parts were left:
 

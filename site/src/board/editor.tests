@@ -62,6 +62,18 @@ test "an unmeasured variable is neither suggested nor adjusted for" {
   expect verdict(tab) == "2 misleading paths are open"
 }
 
+test "trying an unmeasured variable as the cause or the outcome doesn't get it suggested" {
+  (part, holder) = each(("Cause", "Coffee"), ("Outcome", "Heart disease"))
+  tab = open_page()
+  choose(tab, "Coffee and the heart")
+  for name in ["Smoking", holder] {
+    tab.click(node(name))
+    if tab.is_enabled(part) and tab.attribute(part, "aria-pressed") == "false" { tab.click(part) }
+  }
+
+  expect suggestions(tab) == [] and tab.is_visible("Measuring Smoking would solve it.")
+}
+
 test "a name that's taken is refused, and the old one comes back" {
   tab = open_page()
   tab.click(node("Stress"))

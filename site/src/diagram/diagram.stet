@@ -205,6 +205,11 @@ pub fn Diagram.set_role(edit self, id: Id, role: Role) {
     other == id or @role(other) == if is_replaced { :measured } else { was.role }
   }
 
+  // Only her saying that it's measured can make a variable one that might be suggested.
+  claim every other, was in old @variables {
+    if was.role == :unmeasured and @role(other) != :unmeasured { other == id and role == :measured }
+  }
+
   if role.is_studied() and @with_role(role).first() is some(holder) {
     @variables[holder].role = :measured
   }

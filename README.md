@@ -42,13 +42,14 @@ A path between the cause and the outcome is *misleading* unless all its arrows p
 
 - An arrow is refused exactly when it would close a circle, and so is reversing one. The diagram is then unchanged.
 - No diagram has a circle, a dangling arrow, two causes, two outcomes, more than 40 variables, or two names that differ only in case.
+- An unmeasured variable stays so until you mark it as measured.
 - Drawing, reversing or deleting an arrow, setting its strength, deleting a variable, setting a role and using a set each make just that change. A new cause or outcome leaves the old one as a measured variable, and a deleted variable takes its arrows. Adding, renaming or moving a variable leaves the other variables and all the arrows alone.
 
 The proofs stop at the functions in causal/ and diagram/. They take as given the definitions above, the one-line helpers that those share with the code, such as `has_arrow` and `is_shared_effect`, and Stet's comparison of Unicode names.
 
 **Checked by the compiler:** the page's code can't make a request or load an address ([package.stet](package.stet)). That doesn't cover its style sheets.
 
-**Checked at run time:** a new arrow joins variables that exist, and an arrow that's reversed exists.
+**Checked at run time:** a new arrow joins variables that exist, an arrow that's reversed exists, and a variable that's made the cause, the outcome or adjusted isn't unmeasured.
 
 **Only tested:**
 
@@ -61,7 +62,7 @@ The proofs stop at the functions in causal/ and diagram/. They take as given the
 
 ## Choices and limits
 
-- The question is always the total effect of one cause on one outcome, and those two count as measured. Adjusting for any consequence of the cause gets a warning, even where it happens to be harmless. "No set is enough" is only about adjustment: another design, such as an instrument, may still work.
+- The question is always the total effect of one cause on one outcome, and those two count as measured, so an unmeasured variable can't be made either. Adjusting for any consequence of the cause gets a warning, even where it happens to be harmless. "No set is enough" is only about adjustment: another design, such as an instrument, may still work.
 - A diagram has up to 40 variables. Their names have up to 40 characters, and must differ by more than case.
 - A crowded diagram can have too many sets or paths to list. The page then lists some, and says so. Only the listed misleading paths are colored, but the verdict is still decided exactly.
 - One independence is listed for each pair that has any, though the diagram may imply more.

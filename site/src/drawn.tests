@@ -126,6 +126,8 @@ fn make(tab: BrowserTab, take before: Sketch, kind: Edit, edit rng: random.Rng) 
         (Role.outcome, "Outcome")
       }
 
+      expect tab.is_disabled(button) == (role == :unmeasured)
+      if role == :unmeasured { return sketch }
       tab.click(button)
       holder = sketch.having([part])[0]
       sketch.roles[holder] = :measured

@@ -72,12 +72,15 @@ view Roles(id: Id, role: Role) {
 
   <div class="row roles">
     <div class="segmented" role="group" aria-label="Part in the study">
-      <button aria-pressed={role == :cause} on.click={switch_role(:cause, role != :cause)}>
-        "Cause"
-      </button>
-      <button aria-pressed={role == :outcome} on.click={switch_role(:outcome, role != :outcome)}>
-        "Outcome"
-      </button>
+      for (part, label) in [(Role.cause, "Cause"), (Role.outcome, "Outcome")] key part.name {
+        <button
+          aria-pressed={role == part}
+          disabled={role == :unmeasured}
+          on.click={switch_role(part, role != part)}
+        >
+          {label}
+        </button>
+      }
     </div>
     <label>
       <input

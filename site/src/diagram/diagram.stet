@@ -197,8 +197,10 @@ fn on_board(at: Point) -> Point {
   }
 }
 
-// A new cause or outcome takes over from the old one, which stays as a measured variable.
+// A new cause or outcome takes over from the old one, which stays as a measured variable. So a
+// variable has to be measured before it's given any part in the study.
 pub fn Diagram.set_role(edit self, id: Id, role: Role) {
+  require @role(id) != :unmeasured or role is :measured | :unmeasured
   claim differs_only_in_roles(old self, self) and @role(id) == role
   claim every other, was in old @variables {
     is_replaced = role is :cause | :outcome and was.role == role

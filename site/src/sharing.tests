@@ -44,3 +44,14 @@ test "text that's canceled is forgotten" {
   tab.click("Edit as text")
   expect tab.is_visible("11 variables and 16 arrows")
 }
+
+// Tab indents in the field, so Escape and then Tab is the only way out of it.
+test "text can be applied with the keys alone" {
+  tab = open_page()
+  tab.click("Edit as text")
+  tab.type("Diagram text", "Rain -> Mud")
+  tab.press("tab")
+  expect tab.is_focused("Diagram text")
+  for key in ["escape", "tab", "tab", "enter"] { tab.press(key) }
+  expect tab.texts(css(".node")) == ["Rain", "Mud"]
+}

@@ -1,4 +1,4 @@
-import test_tabs { css }
+import test_tabs { BrowserTab, css }
 import ./helpers { choose, open_page, suggestions }
 
 with test_tabs
@@ -54,4 +54,43 @@ test "text can be applied with the keys alone" {
   expect tab.is_focused("Diagram text")
   for key in ["escape", "tab", "tab", "enter"] { tab.press(key) }
   expect tab.texts(css(".node")) == ["Rain", "Mud"]
+}
+
+type Interruption = escape | escape_on_button | click_outside | resize | other_tab | reload
+
+fn interrupt(tab: BrowserTab, interruption: Interruption) {
+  match interruption {
+    // A browser lets a page refuse one Escape more readily than several.
+    :escape => for _ in 0..3 { tab.press("escape") }
+    :escape_on_button => for _ in 0..3 { tab.press_in("Apply", "escape") }
+    :click_outside => {
+      tab.point_at(css("html"), 2.0, 2.0)
+      tab.pointer_down()
+      tab.pointer_up()
+    }
+    :resize => tab.resize(390, 800)
+    :other_tab => tab.store(:unsent, "diagram", "Sun -> Thirst")
+    :reload => tab.reload()
+  }
+}
+
+test "text that she has typed stays until she applies or cancels it" {
+  set_time_limit(120s)
+  interruption =
+    each(Interruption.escape, :escape_on_button, :click_outside, :resize, :other_tab, :reload)
+  tab = open_page()
+  tab.click("Edit as text")
+  tab.type("Diagram text", "Rain -> Mud")
+  interrupt(tab, interruption)
+  expect tab.count(css("dialog")) == 1 and tab.value("Diagram text") == "Rain -> Mud"
+  tab.click("Apply")
+  tab.reload()
+  expect tab.texts(css(".node")) == ["Rain", "Mud"]
+}
+
+test "Escape closes text that she hasn't changed" {
+  tab = open_page()
+  tab.click("Edit as text")
+  tab.press("escape")
+  expect tab.count(css("dialog")) == 0
 }

@@ -50,8 +50,16 @@ fn reading_of(text: Str) -> Reading {
 }
 
 pub view TextDialog(on.close) {
+  var original = notation.write(document.drawn)
   var text = notation.write(document.drawn)
   live reading = reading_of(@text)
+  live is_edited = @text != @original
+
+  task guard_edits {
+    run while @is_edited
+
+    await router.ask_before_leaving("Leave without applying the text?")
+  }
 
   fn apply() {
     :readable(edited) = @reading else return
@@ -59,11 +67,17 @@ pub view TextDialog(on.close) {
     on.close()
   }
 
-  <dialog.AlertDialog class="text" aria-label="The diagram as text" on.close={on.close()}>
+  // Escape is also how the keyboard gets out of the field, so it mustn't throw her edits away.
+  <dialog.AlertDialog
+    class="text"
+    aria-label="The diagram as text"
+    on.close={if not @is_edited { on.close() }}
+  >
     <h2>"The diagram as text"</h2>
     <p class="muted">
       "This is DAGitty's notation. Write arrows such as " <code>`Age -> "Sleep length"`</code>
       ". If any variable has no position, they're all arranged for you."
+      <span class="wide-only">" To leave the field, press Escape and then Tab."</span>
     </p>
     <code_view.CodeField aria-label="Diagram text" value={edit @text}/>
     <p role="status" class.danger={@reading is :unreadable(_)}>

@@ -56,7 +56,7 @@ test "text can be applied with the keys alone" {
   expect tab.texts(css(".node")) == ["Rain", "Mud"]
 }
 
-type Interruption = escape | escape_on_button | click_outside | resize | other_tab | reload
+type Interruption = escape | escape_on_button | click_outside | resize | other_tab
 
 fn interrupt(tab: BrowserTab, interruption: Interruption) {
   match interruption {
@@ -64,20 +64,18 @@ fn interrupt(tab: BrowserTab, interruption: Interruption) {
     :escape => for _ in 0..3 { tab.press("escape") }
     :escape_on_button => for _ in 0..3 { tab.press_in("Apply", "escape") }
     :click_outside => {
-      tab.point_at(css("html"), 2.0, 2.0)
+      tab.point_at(css("dialog"), -20.0, -20.0)
       tab.pointer_down()
       tab.pointer_up()
     }
     :resize => tab.resize(390, 800)
     :other_tab => tab.store(:unsent, "diagram", "Sun -> Thirst")
-    :reload => tab.reload()
   }
 }
 
 test "text that she has typed stays until she applies or cancels it" {
   set_time_limit(120s)
-  interruption =
-    each(Interruption.escape, :escape_on_button, :click_outside, :resize, :other_tab, :reload)
+  interruption = each(Interruption.escape, :escape_on_button, :click_outside, :resize, :other_tab)
   tab = open_page()
   tab.click("Edit as text")
   tab.type("Diagram text", "Rain -> Mud")
@@ -85,7 +83,15 @@ test "text that she has typed stays until she applies or cancels it" {
   expect tab.count(css("dialog")) == 1 and tab.value("Diagram text") == "Rain -> Mud"
   tab.click("Apply")
   tab.reload()
-  expect tab.texts(css(".node")) == ["Rain", "Mud"]
+  expect tab.texts(css(".node")) == ["Rain", "Mud"] and tab.browser_messages() == []
+}
+
+test "the browser asks before a reload takes text that she has typed" {
+  tab = open_page()
+  tab.click("Edit as text")
+  tab.type("Diagram text", "Rain -> Mud")
+  tab.reload()
+  expect tab.browser_messages() == ["Leave site?"]
 }
 
 test "Escape closes text that she hasn't changed" {

@@ -1,4 +1,4 @@
-import test_tabs { BrowserTab, css }
+import test_tabs { BrowserTab, becomes_true, css }
 import ./helpers { choose, open_page, suggestions }
 
 with test_tabs
@@ -99,4 +99,17 @@ test "Escape closes text that she hasn't changed" {
   tab.click("Edit as text")
   tab.press("escape")
   expect tab.count(css("dialog")) == 0
+}
+
+test "text from before another tab's change doesn't replace that unless she agrees" {
+  (first, second) = (open_page(), open_page())
+  first.click("Edit as text")
+  second.click("Age")
+  expect becomes_true(2s, () => first.count(css(".node.is-adjusted")) == 1)
+  first.click("Apply")
+  expect first.count(css(".node.is-adjusted")) == 1
+  first.click("Go back")
+  first.click("Apply")
+  first.click("Replace")
+  expect becomes_true(2s, () => not second.is_checked("Age")) and first.count(css("dialog")) == 0
 }

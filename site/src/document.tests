@@ -1,5 +1,5 @@
-import test_tabs { becomes_true, css }
-import ./helpers { choose, open_page }
+import test_tabs { becomes_true, css, wait }
+import ./helpers { arrow, choose, node, open_page }
 
 with test_tabs
 
@@ -56,4 +56,21 @@ test "undoing a replacement brings the old diagram back into view" {
   choose(tab, "Blank diagram")
   tab.click("Undo")
   expect tab.bounding_boxes(css(".node .body")) == before
+}
+
+test "finishing an edit that began before another tab saved doesn't erase that tab's work" {
+  set_time_limit(120s)
+  (selected, field, typed, last) = each(
+    (node("Age"), "Name", "Years", "Name"),
+    (arrow("Workload → Stress"), "Simulated strength", "10", "Simulated strength"),
+    (css("[aria-label='Edit as text']"), "Diagram text", "Sun -> Thirst", "Apply"),
+  )
+  tab = open_page()
+  tab.press_in(selected, "enter")
+  tab.type(field, typed)
+  tab.store(:unsent, "diagram", "Rain -> Mud")
+  if tab.is_visible(last) { tab.press_in(last, "enter") }
+  wait(1s)
+  tab.reload()
+  expect tab.texts(css(".node")) == ["Rain", "Mud"]
 }

@@ -66,7 +66,7 @@ The proofs stop at the functions in causal/ and diagram/. They take as given the
 - A diagram has up to 40 variables. Their names have up to 40 characters, and must differ by more than case.
 - A crowded diagram can have too many sets or paths to list. The page then lists some, and says so. Only the listed misleading paths are colored, but the verdict is still decided exactly.
 - One independence is listed for each pair that has any, though the diagram may imply more.
-- The browser keeps one diagram, which its tabs share. An example or a link asks before it replaces your own work. Undo goes back 200 steps, until you reload or another tab saves.
+- The browser keeps one diagram, which its tabs share. An example or a link asks before it replaces your own work, and so does text that you opened before another tab changed the diagram. Undo goes back 200 steps, until you reload or another tab saves.
 - Text that you've changed is kept until you apply or cancel it. Escape doesn't close it, and the browser asks before a reload.
 - In text, `a <-> b` becomes an unmeasured shared cause. Any other arrow than that, `->` and `<-` is refused, as are unknown attributes, empty braces, a value for a role, and a second role, position or beta that disagrees with the first. DAGitty's bounding box and an arrow's bend are read and not used, and a beta is rounded to hundredths.
 - A name in text needs quotation marks unless it's only letters, digits, `_`, `.`, apostrophes and inner hyphens. Spaces and commas just separate things, so `c -> x, y` draws one arrow, and `c -> {x y}` draws two. Names that differ only in case are one variable.

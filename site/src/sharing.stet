@@ -61,10 +61,22 @@ pub view TextDialog(on.close) {
     await router.ask_before_leaving("Leave without applying the text?")
   }
 
-  fn apply() {
-    :readable(edited) = @reading else return
+  action apply() {
+    skip if running
+
+    :readable(edited) = copy @reading else return
+    if notation.write(document.drawn) != @original {
+      is_agreed = await dialog.confirm(
+        "Replace the newer diagram?",
+        detail: "It has changed since you opened this text, perhaps in another tab.",
+        accept: "Replace",
+        decline: "Go back",
+      )
+      if not is_agreed { return }
+    }
+
     document.open(edited)
-    on.close()
+    await on.close()
   }
 
   // Escape is also how the keyboard gets out of the field, so it mustn't throw her edits away.

@@ -82,6 +82,7 @@ test "text that she has typed stays until she applies or cancels it" {
   interrupt(tab, interruption)
   expect tab.count(css("dialog")) == 1 and tab.value("Diagram text") == "Rain -> Mud"
   tab.click("Apply")
+  if interruption == :other_tab { tab.click("Replace") }
   tab.reload()
   expect tab.texts(css(".node")) == ["Rain", "Mud"] and tab.browser_messages() == []
 }

@@ -1,4 +1,4 @@
-import test_tabs { BrowserTab, css, wait }
+import test_tabs { BrowserTab, css }
 import ../helpers { arrow, choose, node, open_page, suggestions, verdict }
 
 with test_tabs
@@ -90,7 +90,6 @@ test "a name that's still being typed outlasts a reload" {
   tab = open_page()
   tab.click(node("Stress"))
   tab.type("Name", "Strain")
-  wait(1s)
   tab.reload()
   expect tab.count(node("Strain")) == 1
 }

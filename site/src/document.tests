@@ -74,3 +74,24 @@ test "finishing an edit that began before another tab saved doesn't erase that t
   tab.reload()
   expect tab.texts(css(".node")) == ["Rain", "Mud"]
 }
+
+test "each edit is saved by the time that it shows" {
+  set_time_limit(120s)
+  (age, workload) = (node("Age"), arrow("Workload → Stress"))
+  tab = open_page()
+  for (selected, control, typed) in [
+    (age, "Adjusted", ""),
+    (age, "Cause", ""),
+    (age, "Arrange", ""),
+    (age, "Add a variable", ""),
+    (workload, "Simulated strength", "10"),
+    (workload, "Reverse", ""),
+    (age, "Name", "Years"),
+    (node("Years"), "Delete", ""),
+  ] {
+    tab.press_in(selected, "enter")
+    before = tab.stored(:unsent, "diagram")
+    if typed.is_empty() { tab.click(control) } else { tab.type(control, typed) }
+    expect tab.stored(:unsent, "diagram") != before
+  }
+}

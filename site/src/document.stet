@@ -58,18 +58,16 @@ pub fn change<E>(make: fn(edit Diagram) fails E) fails E {
   save()
 }
 
+// It's saved at once, since she may close the tab with a name half typed.
 pub fn continue_gesture(take changed: Diagram) {
-  if @before_gesture is none { @before_gesture = @drawn }
-  @drawn = changed
+  preview_gesture(changed)
+  save()
 }
 
-// She may close the tab with a name half typed.
-task save_during_gesture {
-  run while @before_gesture is not none
-  restart on @drawn
-
-  await sleep(300ms)
-  save()
+// For a drag, which changes at every frame and isn't saved until she lets go.
+pub fn preview_gesture(take changed: Diagram) {
+  if @before_gesture is none { @before_gesture = @drawn }
+  @drawn = changed
 }
 
 pub fn end_gesture() {

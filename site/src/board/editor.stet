@@ -89,7 +89,7 @@ pub fn delete_selection() {
 pub fn drag(id: Id, to: Point) {
   var moved = document.drawn
   moved.move(id, to)
-  document.continue_gesture(moved)
+  document.preview_gesture(moved)
 }
 
 pub fn slide_strength(arrow: Arrow, strength: diagram.Strength) {

@@ -29,6 +29,14 @@ test "a variable follows the pointer, and the whole drag is one step" {
   expect tab.bounding_box(node("Age")) == before and tab.is_disabled("Undo")
 }
 
+test "a variable that has been dropped is still there after a reload" {
+  tab = open_page()
+  drag_to_corner(tab, "Age")
+  tab.pointer_up()
+  tab.reload()
+  expect tab.bounding_box(node("Age")).x < tab.bounding_box(node("Workload")).x
+}
+
 test "Escape puts back what's being dragged" {
   tab = open_page()
   before = tab.bounding_box(node("Age"))

@@ -24,6 +24,18 @@ test "what DAGitty exports is read, and spread out to fill the board" {
   ]
 }
 
+test "two variables that she has put close together are read back where they were" {
+  var drawn = Diagram()
+  _ = drawn.add("a", Point { x: 290.0, y: 180.0 })
+  _ = drawn.add("b", Point { x: 300.0, y: 200.0 })
+  expect parse(write(drawn)) == drawn
+}
+
+test "a small drawing that's far from the origin keeps its shape when it's spread out" {
+  drawn = parse(`a [pos="100,100"] b [pos="101,100"]`)
+  expect drawn.variables[1].at.minus(drawn.variables[0].at) == Point { x: 900.0 }
+}
+
 fn complaint(text: Str) -> Text {
   _ = parse(text) catch problem { return "{problem.line}: {problem.message}" }
   "none"

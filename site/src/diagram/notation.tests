@@ -110,13 +110,18 @@ expect arrows_in(`"a  b" -> c; "a  b" -> d`) == ["a b>c", "a b>d"]
 
 type Few = Id where it < 5
 
+// The variables may be huddled together or far apart, anywhere on the board or past its edge.
 test "what's written reads back the same" (
-  variables: List<(Text, Role)>,
+  variables: List<(Text, Role, i8, i8)>,
   arrows: List<(Few, Few, Strength)>,
+  middle: (i8, i8),
 ) {
   var drawn = Diagram()
-  for i, (name, role) in variables {
-    id = drawn.add(name, Point { x: F64(i) * 50.0, y: -7.0 }) catch _ { continue }
+  spread = each(0.01, 0.2, 50.0)
+  origin = Point { x: F64(middle.0), y: F64(middle.1) }.times(45.0)
+  for (name, role, x, y) in variables {
+    at = origin.plus(Point { x: F64(x), y: F64(y) }.times(spread))
+    id = drawn.add(name, at) catch _ { continue }
     drawn.set_role(id, role)
   }
 

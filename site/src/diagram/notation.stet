@@ -20,8 +20,17 @@ table keyword(role: Role) -> Str? {
   :measured   => none
 }
 
+// DAGitty's own diagrams are only a few units across, so a drawing that's narrower than this is
+// spread out, unless its bounding box shows that it's meant to be so small.
+const least_span = 40.0
+const spread_span = 900.0
+
 pub fn write(drawn: Diagram) -> Text {
   var text = "dag \{\n"
+  if is_tiny(span_of(drawn.variables.map((_, variable) => variable.at))) {
+    text.add("  bb=\"-5000,-5000,5000,5000\"\n")
+  }
+
   for _, variable in drawn.variables {
     role = keyword(variable.role).map(word => "{word}, ") else ""
     position = "{variable.at.x.to_fixed(0)},{variable.at.y.to_fixed(0)}"
@@ -58,6 +67,7 @@ type Reader {
   tokens: List<Token>,
   at: Size = 0,
   drawn: Diagram = Diagram(),
+  has_wide_box: Bool = false,
   // What the text has said so far, which a later line mustn't overrule.
   roles: Map<Id, Role> = Map(),
   positions: Map<Id, Point> = Map(),
@@ -99,10 +109,12 @@ fn Reader.read_diagram(edit self) {
 }
 
 fn Reader.read_statement(edit self) {
-  // DAGitty's bounding box is of no use here. Any other setting could be a mistyped arrow.
+  // Any other setting than DAGitty's bounding box could be a mistyped arrow.
   if @has_keyword("bb", "=") {
     (_, box) = @read_setting()
-    if parse_numbers(box else "")?.size != 4 { fail @problem("A bounding box is four numbers.") }
+    numbers = parse_numbers(box else "") else []
+    [low_x, _, high_x, _] = numbers else fail @problem("A bounding box is four numbers.")
+    @has_wide_box = high_x - low_x >= least_span
     return
   }
 
@@ -250,12 +262,22 @@ fn Reader.place_variables(edit self) {
     return
   }
 
+  points = @positions.values()
+  span = span_of(points)
+  is_spread = is_tiny(span) and not @has_wide_box
+  for id, at in @positions {
+    @drawn.move(id, if is_spread { at.minus(points[0]).times(spread_span / span) } else { at })
+  }
+}
+
+// The greatest distance between two of them.
+fn span_of(points: [Point]) -> F64 {
   var span = 0.0
-  for _, a in @positions {
-    for _, b in @positions { span = max(span, a.minus(b).length()) }
+  for a in points {
+    for b in points { span = max(span, a.minus(b).length()) }
   }
 
-  // DAGitty's own diagrams are only a few units across.
-  scale = if 0.01 < span < 40.0 { 900.0 / span } else { 1.0 }
-  for id, at in @positions { @drawn.move(id, at.times(scale)) }
+  span
 }
+
+fn is_tiny(span: F64) -> Bool { 0.01 < span < least_span }

@@ -19,8 +19,8 @@ test "what DAGitty exports is read, and spread out to fill the board" {
     ].join("\r\n")
   )
   expect drawn.variables.values() == [
-    diagram.Variable { name: "D", role: :outcome, at: Point { x: 600.0 } },
-    diagram.Variable { name: "E", role: :cause, at: Point { x: -300.0 } },
+    diagram.Variable { name: "D", role: :outcome, at: Point {} },
+    diagram.Variable { name: "E", role: :cause, at: Point { x: -900.0 } },
   ]
 }
 

@@ -11,6 +11,10 @@ test "a shared cause inflates the estimate by the amount that's worked out by ha
   expect world.estimate(0, 1, [2])?.to_fixed(4) == "0.4760"
 }
 
+test "a two-headed arrow with a negative beta makes its ends go opposite ways" {
+  expect World.of(notation.parse("a <-> b [beta=-0.5]")).estimate(0, 1, [])?.to_fixed(2) == "-0.20"
+}
+
 // This knows nothing of paths, so it would catch a mistake in the definitions that the proofs use.
 test "adjusting for any suggested set recovers the real effect" (seed: u32) {
   var rng = random.new(seed), drawn = Diagram()

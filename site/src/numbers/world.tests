@@ -15,6 +15,13 @@ test "a two-headed arrow with a negative beta makes its ends go opposite ways" {
   expect World.of(notation.parse("a <-> b [beta=-0.5]")).estimate(0, 1, [])?.to_fixed(2) == "-0.20"
 }
 
+test "however an arrow is written, its ends are related the way that its beta says" {
+  (sign, beta) = (each("->", "<-", "<->"), each(-1.0, -0.3, 0.0, 0.3, 1.0))
+  world = World.of(notation.parse("a {sign} \{b c} [beta={beta}]"))
+  expect world.estimate(0, each(1, 2), []) is some(slope)
+    and (slope < 0.0, slope > 0.0) == (beta < 0.0, beta > 0.0)
+}
+
 // This knows nothing of paths, so it would catch a mistake in the definitions that the proofs use.
 test "adjusting for any suggested set recovers the real effect" (seed: u32) {
   var rng = random.new(seed), drawn = Diagram()

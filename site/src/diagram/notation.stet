@@ -68,6 +68,8 @@ type Reader {
   at: Size = 0,
   drawn: Diagram = Diagram(),
   has_wide_box: Bool = false,
+  // One half of each two-headed arrow. A minus sign on both halves would cancel out.
+  unsigned: Set<Arrow> = Set(),
   // What the text has said so far, which a later line mustn't overrule.
   roles: Map<Id, Role> = Map(),
   positions: Map<Id, Point> = Map(),
@@ -147,7 +149,9 @@ fn Reader.arrows_for(edit self, sign: Str, arrow: Arrow) -> List<Arrow> {
   if sign == "<-" { return [arrow.reversed()] }
   hidden = @drawn.add(@hidden_name(), Point {})
   @drawn.set_role(hidden, :unmeasured)
-  [Arrow { from: hidden, to: arrow.from }, Arrow { from: hidden, to: arrow.to }]
+  (left, right) = (Arrow { from: hidden, to: arrow.from }, Arrow { from: hidden, to: arrow.to })
+  if left != right { @unsigned.add(left) }
+  [left, right]
 }
 
 // If a later line had this name too, two variables would become one.
@@ -225,9 +229,10 @@ fn Reader.describe_arrows(edit self, arrows: [Arrow], name: Str, value: Text?) {
     fail @problem("“{name}” can't describe an arrow. Give the variable a line of its own.")
   }
 
-  strength =
+  beta =
     parse_strength(value else "") else fail @problem("An arrow's beta is a number from -1 to 1.")
   for arrow in arrows {
+    strength: Strength = if @unsigned.has(arrow) { beta.abs() } else { beta }
     if @strengths.get_or_insert(arrow, strength) != strength {
       fail @problem("An arrow can only have one beta.")
     }

@@ -214,7 +214,12 @@ fn expect_joined(drawn: Diagram, left: Id, sign: Sign, right: Id, beta: Strength
   }
 
   present = ways.filter(way => way.all(arrow => drawn.graph.arrows.has(arrow)))
-  expect present.any(way => beta is none or way.all(arrow => drawn.strength(arrow) == beta))
+  if beta is some(signed) {
+    expect present.any(way => way.all(arrow => {
+      drawn.strength(arrow) == if arrow == way.last() { signed } else { signed.abs() }
+    }))
+  }
+
   present.flat_map(way => way)
 }
 

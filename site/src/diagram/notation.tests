@@ -66,6 +66,11 @@ test "a mistyped arrow is refused" {
   expect complaint(`c -> {}`) == "1: There's no variable between the braces."
 }
 
+test "a name that she meant as an arrow's end isn't left on its own" {
+  text = each("c -> x, y", "a, b -> y", "Age -> Sleep length", "Screen use -> Sleep")
+  expect parse(text) fails Unreadable { .. }
+}
+
 // Every ASCII sign but the underscore, which is part of a name, and some that look like arrows.
 const marks = "!\"#$%&'()*+,-./:;<=>?@[\\]^`\{|}~→←↔⇒–—−"
 

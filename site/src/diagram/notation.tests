@@ -111,6 +111,19 @@ test "a two-headed arrow's hidden cause isn't one that the text goes on to name"
     == ["Hidden cause 2>a", "Hidden cause 2>b", "hidden cause 1>c"]
 }
 
+// Any name that shares a line with just one chain, and no semicolon, looks like a part of it.
+test "every name in a line of arrows is on an arrow, or else the line is refused" {
+  (before, after) = (each("", "p", `"p q"`, `{p q}`), each("", "z", `"z w"`, `{z w}`))
+  chain = each("a -> b", "a <-> b <- c", `{a b} -> {c d}`)
+  gap = each(" ", ",", " , ", "\t")
+  drawn = parse([before, chain, after].join(gap)) catch _ {
+    expect before != "" or after != ""
+    return
+  }
+
+  expect drawn.variables.all((id, _) => not drawn.graph.neighbors(id).is_empty())
+}
+
 expect arrows_in(`"a  b" -> c; "a  b" -> d`) == ["a b>c", "a b>d"]
 
 type Few = Id where it < 5

@@ -63,10 +63,14 @@ pub fn parse(text: Str) -> Diagram fails Unreadable {
   reader.drawn
 }
 
+// What a statement is: names with nothing said of them, a chain of arrows, or anything else.
+type Form = lone_names | chain | other
+
 type Reader {
   tokens: List<Token>,
   at: Size = 0,
   drawn: Diagram = Diagram(),
+  last_form: Form = :other,
   has_wide_box: Bool = false,
   // One half of each two-headed arrow. A minus sign on both halves would cancel out.
   unsigned: Set<Arrow> = Set(),
@@ -110,14 +114,32 @@ fn Reader.read_diagram(edit self) {
   while @at < @tokens.size { @read_statement() }
 }
 
+// In "c -> x, y" or "Age -> Sleep length", the last word was surely meant to be on the arrow.
 fn Reader.read_statement(edit self) {
+  runs_on = @tokens.get(@at) is some(first) and not first.follows_break
+  form = @read_form()
+  is_beside_arrow = (@last_form, form) is (:chain, :lone_names) | (:lone_names, :chain)
+
+  // The next statement has a better complaint about that.
+  is_before_mistyped_arrow = ["--", "=>", "="].any(sign => @has_sign(sign))
+  if runs_on and is_beside_arrow and not is_before_mistyped_arrow {
+    fail @problem(
+      "A name is left off the arrow beside it. Write c -> \{x y} for two arrows, put a name "
+        + "that has spaces in quotation marks, or give it a line of its own."
+    )
+  }
+
+  @last_form = form
+}
+
+fn Reader.read_form(edit self) -> Form {
   // Any other setting than DAGitty's bounding box could be a mistyped arrow.
   if @has_keyword("bb", "=") {
     (_, box) = @read_setting()
     numbers = parse_numbers(box else "") else []
     [low_x, _, high_x, _] = numbers else fail @problem("A bounding box is four numbers.")
     @has_wide_box = high_x - low_x >= least_span
-    return
+    return :other
   }
 
   var left = @read_group(), arrows = List<Arrow>()
@@ -132,7 +154,10 @@ fn Reader.read_statement(edit self) {
   }
 
   for arrow in arrows { @drawn.connect(arrow) }
-  if not @skip("[") { return }
+  if not @skip("[") {
+    return if arrows.is_empty() { :lone_names } else { :chain }
+  }
+
   while not @skip("]") {
     (name, value) = @read_setting()
     if arrows.is_empty() {
@@ -141,6 +166,8 @@ fn Reader.read_statement(edit self) {
       @describe_arrows(arrows, name, value)
     }
   }
+
+  if arrows.is_empty() { :other } else { :chain }
 }
 
 // A two-headed arrow is short for a shared cause that isn't measured.

@@ -95,7 +95,7 @@ test "a name needs no quotation marks in any script, or for a hyphen or an apost
   expect arrows_in("{name}->y") == ["{name}>y"]
 }
 
-expect arrows_in(`"dag" { a } -> "=>"`) == ["a>=>"] and parse(`"dag" { a }`).variables.size == 2
+expect arrows_in(`"dag"; { a } -> "=>"`) == ["a>=>"] and parse(`"dag" { a }`).variables.size == 2
 
 test "a setting that would be lost or overruled is refused" {
   expect complaint("a [latent=false]") == "1: “latent” doesn't take a value."
@@ -123,6 +123,8 @@ test "every name in a line of arrows is on an arrow, or else the line is refused
 
   expect drawn.variables.all((id, _) => not drawn.graph.neighbors(id).is_empty())
 }
+
+expect arrows_in("p\na -> b; q r; c -> d, d -> e\nz") == ["a>b", "c>d", "d>e"]
 
 expect arrows_in(`"a  b" -> c; "a  b" -> d`) == ["a b>c", "a b>d"]
 
@@ -194,7 +196,8 @@ fn spelled(group: [Name]) -> Text {
 
 fn text_of(statement: Statement) -> Text {
   match statement {
-    :describe(group, role) => spelled(group) + (role.map(it => " [{it.name}]") else "")
+    :describe(group, some(role)) => "{spelled(group)} [{role.name}]"
+    :describe(group, none) => ";{spelled(group)};"
     :join(left, sign, right, strength) => "{spelled(left)}{spelling(sign)}{spelled(right)}"
       + (strength.map(it => " [beta={F64(it) / 100.0}]") else "")
   }

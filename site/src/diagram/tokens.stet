@@ -4,7 +4,9 @@ pub data Unreadable { line: Size, message: Text }
 
 // A word in quotes is never a sign, whatever it has in it.
 pub type Kind = sign | bare | quoted
-pub data Token { text: Text, kind: Kind, line: Size }
+
+// A break is the start of a line, or a semicolon.
+pub data Token { text: Text, kind: Kind, line: Size, follows_break: Bool }
 
 // Longer signs come first, so that "<->" isn't read as "<-".
 const signs: List<Text> = ["<->", "->", "<-", "--", "=>", "[", "]", `{`, `}`, "="]
@@ -17,7 +19,7 @@ pub fn split(text: Str) -> List<Token> {
 }
 
 fn split_line(bytes: [u8], line: Size, edit tokens: List<Token>) {
-  var at = bytes.skip(0, separators)
+  var at = bytes.skip(0, separators), follows_break = true
   while at < bytes.size {
     rest = bytes[at..]
     (kind, (text, size)) = if sign_at(rest) is some(found) {
@@ -29,8 +31,10 @@ fn split_line(bytes: [u8], line: Size, edit tokens: List<Token>) {
       (Kind.bare, bare(rest))
     }
 
-    tokens.push(Token { text, kind, line })
-    at = bytes.skip(at + size, separators)
+    tokens.push(Token { text, kind, line, follows_break })
+    end = at + size
+    at = bytes.skip(end, separators)
+    follows_break = bytes[end..at].has(';')
   }
 }
 

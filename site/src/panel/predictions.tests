@@ -56,6 +56,14 @@ test "her own file is tested as far as its columns go, and a bad one doesn't rep
   expect tab.is_visible("mine.csv, 4 rows")
 }
 
+test "two variables with similar names each get their own made-up data" {
+  tab = open_page()
+  tab.store(:unsent, "diagram", `a_b "a b"`)
+  tab.click("Test the diagram")
+  tab.click("Try made-up data")
+  expect tab.is_visible("This data contradicts none of the 1 that it can test.")
+}
+
 test "her file isn't saved" {
   tab = open_page()
   tab.store(:unsent, "diagram", "a b")

@@ -77,3 +77,17 @@ test "her file isn't saved" {
   tab.click("Test the diagram")
   expect tab.is_visible("Try made-up data") and not tab.is_visible("mine.csv, 4 rows")
 }
+
+// The columns are at right angles, so a pair is only "Related" if it was given one column twice.
+test "no column of her file stands for two variables, and one with a variable's own name is used" {
+  set_time_limit(120s)
+  (headings, tested) = each(("a_b,a b,c", 3), ("A_B,other,c", 1), ("a.b,other,c", 0))
+  tab = open_page()
+  tab.store(:unsent, "diagram", `a_b "a b" c`)
+  tab.click("Test the diagram")
+  tab.add_file("mine.csv", "text/csv", "{headings}\n1,1,1\n1,0,0\n0,1,0\n0,0,1\n".bytes)
+  tab.drop_files(css(".source"), ["mine.csv"])
+  expect tab.texts(css(".outcome")).filter(text => text != "Not tested")
+    == List.filled(tested, "Fits r = 0.00")
+  expect tab.is_visible("mine.csv, 4 rows")
+}

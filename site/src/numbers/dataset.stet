@@ -14,13 +14,27 @@ pub fn Dataset.new(row_count: Size) -> Dataset { Dataset { row_count } }
 pub fn Dataset.add(edit self, name: Str, take column: Column) {
   require column.size == @row_count
 
-  @columns[key_for(name)] = column
+  @columns[unicode.name_key(name)] = column
 }
 
-pub fn Dataset.column(self, name: Str) -> read Column? { @columns.get(key_for(name)) }
+pub fn Dataset.column(self, name: Str) -> read Column? { @columns.get(unicode.name_key(name)) }
+
+// The columns for these variables, under their names. A heading that's only like a name is used if
+// it's the only such heading, and no other variable is like it too.
+pub fn Dataset.named_for(self, names: [Text]) -> Dataset {
+  var named = Dataset(@row_count)
+  for name in names {
+    key = loose_key(name)
+    alike = @columns.keys().filter(heading => loose_key(heading) == key)
+    is_clear = alike.size == 1 and names.count(other => loose_key(other) == key) == 1
+    if @column(if is_clear { alike[0] } else { name }) is some(column) { named.add(name, column) }
+  }
+
+  named
+}
 
 // Statistics programs turn "Sleep length" into sleep_length or Sleep.length.
-fn key_for(name: Str) -> Text {
+fn loose_key(name: Str) -> Text {
   unicode.name_key(name.replace("_", " ").replace(".", " ").trim())
 }
 

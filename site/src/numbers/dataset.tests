@@ -1,5 +1,6 @@
 test "columns are found by name, and may have gaps or two labels" {
   found = parse("sleep_length,Smokes,Town\n7.5,yes,Ayr\nNA,no,Ely\n 6 ,,Rye\n")
+    .named_for(["Sleep length", "smokes", "Town"])
   expect found.row_count == 3 and found.column("Town") is none
   expect found.column("Sleep length") == [some(7.5), none, some(6.0)]
   expect found.column("smokes") == [some(1.0), some(0.0), none]

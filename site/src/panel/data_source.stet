@@ -15,7 +15,8 @@ data Source { title: Text, measurements: Dataset, is_made_up: Bool = false }
 var source: Source? = none
 var problem: Text? = none
 
-pub live measurements = @source?.measurements
+live names = document.drawn.names(document.drawn.variables.keys())
+pub live measurements = @source?.measurements.named_for(@names)
 
 action open_file(file: File) {
   restart if running
@@ -68,7 +69,7 @@ pub view DataSource() {
 
 view Opened(opened: Source) {
   missing =
-    document.drawn.names(findings.measured).filter(name => opened.measurements.column(name) is none)
+    document.drawn.names(findings.measured).filter(name => @measurements?.column(name) is none)
 
   <div class="row">
     <strong>"{opened.title}, {opened.measurements.row_count.with_noun("row", "rows")}"</strong>

@@ -15,3 +15,6 @@ expect parse("a,b\n1,2\n3\n") fails NotData {
 }
 
 expect parse("a,A\n1,2\n") fails NotData { message: "Two columns are called A." }
+
+// A spreadsheet writes these for cells that were once used or formatted.
+expect parse("a,b,,\n1,2,,\n") == parse("a,b\n1,2\n")

@@ -18,3 +18,19 @@ expect parse("a,A\n1,2\n") fails NotData { message: "Two columns are called A." 
 
 // A spreadsheet writes these for cells that were once used or formatted.
 expect parse("a,b,,\n1,2,,\n") == parse("a,b\n1,2\n")
+
+type Cell = empty | number | label
+
+test "columns with no heading make no difference, wherever they are" (
+  spare: List<(Bool, Cell, Cell)>,
+) {
+  var lines: List<Text> = ["a,b", "1,yes", "2,no"]
+  for (is_first, top, bottom) in spare {
+    cells = [top, bottom].map(cell => ["", "7", "x"][Int(cell)])
+    for i, cell in [" ", cells[0], cells[1]] {
+      lines[i] = if is_first { "{cell},{lines[i]}" } else { "{lines[i]},{cell}" }
+    }
+  }
+
+  expect parse(lines.join("\n")) == parse("a,b\n1,yes\n2,no")
+}

@@ -56,6 +56,7 @@ pub fn parse(file: Str) -> Dataset {
 
   var found = Dataset(rows.size - 1)
   for i, heading in rows[0] {
+    if unicode.trim(heading).is_empty() { continue }
     cells = rows[1..].map(row => row[i].trim())
     column = as_numbers(cells, has_decimal_commas: separator == ';')
       else as_two_labels(cells)

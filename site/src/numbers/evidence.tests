@@ -11,6 +11,11 @@ test "a partial correlation leaves out the rows with gaps" {
   expect found.correlation.to_fixed(5) == "0.98456" and found.p_value.to_fixed(5) == "0.00000"
 }
 
+test "a column of enormous numbers is still adjusted for" {
+  rows = dataset.parse("x,y,z\n1,1,0\n0,1,0\n1,0,0\n0,0,0\n9,9,1e200\n")
+  expect weigh(rows, ["x", "y", "z"]) is some(found) and found.correlation.abs() < 1e-9
+}
+
 test "there's no evidence without a column, without variation or without enough rows" {
   rows = dataset.parse("x,y,same,twice\n1,2,0.1,2\n2,1,0.1,4\n3,5,0.1,6\n4,3,0.1,8\n")
   expect weigh(rows, ["x", each("other", "same")]) is none

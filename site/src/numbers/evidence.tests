@@ -16,6 +16,21 @@ test "a column of enormous numbers is still adjusted for" {
   expect weigh(rows, ["x", "y", "z"]) is some(found) and found.correlation.abs() < 1e-9
 }
 
+test "a column's unit makes no difference" {
+  columns = [
+    [1.0, 2.0, 3.0, 4.0, 5.0, 6.0, 7.0, 8.0],
+    [2.0, 1.0, 4.0, 3.0, 7.0, 8.0, 6.0, 9.0],
+    [1.0, 3.0, 2.0, 5.0, 4.0, 4.0, 8.0, 7.0],
+  ]
+  (scaled, unit) = (each(0..3), each(1e-300, 1e-170, 1e-9, 1e9, 1e170, 4e307))
+  var rows = Dataset(8)
+  for i, column in columns {
+    rows.add("{i}", column.map(value => some((value - 5.0) * if i == scaled { unit } else { 1.0 })))
+  }
+
+  expect weigh(rows, ["0", "1", "2"])?.correlation.to_fixed(5) == "0.98456"
+}
+
 test "there's no evidence without a column, without variation or without enough rows" {
   rows = dataset.parse("x,y,same,twice\n1,2,0.1,2\n2,1,0.1,4\n3,5,0.1,6\n4,3,0.1,8\n")
   expect weigh(rows, ["x", each("other", "same")]) is none

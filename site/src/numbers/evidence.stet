@@ -50,10 +50,15 @@ fn complete_rows(measurements: Dataset, names: [Text]) -> List<Vector>? {
   columns
 }
 
-// Measuring from the first value makes a constant column exactly zero, with no rounding error.
+// Measuring from the first value makes a constant column exactly zero, with no rounding error. The
+// unit is the largest step, so that no square overflows or vanishes.
 fn centered(column: [F64]) -> Vector {
-  mean = column.sum(value => value - column[0]) / F64(column.size)
-  column.map(value => value - column[0] - mean)
+  steps = column.map(value => value / 2.0 - column[0] / 2.0)
+  var largest = 0.0
+  for step in steps { largest = max(largest, step.abs()) }
+  if largest == 0.0 { return steps }
+  mean = steps.sum(step => step / largest) / F64(steps.size)
+  steps.map(step => step / largest - mean)
 }
 
 // The chance that a standard normal value is this far from zero, to within 0.0000002. This is

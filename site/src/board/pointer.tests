@@ -140,3 +140,11 @@ test "the board pans and zooms, and Show all puts it back" {
   tab.click("Show all")
   expect tab.bounding_box(node("Age")) == before
 }
+
+test "the keys alone can pan the board" {
+  tab = open_page()
+  before = tab.bounding_box(node("Age"))
+  tab.focus("Show all")
+  for key in ["tab", "left"] { tab.press(key) }
+  expect tab.bounding_box(node("Age")).x > before.x and tab.is_disabled("Undo")
+}

@@ -1,4 +1,4 @@
-import test_tabs { BrowserTab, css, open_blank_tab }
+import test_tabs { BoundingBox, BrowserTab, css, open_blank_tab }
 import ../helpers { arrow, node, open_page }
 
 with test_tabs
@@ -147,4 +147,40 @@ test "the keys alone can pan the board" {
   tab.focus("Show all")
   for key in ["tab", "left"] { tab.press(key) }
   expect tab.bounding_box(node("Age")).x > before.x and tab.is_disabled("Undo")
+}
+
+test "the keys can bring each corner of a diagram to the middle of the board, zoomed in" {
+  set_time_limit(120s)
+  tab = open_page()
+  (frame, fitted) = (tab.bounding_box(board()), tab.bounding_box(node("Age")))
+  for _ in 0..2 { tab.press_in("Zoom in", "enter") }
+  tab.press_in("Show all", "tab")
+  for name in ["Workload", "Caffeine", "Worry about sleep", "Love of gadgets"] {
+    for _ in 0..20 {
+      box = tab.bounding_box(node(name))
+      across = (box.x + box.width / 2.0 - frame.x) / frame.width - 0.5
+      down = (box.y + box.height / 2.0 - frame.y) / frame.height - 0.5
+      if max(across.abs(), down.abs()) < 0.1 { break }
+      if across.abs() >= 0.1 {
+        tab.press(if across < 0.0 { "left" } else { "right" })
+      }
+
+      if down.abs() >= 0.1 {
+        tab.press(if down < 0.0 { "up" } else { "down" })
+      }
+    }
+
+    middle = BoundingBox {
+      x: frame.x + 0.4 * frame.width,
+      y: frame.y + 0.4 * frame.height,
+      width: 0.2 * frame.width,
+      height: 0.2 * frame.height,
+    }
+
+    expect tab.bounding_box(node(name)).overlaps(middle)
+  }
+
+  expect tab.bounding_box(node("Age")).width > 1.9 * fitted.width and tab.is_disabled("Undo")
+  tab.press("0")
+  expect tab.bounding_box(node("Age")) == fitted
 }

@@ -11,7 +11,7 @@ It's written in Stet, whose pages are experimental. It has only been tried in Ch
 
 ## Using it
 
-- **Draw.** Add a variable with the button or a double click, and drag from the dot at its side to draw an arrow. Select one to rename it, or to mark it as the cause, the outcome or unmeasured.
+- **Draw.** Add a variable with the button or a double click, and drag from the dot at its side to draw an arrow. Select one to rename it, or to mark it as the cause, the outcome or unmeasured. With the keyboard, Enter selects, and the arrow keys move a variable or pan the board, whichever has the focus.
 - **What to adjust for** has the suggested sets. Use one, or tick your own, and see which paths open and close. If no set will do, it says what else you'd have to measure, where that would help. A chart shows how far off your estimate would be in a made-up linear world.
 - **Paths** says why each path is open or blocked. Point at one to see it on the diagram.
 - **Test the diagram** lists the independences, and can check them against a CSV file.

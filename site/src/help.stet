@@ -30,7 +30,10 @@ pub view Help(on.close) {
       "or by whom you recruit. The advice is only as good as the diagram, and its strongest "
       "assumptions are the arrows that you leave out."
     </p>
-    <div class="wide-only"><shortcuts.Sheet commands={keys.commands}/></div>
+    <div class="wide-only">
+      <shortcuts.Sheet commands={keys.commands}/>
+      <p>"The arrow keys move the variable that has the focus, or pan if the board itself has it."</p>
+    </div>
   </dialog.Dialog>
 }
 

@@ -18,6 +18,7 @@
   height: 100%;
   touch-action: none;
   user-select: none;
+  outline-offset: -2px;
 }
 
 @media (max-width: 799px) {

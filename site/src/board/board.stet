@@ -29,6 +29,8 @@ pub view Board() {
       id="board"
       role="group"
       aria-label="Causal diagram"
+      tabindex="0"
+      on.keydown={camera.press(event)}
       class.picking={editor.selection is :tail(_)}
       on.pointerdown={pointer.press(event)}
       on.pointermove={pointer.move(event)}

@@ -46,6 +46,13 @@ pub fn zoom(scale: F64) {
   follow(Motion { x: @frame.x / 2.0, y: @frame.y / 2.0, scale })
 }
 
+// The arrow keys pan, + and - zoom, and 0 shows all.
+pub fn press(event: KeyEvent) {
+  motion = gestures.key(event, @frame.x, @frame.y) else return
+  event.prevent_default()
+  if event.key == "0" { fit() } else { follow(motion) }
+}
+
 pub fn bring_into_view(at: Point) {
   (low, high) = (point_under(margin, margin), point_under(@frame.x - margin, @frame.y - margin))
   if not (low.x <= at.x <= high.x and low.y <= at.y <= high.y) { fit() }

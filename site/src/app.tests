@@ -76,6 +76,15 @@ test "pointing at a path picks it out on the board" {
   expect tab.count(css(".dimmed")) == 0
 }
 
+test "the board isn't left dimmed when the path under the pointer goes" {
+  tab = open_page()
+  tab.click("Paths")
+  tab.hover(css(".open-paths .path:first-of-type"))
+  tab.press("left")
+  tab.hover(css("h1"))
+  expect tab.count(css(".path")) == 0 and tab.count(css(".dimmed")) == 0
+}
+
 test "a study that no set can save shows the path, and what to measure" {
   tab = open_page()
   choose(tab, "Coffee and the heart")

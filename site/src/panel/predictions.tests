@@ -1,4 +1,4 @@
-import test_tabs { css }
+import test_tabs { becomes_true, css }
 import ../helpers { arrow, choose, node, open_page }
 
 with test_tabs
@@ -90,4 +90,22 @@ test "no column of her file stands for two variables, and one with a variable's 
   expect tab.texts(css(".outcome")).filter(text => text != "Not tested")
     == List.filled(tested, "Fits r = 0.00")
   expect tab.is_visible("mine.csv, 4 rows")
+}
+
+test "the board stops picking out a finding that has gone, however it went" {
+  set_time_limit(120s)
+  tab = open_page()
+  tab.store(:unsent, "diagram", "a b c d e f g h")
+  tab.click("Test the diagram")
+  tab.hover(css(".prediction", text: "c and h with no adjustment"))
+  expect tab.count(css(".node:not(.dimmed)")) == 2
+  match each("search", "page", "topic", "edit") {
+    "search" => tab.type(css("input[type=search]"), "nothing like it")
+    "page" => tab.press_in("Next page", "enter")
+    "topic" => tab.press_in("Test the diagram", "left")
+    else => tab.store(:unsent, "diagram", "a b c")
+  }
+
+  tab.hover(css("h1"))
+  expect becomes_true(2s, () => tab.count(css(".dimmed")) == 0)
 }

@@ -72,6 +72,8 @@ test "pointing at a path picks it out on the board" {
   tab.hover(css(".open-paths .path:first-of-type"))
   expect tab.count(css(".node:not(.dimmed)")) == 3 and tab.count(css(".arrow:not(.dimmed)")) == 2
   expect tab.count(css(".arrow[aria-label^='Age →']:not(.dimmed)")) == 2
+  tab.hover(css(".open-paths .path:last-of-type"))
+  expect tab.count(css(".node:not(.dimmed)")) == 4
   tab.hover("Paths")
   expect tab.count(css(".dimmed")) == 0
 }

@@ -23,6 +23,14 @@ pub fn dims_arrow(arrow: Arrow) -> Bool { @lit is some(spot) and not spot.arrows
 
 // A button that lights its spot while it's pointed at or has the focus.
 pub view Pointer(spot: Spot, children: view(), ...button) {
+  // A button that's removed gets no pointerleave.
+  task put_out_on_going {
+    run while @lit == spot
+
+    on_exit(() => if @lit == spot { clear() })
+    await sleep(forever)
+  }
+
   <button
     type="button"
     class="plain"

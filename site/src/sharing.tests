@@ -24,6 +24,11 @@ test "a link that was cut short leaves the diagram alone" {
   expect tab.has_text(css(".toast"), "The text stops too soon.") and tab.count(css(".node")) == 11
 }
 
+test "a link that was cut after its first word leaves the diagram alone" {
+  tab = open_page("/#dag%20")
+  expect tab.count(css(".node")) == 11 and tab.has_text(css(".toast"), "can't be opened")
+}
+
 test "text is only applied once it has no circle" {
   tab = open_page()
   tab.click("Edit as text")

@@ -29,6 +29,19 @@ test "a link that was cut after its first word leaves the diagram alone" {
   expect tab.count(css(".node")) == 11 and tab.has_text(css(".toast"), "can't be opened")
 }
 
+test "wherever a link is cut, it opens the whole diagram or nothing" {
+  set_time_limit(120s)
+  whole = `dag { a -> b }`.percent_encode()
+  tab = open_page()
+  for end in 1..whole.size {
+    tab.visit("/#{whole.first_bytes(end)}")
+    expect tab.count(css(".node")) == 11
+  }
+
+  tab.visit("/#{whole}")
+  expect tab.texts(css(".node")) == ["a", "b"]
+}
+
 test "text is only applied once it has no circle" {
   tab = open_page()
   tab.click("Edit as text")

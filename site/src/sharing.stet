@@ -18,7 +18,15 @@ task open_linked_diagram {
 
   // Left in the address, the link would replace her later changes at the next reload.
   router.replace("#")
-  match reading_of(text) {
+
+  // Without its brace, a link that was cut short would be read as a variable called "dag".
+  reading = if text.has('{') {
+    reading_of(text)
+  } else {
+    Reading.unreadable(Unreadable { line: 1, message: "The text stops too soon." })
+  }
+
+  match reading {
     :readable(linked) => opening.open(linked)
     :unreadable(problem) => toasts.show(
       "That link's diagram can't be opened. {problem.message}",

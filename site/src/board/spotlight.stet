@@ -25,7 +25,7 @@ pub fn dims_arrow(arrow: Arrow) -> Bool { @lit is some(spot) and not spot.arrows
 pub view Pointer(spot: Spot, children: view(), ...button) {
   // A button that's removed gets no pointerleave.
   task put_out_on_going {
-    run while @lit == spot
+    restart on spot
 
     on_exit(() => if @lit == spot { clear() })
     await sleep(forever)

@@ -43,6 +43,17 @@ test "an example only replaces her own diagram if she agrees" {
   expect tab.texts(css(".node")) == ["Rain", "Mud"]
 }
 
+test "she's warned that another tab can make a replacement final" {
+  (first, second) = (open_page(), open_page())
+  first.store(:unsent, "diagram", "Rain -> Mud")
+  choose(first, "Tutoring and exams")
+  expect first.has_text(css("dialog"), "a change in another tab")
+  first.click("Replace")
+  expect becomes_true(2s, () => second.is_visible(node("Aptitude")))
+  second.click("Aptitude")
+  expect becomes_true(2s, () => first.is_checked("Aptitude")) and first.is_disabled("Undo")
+}
+
 test "a saved diagram with a circle in it isn't opened" {
   tab = open_page()
   tab.store(:unsent, "diagram", "a -> b -> a")

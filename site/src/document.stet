@@ -21,7 +21,9 @@ pub var drawn = saved_diagram()
 // for a different variable.
 pub var edition = 0
 
-var history = History<Diagram>.new(max_steps: 200)
+pub const max_undo_steps = 200
+
+var history = History<Diagram>.new(max_steps: max_undo_steps)
 
 // The diagram as it was before the drag or the typing that's under way, which will be one step.
 var before_gesture: Diagram? = none

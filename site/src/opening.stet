@@ -12,7 +12,8 @@ pub action open(other: Diagram) {
   if is_own_work and other != document.drawn {
     is_agreed = await dialog.confirm(
       "Replace your diagram?",
-      detail: "Undo can bring it back until you close or reload this page.",
+      detail: "This browser keeps just one. Undo can bring yours back, but not after a reload, "
+        + "a change in another tab, or {document.max_undo_steps} more steps.",
       accept: "Replace",
     )
     if not is_agreed { return }

@@ -32,7 +32,9 @@ pub view Help(on.close) {
     </p>
     <div class="wide-only">
       <shortcuts.Sheet commands={keys.commands}/>
-      <p>"The arrow keys move the variable that has the focus, or pan if the board itself has it."</p>
+      <p>
+        "The arrow keys move the variable that has the focus, or pan if the board itself has it."
+      </p>
     </div>
   </dialog.Dialog>
 }

@@ -43,9 +43,9 @@ A path between the cause and the outcome is *misleading* unless all its arrows p
 - An arrow is refused exactly when it would close a circle, and so is reversing one. The diagram is then unchanged.
 - No diagram has a circle, a dangling arrow, two causes, two outcomes, more than 40 variables, or two names that differ only in case.
 - An unmeasured variable stays so until you mark it as measured.
-- Drawing, reversing or deleting an arrow, setting its strength, deleting a variable, setting a role and using a set each make just that change. A new cause or outcome leaves the old one as a measured variable, and a deleted variable takes its arrows. Adding, renaming or moving a variable leaves the other variables and all the arrows alone.
+- Drawing, reversing or deleting an arrow, setting its strength, deleting a variable, setting a role and using a set each make just that change. A new cause or outcome leaves the old one as a measured variable, and a deleted variable takes its arrows. Adding or renaming a variable gives it the name that you typed, tidied, and moving one puts it where you asked, rounded and on the board. Those leave the other variables and all the arrows alone.
 
-The proofs stop at the functions in causal/ and diagram/. They take as given the definitions above, the one-line helpers that those share with the code, such as `has_arrow` and `is_shared_effect`, and Stet's comparison of Unicode names.
+The proofs stop at the functions in causal/ and diagram/. They take as given the definitions above, the short helpers that the claims share with the code, such as `has_arrow`, `is_shared_effect` and `on_board`, and Stet's comparison of Unicode names.
 
 **Checked by the compiler:** the page's code can't make a request or load an address ([package.stet](package.stet)). That doesn't cover its style sheets.
 
@@ -57,7 +57,7 @@ The proofs stop at the functions in causal/ and diagram/. They take as given the
 - That the advice on what to measure has every variable that would do by itself, or else a group with none to spare.
 - All that the page shows, and all that its controls do, including the loop that goes through the pairs. For random diagrams of seven variables, and after random edits, the board, verdict, sets, paths, reasons and independences are read back and compared with the slow model ([drawn.tests](site/src/drawn.tests)).
 - That text which is accepted keeps every variable, arrow, role and strength that it gives, and that what's written reads back the same. The notation hasn't been tried against DAGitty itself.
-- Links, CSV, Undo and what's saved. Which names are refused, where a variable is put, and the circle that a refusal names.
+- Links, CSV, Undo and what's saved. How a name is tidied and which are refused, where a new variable is put, and the circle that a refusal names.
 - The chart and the statistics. One test checks the proofs' definitions from outside: in random linear worlds, adjusting for each suggested set recovers the real effect.
 
 ## Choices and limits

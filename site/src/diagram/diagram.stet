@@ -134,6 +134,7 @@ pub fn Diagram.add(edit self, name: Str, at: Point) -> Id {
   claim if succeeds {
     old @role(result) is none
       and @role(result) == :measured
+      and @variables.get(result)?.name == tidy(name)
       and differs_only_in(old self, self, result)
   }
 
@@ -145,7 +146,9 @@ pub fn Diagram.add(edit self, name: Str, at: Point) -> Id {
 
 pub fn Diagram.rename(edit self, id: Id, name: Str) {
   claim if fails { identical(self, old self) }
+  claim if succeeds { @variables.get(id)?.name == tidy(name) }
   claim differs_only_in(old self, self, id) and @role(id) == old @role(id)
+  claim identical(@variables.get(id)?.at, (old @variables).get(id)?.at)
 
   checked = @checked_name(id, name)
   @variables[id].name = checked
@@ -153,7 +156,7 @@ pub fn Diagram.rename(edit self, id: Id, name: Str) {
 
 fn Diagram.checked_name(self, id: Id, typed: Str) -> Text {
   claim if succeeds {
-    every other, variable in @variables {
+    result == tidy(typed) and every other, variable in @variables {
       other == id or unicode.name_key(variable.name) != unicode.name_key(result)
     }
   }
@@ -186,6 +189,7 @@ pub fn Diagram.unused_name(self, stem: Str, reserved: [Text] = []) -> Text {
 pub fn Diagram.move(edit self, id: Id, to: Point) {
   claim differs_only_in(old self, self, id) and @role(id) == old @role(id)
   claim @variables.get(id)?.name == (old @variables).get(id)?.name
+  claim @variables.get(id) is some(moved) and identical(moved.at, on_board(to))
 
   @variables[id].at = on_board(to)
 }

@@ -9,6 +9,15 @@ It's written in Stet, whose pages are experimental. It has only been tried in Ch
     stet test           # runs its tests, which need Node 22.15 and Chromium
     stet release        # writes the site to site/dist
 
+## Open questions for the owner
+
+1. **How small must a set be in a crowded diagram?** The search stops after 400 tries. If it has found nothing by then, the page shows one set that's correct and has nothing to spare, and says that others may work. In one diagram of 29 variables that set had 18 members, where 9 would do. The alternative is a second search, by minimum cut, that always finds a smallest set.
+2. **Should the browser keep more than one diagram?** It keeps one, so agreeing to open a link or an example puts hers within reach of Undo alone. The alternative is a list of saved diagrams.
+3. **Should the page speak up if the saved text can't be read?** Only another version of the page, or an edit by hand, should cause that. It now opens the sleep example with no notice, and the next save moves the old text to the key `diagram.unread`. The alternative is to open that text for her to mend.
+4. **Should two statements on one line need a semicolon?** DAGitty's notation has them side by side, so `a -> Sleep length -> b` is read as `a -> Sleep` and `length -> b`. Requiring one would catch the missing quotation marks, and refuse some of DAGitty's text.
+5. **How wary should it be of a CSV file?** With semicolons, `1.234` is read as a decimal, though it may mean 1234. And a test runs on as few as four rows, where "Related" can easily be chance. The alternatives are to ask about the point, and to set a least number of rows.
+6. **Should every misleading arrow be colored when there are too many paths to list?** Only those on listed paths are, and the verdict says "At least". The alternative is a search for each arrow.
+
 ## Using it
 
 - **Draw.** Add a variable with the button or a double click, and drag from the dot at its side to draw an arrow. Select one to rename it, or to mark it as the cause, the outcome or unmeasured. With the keyboard, Enter selects, and the arrow keys move a variable or pan the board, whichever has the focus.

@@ -21,6 +21,9 @@
   outline-offset: -2px;
 }
 
+/* Chromium rings an SVG element that has been clicked, too. */
+#board:focus:not(:focus-visible) { outline: none; }
+
 @media (max-width: 799px) {
   .tools { padding-inline: 0.75rem; }
   .board { height: min(78vw, 75vh); }

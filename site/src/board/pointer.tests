@@ -184,3 +184,11 @@ test "the keys can bring each corner of a diagram to the middle of the board, zo
   tab.press("0")
   expect tab.bounding_box(node("Age")) == fitted
 }
+
+test "after a click on a variable, an arrow key moves it and doesn't pan" {
+  tab = open_page()
+  (age, stress) = (tab.bounding_box(node("Age")), tab.bounding_box(node("Stress")))
+  tab.click(node("Age"))
+  tab.press("left")
+  expect tab.bounding_box(node("Age")).x < age.x and tab.bounding_box(node("Stress")) == stress
+}

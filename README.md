@@ -9,15 +9,6 @@ It's written in Stet, whose pages are experimental. It has only been tried in Ch
     stet test           # runs its tests, which need Node 22.15 and Chromium
     stet release        # writes the site to site/dist
 
-## Open questions for the owner
-
-1. **How small must a set be in a crowded diagram?** The search stops after 400 tries. If it has found nothing by then, the page shows one set that's correct and has nothing to spare, and says that others may work. In one diagram of 29 variables that set had 18 members, where 9 would do. The alternative is a second search, by minimum cut, that always finds a smallest set.
-2. **Should the browser keep more than one diagram?** It keeps one, so agreeing to open a link or an example puts hers within reach of Undo alone. The alternative is a list of saved diagrams.
-3. **Should the page speak up if the saved text can't be read?** Only another version of the page, or an edit by hand, should cause that. It now opens the sleep example with no notice, and the next save moves the old text to the key `diagram.unread`. The alternative is to open that text for her to mend.
-4. **Should two statements on one line need a semicolon?** DAGitty's notation has them side by side, so `a -> Sleep length -> b` is read as `a -> Sleep` and `length -> b`. Requiring one would catch the missing quotation marks, and refuse some of DAGitty's text.
-5. **How wary should it be of a CSV file?** With semicolons, `1.234` is read as a decimal, though it may mean 1234. And a test runs on as few as four rows, where "Related" can easily be chance. The alternatives are to ask about the point, and to set a least number of rows.
-6. **Should every misleading arrow be colored when there are too many paths to list?** Only those on listed paths are, and the verdict says "At least". The alternative is a search for each arrow.
-
 ## Using it
 
 - **Draw.** Add a variable with the button or a double click, and drag from the dot at its side to draw an arrow. Select one to rename it, or to mark it as the cause, the outcome or unmeasured. With the keyboard, Enter selects, and the arrow keys move a variable or pan the board, whichever has the focus.
@@ -29,6 +20,8 @@ It's written in Stet, whose pages are experimental. It has only been tried in Ch
 ## Its rules
 
 A path between the cause and the outcome is *misleading* unless all its arrows point toward the outcome. A set *blocks* a path if it has a variable that the path passes through, other than a shared effect, or if the path has a shared effect that isn't in the set and leads to nothing in it. The claims use these definitions as they stand, over every path ([blocking.stet](site/src/causal/blocking.stet), [study.stet](site/src/causal/study.stet)).
+
+A *selection variable* has the same value for everyone in the sample. It blocks and opens paths as an adjusted one does, and is never suggested. It *distorts the effect* if it's on a chain of arrows from the cause to the outcome, or follows from a variable that is, counting the outcome but not the cause. A set is *enough* if no selection variable distorts the effect, the set and the selection variables together block every misleading path, and the set has none of the *forbidden* variables: the cause, its consequences, the outcome, and the unmeasured and selection variables. The chart's estimates, the independences and the made-up data are all within the sample.
 
 **Proved,** for every diagram, of calls that return:
 
@@ -72,14 +65,18 @@ The proofs stop at the functions in causal/ and diagram/. They take as given the
 ## Choices and limits
 
 - The question is always the total effect of one cause on one outcome, and those two count as measured, so an unmeasured variable can't be made either. Adjusting for any consequence of the cause gets a warning, even where it happens to be harmless. "No set is enough" is only about adjustment: another design, such as an instrument, may still work.
+- A selection variable counts as measured, so an unmeasured one can't be made one. It may be a consequence of the cause, which alone gets no warning. The verdict warns first of an adjusted consequence, then of a distorted effect, and then of open paths.
+- Where the choice of sample blocks a path or opens a shared effect, it alone is named, even if your adjusting would have done the same. A path that needs one shared effect opened by each is put down to both. The sample is "to blame" if no set is enough, but one would be if the selection variables were ordinary measured ones.
 - A diagram has up to 40 variables. Their names have up to 40 characters, and must differ by more than case.
-- A crowded diagram can have too many sets or paths to list. The page then lists some, and says so. Only the listed misleading paths are colored, but the verdict is still decided exactly.
+- A crowded diagram can have too many sets or paths to list. The page then lists some, and says so. Only the listed misleading paths are colored and counted, with "At least", but the verdict is still decided exactly.
+- The search for sets stops after 400 tries. If it has found nothing by then, the page shows one set that's enough and has nothing to spare, but may be far from the smallest. In one diagram of 29 variables it had 18 members, where 9 would do.
 - One independence is listed for each pair that has any, though the diagram may imply more.
 - The browser keeps one diagram, which its tabs share. An example or a link asks before it replaces your own work, and so does text that you opened before another tab changed the diagram. Undo goes back 200 steps, until you reload or another tab saves.
+- If the saved text can't be read, the page opens the sleep example with no notice, and the next save moves that text to the key `diagram.unread`. Only another version of the page, or an edit by hand, should cause that.
 - Text that you've changed is kept until you apply or cancel it. Escape doesn't close it, and the browser asks before a reload.
-- In text, `a <-> b` becomes an unmeasured shared cause. Both of its arrows get the beta's size, and only the one to `b` gets a minus sign. Any other arrow than that, `->` and `<-` is refused, as are unknown attributes, empty braces, a value for a role, and a second role, position or beta that disagrees with the first. An arrow's bend is read and not used, and a beta is rounded to hundredths. A drawing that's under 40 units across is spread out, unless it has a wider bounding box, and a position past ±5000 is moved to the board's edge.
-- A name in text needs quotation marks unless it's only letters, digits, `_`, `.`, apostrophes and inner hyphens. Spaces and commas just separate things, and `c -> {x y}` draws two arrows. A name on its own needs a new line or a semicolon between it and an arrow, so `c -> x, y` and `Age -> Sleep length` are refused. Names that differ only in case are one variable.
-- A CSV file can be up to 5 MB of UTF-8, and isn't saved. A heading matches a name whatever its case, with `_` or `.` for a space unless that would fit two variables or two headings. A column is skipped unless it has a heading, and holds numbers or just two labels. Each test is a partial correlation on the rows that are complete for it, and a pair is "Related" if p is under 0.05 divided by the number of tests.
+- In text, a selection variable is `[selected]`, and `a <-> b` becomes an unmeasured shared cause. Both of its arrows get the beta's size, and only the one to `b` gets a minus sign. Any other arrow than that, `->` and `<-` is refused, as are unknown attributes, empty braces, a value for a role, and a second role, position or beta that disagrees with the first. An arrow's bend is read and not used, and a beta is rounded to hundredths. A drawing that's under 40 units across is spread out, unless it has a wider bounding box, and a position past ±5000 is moved to the board's edge.
+- A name in text needs quotation marks unless it's only letters, digits, `_`, `.`, apostrophes and inner hyphens. Spaces and commas just separate things, and `c -> {x y}` draws two arrows. A name on its own needs a new line or a semicolon between it and an arrow, so `c -> x, y` and `Age -> Sleep length` are refused. Two arrows need nothing between them, as in DAGitty, so `a -> Sleep length -> b` is read as `a -> Sleep` and `length -> b`. Names that differ only in case are one variable.
+- A CSV file can be up to 5 MB of UTF-8, and isn't saved. A heading matches a name whatever its case, with `_` or `.` for a space unless that would fit two variables or two headings. A column is skipped unless it has a heading, and holds numbers or just two labels. Each test is a partial correlation on the rows that are complete for it, and a pair is "Related" if p is under 0.05 divided by the number of tests. With semicolons, `1.234` is read as a decimal. A test runs on as few as four rows, where "Related" can easily be chance.
 - The examples are for teaching, and their numbers are made up.
 
 ## The code

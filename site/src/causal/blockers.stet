@@ -1,4 +1,5 @@
 // Finds sets of variables that block all the paths between two ends, with no member to spare.
+// Everyone in the sample is alike in the `selected` variables, so those count along with any set.
 import ./blocking { Ends, blocks_all, is_shared_effect, open_path }
 import ./dag { Dag, Id }
 
@@ -10,59 +11,74 @@ pub spec fn is_part_of(some_ids: [Id], ids: [Id]) -> Bool {
 
 pub spec fn has_no_repeats(ids: [Id]) -> Bool { ids.all_distinct(id => id) }
 
-pub spec fn is_blocker(graph: Dag, ends: Ends, allowed: [Id], set: [Id]) -> Bool {
-  is_part_of(set, allowed) and blocks_all(graph, ends, set)
+pub spec fn is_blocker(graph: Dag, ends: Ends, selected: [Id], allowed: [Id], set: [Id]) -> Bool {
+  is_part_of(set, allowed) and blocks_all(graph, ends, set + selected)
 }
 
-pub spec fn is_minimal_blocker(graph: Dag, ends: Ends, allowed: [Id], set: [Id]) -> Bool {
-  blocks_all(graph, ends, set) and every member in set {
-    allowed.has(member) and not blocks_all(graph, ends, set.filter(id => id != member))
+pub spec fn is_minimal_blocker(
+  graph: Dag,
+  ends: Ends,
+  selected: [Id],
+  allowed: [Id],
+  set: [Id],
+) -> Bool {
+  blocks_all(graph, ends, set + selected) and every member in set {
+    allowed.has(member) and not blocks_all(graph, ends, set.filter(id => id != member) + selected)
   }
 }
 
-pub spec fn has_no_blocker(graph: Dag, ends: Ends, allowed: [Id]) -> Bool {
+pub spec fn has_no_blocker(graph: Dag, ends: Ends, selected: [Id], allowed: [Id]) -> Bool {
   every set: List<Id> {
-    if every id in set { allowed.has(id) } { not blocks_all(graph, ends, set) }
+    if every id in set { allowed.has(id) } { not blocks_all(graph, ends, set + selected) }
   }
 }
 
-// A path between the ends, on which only shared effects may be adjusted for.
-pub spec fn is_out_of_reach(graph: Dag, ends: Ends, allowed: [Id], ids: [Id]) -> Bool {
+// A path between the ends, on which only shared effects are selected or may be adjusted for.
+pub spec fn is_out_of_reach(
+  graph: Dag,
+  ends: Ends,
+  selected: [Id],
+  allowed: [Id],
+  ids: [Id],
+) -> Bool {
   blocking.is_path(graph, ends.from, ends.to, ids)
     and ends.may_begin_with(graph, ids[1])
     and every i in 1..ids.size - 1 {
-      is_shared_effect(graph, ids[i - 1], ids[i], ids[i + 1]) or not allowed.has(ids[i])
+      is_shared_effect(graph, ids[i - 1], ids[i], ids[i + 1])
+        or not (allowed.has(ids[i]) or selected.has(ids[i]))
     }
 }
 
 pub type Found = blocker(set: List<Id>) | unblockable(path: List<Id>)
 
 // Finds one such set among the allowed variables, or else a path that shows there's none.
-pub fn find_one(graph: Dag, ends: Ends, allowed: [Id]) -> Found {
+pub fn find_one(graph: Dag, ends: Ends, selected: [Id], allowed: [Id]) -> Found {
   claim match result {
-    :blocker(set) => is_minimal_blocker(graph, ends, allowed, set) and has_no_repeats(set)
-    :unblockable(path) =>
-      has_no_blocker(graph, ends, allowed) and is_out_of_reach(graph, ends, allowed, path)
+    :blocker(set) => is_minimal_blocker(graph, ends, selected, allowed, set) and has_no_repeats(set)
+    :unblockable(path) => has_no_blocker(graph, ends, selected, allowed)
+      and is_out_of_reach(graph, ends, selected, allowed, path)
   }
 
   var chosen = List<Id>()
   loop {
-    // Only causes of the ends are ever chosen, which is why no choice has to be taken back.
+    // Only causes of the ends or of a selected variable are ever chosen, which is why no choice has
+    // to be taken back.
     invariant every id in chosen {
-      allowed.has(id) and blocking.leads_to_an_end(graph, ends, id)
+      allowed.has(id) and blocking.is_upstream(graph, ends, selected, id)
     }
 
     invariant has_no_repeats(chosen)
 
-    path = open_path(graph, ends, chosen) else return :blocker(trim(graph, ends, allowed, chosen))
-    proof blocking.walk_leads_to_an_end(graph, ends, chosen, path, path.size)
+    path = open_path(graph, ends, chosen[..] + selected)
+      else return :blocker(trim(graph, ends, selected, allowed, chosen))
+    proof blocking.walk_is_upstream(graph, ends, selected, chosen + selected, path, path.size)
     next = places_to_block(graph, path, allowed).first() else {
       // No other choice would have done better, as proofs/unblockable.stet shows.
-      prove blocking.is_beyond(graph, ends, allowed, path)
+      prove blocking.is_beyond(graph, ends, selected, allowed + selected, path)
       prove every set: List<Id> {
-        if every id in set { allowed.has(id) } { not blocks_all(graph, ends, set) }
+        if every id in set { allowed.has(id) } { not blocks_all(graph, ends, set + selected) }
       } by {
-        blocking.nothing_blocks(graph, ends, allowed, set, path)
+        blocking.nothing_blocks(graph, ends, selected, allowed + selected, set + selected, path)
       }
 
       return :unblockable(path)
@@ -92,13 +108,19 @@ pub spec fn has_part_of(sets: [List<Id>], set: [Id]) -> Bool {
 
 // Lists minimal sets, smallest first. A set that leaves a path open can only be mended by adding a
 // variable from that path, so those are the only larger sets worth trying.
-pub fn list_smallest(graph: Dag, ends: Ends, allowed: [Id], max_tries: Size) -> Listing {
-  claim every set in result.sets { is_minimal_blocker(graph, ends, allowed, set) }
+pub fn list_smallest(
+  graph: Dag,
+  ends: Ends,
+  selected: [Id],
+  allowed: [Id],
+  max_tries: Size,
+) -> Listing {
+  claim every set in result.sets { is_minimal_blocker(graph, ends, selected, allowed, set) }
   claim are_in_order(result.sets)
 
   // A set is only left out if the listing says so, and then it's no smaller than any that's listed.
   claim every set: List<Id> {
-    if is_blocker(graph, ends, allowed, set) and not has_part_of(result.sets, set) {
+    if is_blocker(graph, ends, selected, allowed, set) and not has_part_of(result.sets, set) {
       not result.is_complete and every listed in result.sets { listed.size <= set.size }
     }
   }
@@ -108,7 +130,7 @@ pub fn list_smallest(graph: Dag, ends: Ends, allowed: [Id], max_tries: Size) -> 
   candidates.put([])
   while tried < min(candidates.size, max_tries) {
     invariant are_in_order(sets) and every set in sets { set.size <= level }
-    invariant misses_nothing(graph, ends, allowed, sets, candidates.keys(), tried)
+    invariant misses_nothing(graph, ends, selected, allowed, sets, candidates.keys(), tried)
 
     // The candidates are tried in order of size, and `level` is the size that's been reached.
     invariant is_queue(candidates.keys(), tried, level, allowed)
@@ -120,22 +142,41 @@ pub fn list_smallest(graph: Dag, ends: Ends, allowed: [Id], max_tries: Size) -> 
     spec level = candidate.size
     tried += 1
     if sets.any(set => set.all(id => candidate.has(id))) {
-      proof covered_misses_nothing(graph, ends, allowed, found, sets, queue, tried)
-    } else if open_path(graph, ends, candidate) is some(path) {
+      proof covered_misses_nothing(graph, ends, selected, allowed, found, sets, queue, tried)
+    } else if open_path(graph, ends, candidate + selected) is some(path) {
       places = places_to_block(graph, path, allowed)
-      proof places_mend(graph, ends, allowed, candidate, path, places)
+      proof places_mend(graph, ends, selected, allowed, candidate, path, places)
       add_larger(edit candidates, candidate, places)
       proof larger_keep_the_queue(queue, candidates.keys(), tried, allowed, places)
-      proof larger_miss_nothing(graph, ends, allowed, sets, queue, candidates.keys(), tried, places)
+      proof larger_miss_nothing(
+        graph,
+        ends,
+        selected,
+        allowed,
+        sets,
+        queue,
+        candidates.keys(),
+        tried,
+        places,
+      )
     } else {
-      proof unlisted_is_no_smaller(graph, ends, allowed, sets, queue, tried - 1, level)
-      sets.push(trim(graph, ends, allowed, candidate))
-      proof covered_misses_nothing(graph, ends, allowed, found, sets, queue, tried)
+      proof unlisted_is_no_smaller(graph, ends, selected, allowed, sets, queue, tried - 1, level)
+      sets.push(trim(graph, ends, selected, allowed, candidate))
+      proof covered_misses_nothing(graph, ends, selected, allowed, found, sets, queue, tried)
     }
   }
 
   // Any set that's been missed has a part that's still waiting to be tried.
-  proof unlisted_is_no_smaller(graph, ends, allowed, sets, candidates.keys(), tried, level)
+  proof unlisted_is_no_smaller(
+    graph,
+    ends,
+    selected,
+    allowed,
+    sets,
+    candidates.keys(),
+    tried,
+    level,
+  )
   Listing { sets, is_complete: tried == candidates.size }
 }
 
@@ -175,15 +216,17 @@ fn can_block(graph: Dag, path: [Id], at: Int, allowed: [Id]) -> Bool {
 
 // Drops members until all the rest are needed. Dropping one can make an earlier one needless, so
 // each drop starts the search again.
-fn trim(graph: Dag, ends: Ends, allowed: [Id], set: [Id]) -> List<Id> {
-  proved require blocks_all(graph, ends, set) and every id in set { allowed.has(id) }
-  claim is_minimal_blocker(graph, ends, allowed, result)
+fn trim(graph: Dag, ends: Ends, selected: [Id], allowed: [Id], set: [Id]) -> List<Id> {
+  proved require blocks_all(graph, ends, set + selected) and every id in set { allowed.has(id) }
+  claim is_minimal_blocker(graph, ends, selected, allowed, result)
   claim is_part_of(result, set) and result.size <= set.size
   claim if has_no_repeats(set) { has_no_repeats(result) }
 
   for member in set {
     others = set.filter(id => id != member)
-    if open_path(graph, ends, others) is none { return trim(graph, ends, allowed, others) }
+    if open_path(graph, ends, others + selected) is none {
+      return trim(graph, ends, selected, allowed, others)
+    }
   }
 
   set.list()

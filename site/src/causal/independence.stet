@@ -28,14 +28,15 @@ pub fn pairs(ids: [Id]) -> List<Ends> {
   all
 }
 
-// An independence between these two that only needs measured variables, if there's any.
-pub fn between(graph: Dag, measured: [Id], ends: Ends) -> Independence? {
+// An independence between these two that only needs measured variables, if there's any. It holds
+// in a sample where everyone is alike in the selected variables.
+pub fn between(graph: Dag, selected: [Id], measured: [Id], ends: Ends) -> Independence? {
   claim if result is some(found) {
-    found.ends == ends and blockers.is_minimal_blocker(graph, ends, measured, found.given)
+    found.ends == ends and blockers.is_minimal_blocker(graph, ends, selected, measured, found.given)
   } else {
-    blockers.has_no_blocker(graph, ends, measured)
+    blockers.has_no_blocker(graph, ends, selected, measured)
   }
 
-  :blocker(given) = blockers.find_one(graph, ends, measured) else return none
+  :blocker(given) = blockers.find_one(graph, ends, selected, measured) else return none
   Independence { ends, given }
 }

@@ -71,13 +71,13 @@ pub fn Study.advise(self, max_tries: Size = usual_max_tries) -> Advice {
 
   allowed = @candidates()
   prove every set: List<Id> {
-    if @is_enough(set) { blockers.is_blocker(@graph, @back_door(), allowed, set) }
+    if @is_enough(set) { blockers.is_blocker(@graph, @back_door(), [], allowed, set) }
   }
 
-  match blockers.find_one(@graph, @back_door(), allowed) {
+  match blockers.find_one(@graph, @back_door(), [], allowed) {
     :unblockable(path) => :impossible(path)
     :blocker(fallback) => {
-      var listing = blockers.list_smallest(@graph, @back_door(), allowed, max_tries)
+      var listing = blockers.list_smallest(@graph, @back_door(), [], allowed, max_tries)
       if listing.sets.is_empty() { listing.sets.push(fallback) }
       prove every set in listing.sets { @is_enough(set) and @needs_all_of(set) } by {
         blocker_keeps_the_rules(self, allowed, set)
@@ -185,7 +185,7 @@ fn Study.is_possible_with(self, also_measured: [Id]) -> Bool {
   wider = Study { ..self, measured: @measured + also_measured }
   allowed = wider.candidates()
   proof measuring_more(self, wider, also_measured, allowed)
-  blockers.find_one(@graph, @back_door(), allowed) is :blocker(_)
+  blockers.find_one(@graph, @back_door(), [], allowed) is :blocker(_)
 }
 
 fn Study.back_door(self) -> Ends { Ends { from: @cause, to: @outcome, only_back_door: true } }

@@ -48,7 +48,7 @@ test "data that's made up from a diagram shows each of its independences" {
     drawn = example.diagram()
     rows = world.sample(drawn, 1000, 1)
     for ends in independence.pairs(drawn.measured()) {
-      predicted = independence.between(drawn.graph, drawn.measured(), ends) else continue
+      predicted = independence.between(drawn.graph, [], drawn.measured(), ends) else continue
       expect weigh(rows, drawn.names(predicted.ids())) is some(found)
         and found.correlation.abs() < 0.12
     }

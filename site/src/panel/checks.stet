@@ -30,7 +30,7 @@ pub fn work_out() {
       slice_start = Clock.monotonic()
     }
 
-    if independence.between(findings.graph, findings.measured, ends) is some(predicted) {
+    if independence.between(findings.graph, [], findings.measured, ends) is some(predicted) {
       found.push(check_of(predicted))
     }
   }

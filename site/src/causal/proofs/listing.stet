@@ -5,6 +5,7 @@ part of blockers
 spec fn misses_nothing(
   graph: Dag,
   ends: Ends,
+  selected: [Id],
   allowed: [Id],
   sets: [List<Id>],
   queue: [List<Id>],
@@ -13,7 +14,9 @@ spec fn misses_nothing(
   opaque
 
   every set: List<Id> {
-    if is_blocker(graph, ends, allowed, set) { has_part_of(sets, set) or awaits(queue, tried, set) }
+    if is_blocker(graph, ends, selected, allowed, set) {
+      has_part_of(sets, set) or awaits(queue, tried, set)
+    }
   }
 }
 
@@ -63,11 +66,18 @@ spec fn adds_larger(before: [List<Id>], after: [List<Id>], set: [Id], places: [I
 }
 
 // Any larger set that blocks all the paths has one of these places.
-spec fn must_use(graph: Dag, ends: Ends, allowed: [Id], candidate: [Id], places: [Id]) -> Bool {
+spec fn must_use(
+  graph: Dag,
+  ends: Ends,
+  selected: [Id],
+  allowed: [Id],
+  candidate: [Id],
+  places: [Id],
+) -> Bool {
   opaque
 
   every set: List<Id> {
-    if is_blocker(graph, ends, allowed, set) and is_part_of(candidate, set) {
+    if is_blocker(graph, ends, selected, allowed, set) and is_part_of(candidate, set) {
       any id in places { set.has(id) }
     }
   }
@@ -83,25 +93,26 @@ proof fn next_is_smallest(queue: [List<Id>], tried: Int, level: Int, allowed: [I
 proof fn places_mend(
   graph: Dag,
   ends: Ends,
+  selected: [Id],
   allowed: [Id],
   candidate: [Id],
   path: [Id],
   places: [Id],
 ) {
-  require blocking.is_open_walk(graph, ends, candidate, path, ends.to)
+  require blocking.is_open_walk(graph, ends, candidate + selected, path, ends.to)
   require are_places(graph, path, allowed, places, path.size - 1)
   claim every id in places { allowed.has(id) and not candidate.has(id) }
-  claim must_use(graph, ends, allowed, candidate, places)
+  claim must_use(graph, ends, selected, allowed, candidate, places)
 
   prove every set: List<Id> {
-    if is_blocker(graph, ends, allowed, set) and is_part_of(candidate, set) {
+    if is_blocker(graph, ends, selected, allowed, set) and is_part_of(candidate, set) {
       any id in places { set.has(id) }
     }
   } by {
     // Adjusting for more never closes a shared effect, so only one of the places could close the
     // path.
     if every id in places { not set.has(id) } {
-      blocking.open_walk_gives_open_path(graph, ends, set, path)
+      blocking.open_walk_gives_open_path(graph, ends, set + selected, path)
     }
   }
 }
@@ -121,6 +132,7 @@ proof fn larger_keep_the_queue(
 proof fn larger_miss_nothing(
   graph: Dag,
   ends: Ends,
+  selected: [Id],
   allowed: [Id],
   sets: [List<Id>],
   before: [List<Id>],
@@ -129,15 +141,16 @@ proof fn larger_miss_nothing(
   places: [Id],
 ) {
   require 1 <= tried <= before.size and is_queue(before, tried, before[tried - 1].size, allowed)
-  require misses_nothing(graph, ends, allowed, sets, before, tried - 1)
+  require misses_nothing(graph, ends, selected, allowed, sets, before, tried - 1)
   require adds_larger(before, after, before[tried - 1], places)
-  require must_use(graph, ends, allowed, before[tried - 1], places)
-  claim misses_nothing(graph, ends, allowed, sets, after, tried)
+  require must_use(graph, ends, selected, allowed, before[tried - 1], places)
+  claim misses_nothing(graph, ends, selected, allowed, sets, after, tried)
 }
 
 proof fn covered_misses_nothing(
   graph: Dag,
   ends: Ends,
+  selected: [Id],
   allowed: [Id],
   before: [List<Id>],
   after: [List<Id>],
@@ -145,14 +158,15 @@ proof fn covered_misses_nothing(
   tried: Int,
 ) {
   require 1 <= tried <= queue.size
-    and misses_nothing(graph, ends, allowed, before, queue, tried - 1)
+    and misses_nothing(graph, ends, selected, allowed, before, queue, tried - 1)
   require has_part_of(after, queue[tried - 1]) and every set in before { after.has(set) }
-  claim misses_nothing(graph, ends, allowed, after, queue, tried)
+  claim misses_nothing(graph, ends, selected, allowed, after, queue, tried)
 }
 
 proof fn unlisted_is_no_smaller(
   graph: Dag,
   ends: Ends,
+  selected: [Id],
   allowed: [Id],
   sets: [List<Id>],
   queue: [List<Id>],
@@ -160,9 +174,9 @@ proof fn unlisted_is_no_smaller(
   level: Int,
 ) {
   require is_queue(queue, tried, level, allowed)
-  require misses_nothing(graph, ends, allowed, sets, queue, tried)
+  require misses_nothing(graph, ends, selected, allowed, sets, queue, tried)
   claim every set: List<Id> {
-    if is_blocker(graph, ends, allowed, set) and not has_part_of(sets, set) {
+    if is_blocker(graph, ends, selected, allowed, set) and not has_part_of(sets, set) {
       tried < queue.size and level <= set.size
     }
   }

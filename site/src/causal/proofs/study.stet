@@ -36,7 +36,7 @@ proof fn only_the_back_door_matters(study: Study, set: [Id]) {
 
 proof fn blocker_keeps_the_rules(study: Study, allowed: [Id], set: [Id]) {
   require every id: Id { allowed.has(id) == study.may_adjust_for(id) }
-  require blockers.is_minimal_blocker(study.graph, study.back_door(), allowed, set)
+  require blockers.is_minimal_blocker(study.graph, study.back_door(), [], allowed, set)
   claim study.is_enough(set) and study.needs_all_of(set)
 
   only_the_back_door_matters(study, set)
@@ -63,11 +63,11 @@ proof fn measuring_more(study: Study, wider: Study, also_measured: [Id], allowed
 
   require every id: Id { allowed.has(id) == wider.may_adjust_for(id) }
   claim study.is_saved_by(also_measured)
-    == not blockers.has_no_blocker(study.graph, study.back_door(), allowed)
+    == not blockers.has_no_blocker(study.graph, study.back_door(), [], allowed)
 
   prove every set: List<Id> {
     study.would_do(set, also_measured)
-      == blockers.is_blocker(study.graph, study.back_door(), allowed, set)
+      == blockers.is_blocker(study.graph, study.back_door(), [], allowed, set)
   } by {
     if blockers.is_part_of(set, allowed) { only_the_back_door_matters(wider, set) }
   }

@@ -1,53 +1,79 @@
 // Why one path can show that no set blocks them all. If each variable on a path leads to one of its
-// ends, its shared effects are no obstacle: adjusting for one opens it, and otherwise the arrows
-// from it to that end are an open way round.
+// ends or to a selected variable, its shared effects are no obstacle: selection or adjusting opens
+// one, and otherwise the arrows from it to that end are an open way round.
 part of blocking
 
-pub spec fn leads_to_an_end(graph: Dag, ends: Ends, id: Id) -> Bool {
-  dag.leads_to(graph.arrows, id, ends.from) or dag.leads_to(graph.arrows, id, ends.to)
+pub spec fn is_upstream(graph: Dag, ends: Ends, selected: [Id], id: Id) -> Bool {
+  dag.leads_to(graph.arrows, id, ends.from)
+    or dag.leads_to(graph.arrows, id, ends.to)
+    or graph.leads_to_any(id, selected)
 }
 
-proof fn parent_leads_to_an_end(graph: Dag, ends: Ends, parent: Id, child: Id) {
-  require graph.has_arrow(parent, child) and leads_to_an_end(graph, ends, child)
-  claim leads_to_an_end(graph, ends, parent)
+proof fn parent_is_upstream(graph: Dag, ends: Ends, selected: [Id], parent: Id, child: Id) {
+  require graph.has_arrow(parent, child) and is_upstream(graph, ends, selected, child)
+  claim is_upstream(graph, ends, selected, parent)
+
+  if graph.leads_to_any(child, selected) {
+    dag.parents_lead_on(graph, child, selected)
+    return
+  }
 
   end = if dag.leads_to(graph.arrows, child, ends.from) { ends.from } else { ends.to }
   dag.arrow_leads_on(graph.arrows, Arrow { from: parent, to: child }, end)
 }
 
-proof fn head_leads_to_an_end(graph: Dag, ends: Ends, adjusted: [Id], ids: [Id], at: Int) {
+proof fn head_is_upstream(
+  graph: Dag,
+  ends: Ends,
+  selected: [Id],
+  adjusted: [Id],
+  ids: [Id],
+  at: Int,
+) {
   require is_open_walk(graph, ends, adjusted, ids, ends.to)
-  require every id in adjusted { leads_to_an_end(graph, ends, id) }
+  require every id in adjusted { is_upstream(graph, ends, selected, id) }
   require 1 <= at < ids.size and graph.has_arrow(ids[at - 1], ids[at])
-  claim leads_to_an_end(graph, ends, ids[at])
+  claim is_upstream(graph, ends, selected, ids[at])
   decreases ids.size - at
 
   if at == ids.size - 1 { return }
   if not graph.has_arrow(ids[at + 1], ids[at]) {
-    head_leads_to_an_end(graph, ends, adjusted, ids, at + 1)
-    parent_leads_to_an_end(graph, ends, ids[at], ids[at + 1])
+    head_is_upstream(graph, ends, selected, adjusted, ids, at + 1)
+    parent_is_upstream(graph, ends, selected, ids[at], ids[at + 1])
   } else if adjusted.first_where(id => dag.leads_to(graph.arrows, ids[at], id)) is some(opener) {
     // A shared effect leads to what opens it, and that leads to one end.
     dag.leads_on(graph.arrows, ids[at], opener, ends.from)
 
     // Or it leads to the other.
     dag.leads_on(graph.arrows, ids[at], opener, ends.to)
+
+    // Or it leads to a selected variable.
+    if selected.first_where(id => dag.leads_to(graph.arrows, opener, id)) is some(fixed) {
+      dag.leads_on(graph.arrows, ids[at], opener, fixed)
+    }
   }
 }
 
-pub proof fn walk_leads_to_an_end(graph: Dag, ends: Ends, adjusted: [Id], ids: [Id], count: Int) {
+pub proof fn walk_is_upstream(
+  graph: Dag,
+  ends: Ends,
+  selected: [Id],
+  adjusted: [Id],
+  ids: [Id],
+  count: Int,
+) {
   require is_open_walk(graph, ends, adjusted, ids, ends.to) and 1 <= count <= ids.size
-  require every id in adjusted { leads_to_an_end(graph, ends, id) }
-  claim every i in 0..count { leads_to_an_end(graph, ends, ids[i]) }
+  require every id in adjusted { is_upstream(graph, ends, selected, id) }
+  claim every i in 0..count { is_upstream(graph, ends, selected, ids[i]) }
 
   dag.leads_to_itself(graph.arrows, ends.from)
   if count == 1 { return }
   at = count - 1
-  walk_leads_to_an_end(graph, ends, adjusted, ids, at)
+  walk_is_upstream(graph, ends, selected, adjusted, ids, at)
   if graph.has_arrow(ids[at - 1], ids[at]) {
-    head_leads_to_an_end(graph, ends, adjusted, ids, at)
+    head_is_upstream(graph, ends, selected, adjusted, ids, at)
   } else {
-    parent_leads_to_an_end(graph, ends, ids[at], ids[at - 1])
+    parent_is_upstream(graph, ends, selected, ids[at], ids[at - 1])
   }
 }
 
@@ -153,21 +179,23 @@ proof fn child_is_not_opened(graph: Dag, adjusted: [Id], arrow: Arrow) {
   if graph.leads_to_any(arrow.to, adjusted) { dag.parents_lead_on(graph, arrow.to, adjusted) }
 }
 
-// Each variable on the walk leads to an end, and only its shared effects may be adjusted for.
-pub spec fn is_beyond(graph: Dag, ends: Ends, allowed: [Id], ids: [Id]) -> Bool {
+// Each variable on the walk is upstream, and only its shared effects may be adjusted for.
+pub spec fn is_beyond(graph: Dag, ends: Ends, selected: [Id], allowed: [Id], ids: [Id]) -> Bool {
   is_walk(graph, ids)
     and ids[0] == ends.from
     and ids[ids.size - 1] == ends.to
     and ends.may_begin_with(graph, ids[1])
-    and (every i in 1..ids.size { ids[i] != ends.from and leads_to_an_end(graph, ends, ids[i]) })
+    and (every i in 1..ids.size {
+      ids[i] != ends.from and is_upstream(graph, ends, selected, ids[i])
+    })
     and every i in 1..ids.size - 1 {
       is_shared_effect(graph, ids[i - 1], ids[i], ids[i + 1]) or not allowed.has(ids[i])
     }
 }
 
-proof fn gets_round(graph: Dag, ends: Ends, adjusted: [Id], ids: [Id], at: Int) {
-  require is_beyond(graph, ends, adjusted, ids) and blocks_all(graph, ends, adjusted)
-  require 1 <= at < ids.size
+proof fn gets_round(graph: Dag, ends: Ends, selected: [Id], adjusted: [Id], ids: [Id], at: Int) {
+  require is_beyond(graph, ends, selected, adjusted, ids) and blocks_all(graph, ends, adjusted)
+  require 1 <= at < ids.size and every id in selected { adjusted.has(id) }
   claim can_reach(graph, ends, adjusted, arrival(graph, ids[at - 1], ids[at]))
 
   if at == 1 {
@@ -175,14 +203,22 @@ proof fn gets_round(graph: Dag, ends: Ends, adjusted: [Id], ids: [Id], at: Int) 
     return
   }
 
-  gets_round(graph, ends, adjusted, ids, at - 1)
+  gets_round(graph, ends, selected, adjusted, ids, at - 1)
   here = arrival(graph, ids[at - 2], ids[at - 1])
-  gets_past(graph, ends, adjusted, here, ids[at])
+  gets_past(graph, ends, selected, adjusted, here, ids[at])
 }
 
-proof fn gets_past(graph: Dag, ends: Ends, adjusted: [Id], here: Arrival, next: Id) {
+proof fn gets_past(
+  graph: Dag,
+  ends: Ends,
+  selected: [Id],
+  adjusted: [Id],
+  here: Arrival,
+  next: Id,
+) {
   require can_reach(graph, ends, adjusted, here) and blocks_all(graph, ends, adjusted)
-  require here.id != ends.from and leads_to_an_end(graph, ends, here.id)
+  require here.id != ends.from and is_upstream(graph, ends, selected, here.id)
+  require every id in selected { adjusted.has(id) }
   require next != ends.from and graph.are_joined(here.id, next)
   require (here.is_at_head and graph.has_arrow(next, here.id)) or not adjusted.has(here.id)
   claim can_reach(graph, ends, adjusted, arrival(graph, here.id, next))
@@ -211,12 +247,21 @@ proof fn gets_past(graph: Dag, ends: Ends, adjusted: [Id], here: Arrival, next: 
   reaches_next(graph, ends, adjusted, from_below, next)
 }
 
-pub proof fn nothing_blocks(graph: Dag, ends: Ends, allowed: [Id], adjusted: [Id], ids: [Id]) {
-  require is_beyond(graph, ends, allowed, ids) and every id in adjusted { allowed.has(id) }
+pub proof fn nothing_blocks(
+  graph: Dag,
+  ends: Ends,
+  selected: [Id],
+  allowed: [Id],
+  adjusted: [Id],
+  ids: [Id],
+) {
+  require is_beyond(graph, ends, selected, allowed, ids)
+    and every id in adjusted { allowed.has(id) }
+  require every id in selected { adjusted.has(id) }
   claim not blocks_all(graph, ends, adjusted)
 
   if not blocks_all(graph, ends, adjusted) { return }
   last = ids.size - 1
-  gets_round(graph, ends, adjusted, ids, last)
+  gets_round(graph, ends, selected, adjusted, ids, last)
   reaching_the_end_is_not_blocked(graph, ends, adjusted, arrival(graph, ids[last - 1], ids[last]))
 }

@@ -10,7 +10,9 @@ part proofs/no_loops
 part proofs/unblockable
 
 // The paths between two variables. A back-door path is one that begins with an arrow into `from`.
-pub data Ends { from: Id, to: Id, only_back_door: Bool = false } where from != to
+// A path that goes first to one of the `side_doors` is counted along with those.
+pub data Ends { from: Id, to: Id, only_back_door: Bool = false, side_doors: List<Id> = [] }
+  where from != to
 
 // A list with no limit on its length, so that the claims leave out no path.
 pub spec data Route { ids: List<Id> }
@@ -52,7 +54,8 @@ pub spec fn is_open(graph: Dag, adjusted: [Id], ids: [Id]) -> Bool {
 }
 
 pub fn Ends.may_begin_with(self, graph: Dag, first: Id) -> Bool {
-  first != @from and (not @only_back_door or graph.has_arrow(first, @from))
+  first != @from
+    and (not @only_back_door or graph.has_arrow(first, @from) or @side_doors.has(first))
 }
 
 pub spec fn blocks_all(graph: Dag, ends: Ends, adjusted: [Id]) -> Bool {

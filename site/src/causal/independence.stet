@@ -15,7 +15,8 @@ pub fn pairs(ids: [Id]) -> List<Ends> {
       == (ids.has(ends.from)
         and ids.has(ends.to)
         and ends.from < ends.to
-        and not ends.only_back_door)
+        and not ends.only_back_door
+        and ends.side_doors.is_empty())
   }
 
   var all = List<Ends>()

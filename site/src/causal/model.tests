@@ -48,12 +48,28 @@ pub fn misleading_paths(graph: Dag, cause: Id, outcome: Id) -> List<List<Id>> {
   paths(graph, [cause], outcome).filter(path => not is_causal(graph, path))
 }
 
+// The selected variables that are on a causal path, past its start, or follow from one that is.
+pub fn distorting(graph: Dag, cause: Id, outcome: Id, selected: [Id]) -> List<Id> {
+  on_chains = paths(graph, [cause], outcome)
+    .filter(path => is_causal(graph, path))
+    .flat_map(path => path[1..].list())
+  selected.filter(id => on_chains.any(source => leads_to(graph, source, id)))
+}
+
 // The safe sets that block every misleading path. This asks more than the claims do: no smaller
 // part of a set may be enough.
-pub fn minimal_sets(graph: Dag, cause: Id, outcome: Id, measured: [Id]) -> List<List<Id>> {
+pub fn minimal_sets(
+  graph: Dag,
+  cause: Id,
+  outcome: Id,
+  measured: [Id],
+  selected: [Id] = [],
+) -> List<List<Id>> {
+  if not distorting(graph, cause, outcome, selected).is_empty() { return [] }
   misleading = misleading_paths(graph, cause, outcome)
-  enough = subsets(measured.filter(id => id != outcome and not leads_to(graph, cause, id)))
-    .filter(set => not misleading.any(path => is_open(graph, path, set)))
+  enough = subsets(
+    measured.filter(id => id != outcome and not selected.has(id) and not leads_to(graph, cause, id))
+  ).filter(set => not misleading.any(path => is_open(graph, path, set + selected)))
   enough.filter(set => subsets(set).count(subset => enough.has(subset)) == 1)
 }
 
@@ -64,8 +80,9 @@ pub fn remedies(
   outcome: Id,
   measured: [Id],
   unmeasured: [Id],
+  selected: [Id] = [],
 ) -> List<List<Id>> {
-  needs = minimal_sets(graph, cause, outcome, measured + unmeasured)
+  needs = minimal_sets(graph, cause, outcome, measured + unmeasured, selected: selected)
     .map(set => set.filter(id => unmeasured.has(id)))
   subsets(unmeasured).filter(group => subsets(group).filter(part => needs.has(part)) == [group])
 }

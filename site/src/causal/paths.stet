@@ -181,7 +181,7 @@ fn add_open_paths(plan: Study, adjusted: [Id], max_steps: Size, edit found: Set<
     }
   })
 
-  if plan.open_back_door(adjusted) is some(ids) { found.add(ids) }
+  if plan.open_misleading_path(adjusted) is some(ids) { found.add(ids) }
 }
 
 // Adds paths to `found`, shortest first. Returns false if it ran out of steps.

@@ -2,8 +2,14 @@ import random
 import ./helpers { confounded_dag, dag_of, id, ids, random_dag }
 import ./model
 
-fn study_of(arrows: Str, measured: Str) -> Study {
-  Study { graph: dag_of(arrows), cause: id("x"), outcome: id("y"), measured: ids("xy{measured}") }
+fn study_of(arrows: Str, measured: Str, selected: Str = "") -> Study {
+  Study {
+    graph: dag_of(arrows),
+    cause: id("x"),
+    outcome: id("y"),
+    measured: ids("xy{measured}{selected}"),
+    selected: ids(selected),
+  }
 }
 
 fn all_of(sets: [Str]) -> Advice {
@@ -50,6 +56,7 @@ test "the suggestions are all the model's minimal sets" (seed: u32) {
   match study.advise() {
     :adjust_for(listing) => expect listing.is_complete and listing.sets.sorted() == minimal.sorted()
     :impossible(path) => expect minimal.is_empty() and misleading.has(path)
+    :distorted(_) => panic("nothing is selected")
   }
 }
 
@@ -121,5 +128,89 @@ test "what's worth measuring is each variable that would do, or a group with non
     expect advised.size == 1 and remedies.has(advised[0])
   } else {
     expect advised == alone
+  }
+}
+
+test "selecting on a consequence of the cause can open a path that leaves along an arrow" {
+  study = study_of("xy xs ls ly", "l", selected: "s")
+  expect study.advise() == all_of(["l"]) and study.judge([]) == :leaves_paths_open
+  expect study.approves(ids("l")) and not study.approves(ids("ls"))
+  expect study_of("xy xs", "", selected: "s").advise() == all_of([""])
+  expect study_of("xy xs", "", selected: "s").judge([]) == :sound
+}
+
+test "a consequence isn't suggested for a path that selection has opened" {
+  study = study_of("xy xd ds ls ly", "d", selected: "s")
+  expect study.advise() == :impossible(ids("xdsly")) and study.is_sample_to_blame()
+  expect study.worth_measuring(ids("l")) == [ids("l")]
+}
+
+test "selecting on what carries the effect, or follows from that, leaves no set that's enough" {
+  (arrows, selected, source) =
+    each(("xm my ms", "s", "m"), ("xm my ys", "s", "y"), ("xm my", "m", "m"))
+  study = study_of(arrows, "", selected: selected)
+  found = [Distortion { selected: id(selected), source: id(source) }].list()
+  expect study.advise() == :distorted(found) and study.judge([]) == :distorted(found)
+  expect study.is_sample_to_blame() and study.worth_measuring(ids("u")) == []
+}
+
+expect study_of("ys", "", selected: "s").judge([]) == :sound
+expect study_of("xm my ms", "m", selected: "s").judge(ids("m")) == :adjusts_consequences(ids("m"))
+
+test "a path that takes two selection variables to open is blocked at any of its causes" {
+  arrows = "xy ax as bs bt ct cy"
+  expect study_of(arrows, "abc", selected: "st").advise() == all_of(["a", "b", "c"])
+  expect study_of(arrows, "abct", selected: "s").advise() == all_of([""])
+}
+
+test "the sample is to blame only if some set would do without it, even one with a selected variable" {
+  expect study_of("xy ys cx cy", "", selected: "cs").is_sample_to_blame()
+  expect not study_of("xy ys cx cy", "", selected: "s").is_sample_to_blame()
+}
+
+test "with selection, the advice, verdicts, blame and remedies are the model's" (seed: u32) {
+  var rng = random.new(seed)
+  for _ in 0..5 {
+    graph = if rng.chance(0.7) { random_dag(edit rng, 7) } else { confounded_dag(edit rng, 7) }
+    selected = ids("cdefg").filter(_ => rng.chance(0.25))
+    choices = ids("cdefg").filter(id => not selected.has(id) and rng.chance(0.7))
+    unmeasured = ids("cdefg").filter(id => not (choices + selected).has(id))
+    study = Study {
+      graph,
+      cause: 0,
+      outcome: 1,
+      measured: ids("ab") + choices + selected,
+      selected,
+    }
+
+    misleading = model.misleading_paths(graph, 0, 1)
+    minimal = model.minimal_sets(graph, 0, 1, choices, selected: selected)
+    distorting = model.distorting(graph, 0, 1, selected)
+    match study.advise() {
+      :adjust_for(listing) =>
+        expect listing.is_complete and listing.sets.sorted() == minimal.sorted()
+      :impossible(path) =>
+        expect minimal.is_empty() and distorting.is_empty() and misleading.has(path)
+      :distorted(all) =>
+        expect not all.is_empty() and all.map(found => found.selected) == distorting
+    }
+
+    for set in model.subsets(choices) {
+      consequences = set.filter(id => model.leads_to(graph, 0, id))
+      is_open = misleading.any(path => model.is_open(graph, path, set + selected))
+      match study.judge(set) {
+        :adjusts_consequences(found) => expect found == consequences and not found.is_empty()
+        :distorted(_) => expect consequences.is_empty() and not distorting.is_empty()
+        :leaves_paths_open => expect (consequences + distorting).is_empty() and is_open
+        :sound => expect (consequences + distorting).is_empty() and not is_open
+      }
+    }
+
+    unselected = model.minimal_sets(graph, 0, 1, choices + selected)
+    expect study.is_sample_to_blame() == (minimal.is_empty() and not unselected.is_empty())
+    if not minimal.is_empty() { continue }
+    remedies = model.remedies(graph, 0, 1, choices, unmeasured, selected: selected)
+    advised = study.worth_measuring(unmeasured)
+    expect advised.is_empty() == remedies.is_empty() and advised.all(group => remedies.has(group))
   }
 }

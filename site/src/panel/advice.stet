@@ -17,7 +17,7 @@ pub view Advice(plan: Study) {
     match findings.advice {
       some(:adjust_for(listing)) => <Suggestions listing={listing}/>
       some(:impossible(path)) => <Impossible plan={plan} path={path}/>
-      none => {}
+      some(:distorted(_)) | none => {}
     }
   </section>
   <OwnChoice plan={plan}/>

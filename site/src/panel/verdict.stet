@@ -16,7 +16,7 @@ pub view Verdict() {
       none => <NoQuestion/>
       some(:sound) => <Sound/>
       some(:adjusts_consequences(ids)) => <Consequences ids={ids}/>
-      some(:leaves_paths_open) => <OpenPaths/>
+      some(:distorted(_) | :leaves_paths_open) => <OpenPaths/>
     }
   </div>
 }

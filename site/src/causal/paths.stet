@@ -9,14 +9,17 @@ part proofs/paths
 // A crowded diagram has too many paths to follow, so a search stops after this many steps.
 const usual_max_steps = 3000
 
-// What a variable does to a path that goes through it.
+// What a variable does to a path that goes through it. Where selection and adjusting would each do
+// the same, it's put down to selection, which she can't undo by adjusting differently.
 pub type Gate =
   | passes
   | adjusted
+  | selected
   | shared_effect
   | opened(by: Id)  // A shared effect that's adjusted for, or that leads to something that is.
+  | opened_by_sample(by: Id)  // One that's selected, or that leads to something that is.
 
-pub fn Gate.is_open(self) -> Bool { self is :passes | :opened(_) }
+pub fn Gate.is_open(self) -> Bool { self is :passes | :opened(_) | :opened_by_sample(_) }
 
 // A variable on a path, with the arrow that joins it to the one before.
 pub data Step { arrow: Arrow, id: Id, gate: Gate = :passes }
@@ -33,6 +36,12 @@ pub fn Trail.is_open(self) -> Bool { @steps.all(step => step.gate.is_open()) }
 
 pub fn Trail.was_opened(self) -> Bool { @is_open() and @steps.any(step => step.gate is :opened(_)) }
 
+pub fn Trail.was_opened_by_sample(self) -> Bool {
+  @is_open() and @steps.any(step => step.gate is :opened_by_sample(_))
+}
+
+pub fn Trail.is_blocked_by_sample(self) -> Bool { @steps.any(step => step.gate == :selected) }
+
 // It's open or causal just when its path is, and its arrows are that path's.
 pub spec fn Trail.is_true_to(self, graph: Dag, adjusted: [Id]) -> Bool {
   opaque
@@ -48,9 +57,9 @@ pub spec fn Trail.is_true_to(self, graph: Dag, adjusted: [Id]) -> Bool {
     }
 }
 
-pub fn Trail.along(graph: Dag, adjusted: [Id], ids: [Id]) -> Trail {
+pub fn Trail.along(graph: Dag, adjusted: [Id], selected: [Id], ids: [Id]) -> Trail {
   claim result.ids == ids
-  claim if blocking.is_walk(graph, ids) { result.is_true_to(graph, adjusted) }
+  claim if blocking.is_walk(graph, ids) { result.is_true_to(graph, adjusted + selected) }
 
   var steps = List<Step>()
   for i in 1..ids.size {
@@ -61,24 +70,36 @@ pub fn Trail.along(graph: Dag, adjusted: [Id], ids: [Id]) -> Trail {
       Arrow { from: id, to: before }
     }
 
-    gate = ids.get(i + 1).map(after => gate_at(graph, adjusted, before, id, after)) else :passes
+    gate = ids.get(i + 1).map(after => gate_at(graph, adjusted, selected, before, id, after))
+      else :passes
     steps.push(Step { arrow, id, gate })
   }
 
-  proof steps_are_true(graph, adjusted, Trail { ids, steps })
+  proof steps_are_true(graph, adjusted + selected, Trail { ids, steps })
   Trail { ids, steps }
 }
 
-fn gate_at(graph: Dag, adjusted: [Id], before: Id, middle: Id, after: Id) -> Gate {
-  claim result.is_open() == blocking.lets_through(graph, adjusted, before, middle, after)
+fn gate_at(graph: Dag, adjusted: [Id], selected: [Id], before: Id, middle: Id, after: Id) -> Gate {
+  spec is_shared = blocking.is_shared_effect(graph, before, middle, after)
+  claim result.is_open() == blocking.lets_through(graph, adjusted + selected, before, middle, after)
+
+  // Whatever she adjusts for, she's never blamed for what the choice of sample does.
+  claim (result == :selected) == (not is_shared and selected.has(middle))
+  claim (result is :opened_by_sample(_)) == (is_shared and graph.leads_to_any(middle, selected))
 
   if not blocking.is_shared_effect(graph, before, middle, after) {
+    if selected.has(middle) { return :selected }
     return if adjusted.has(middle) { :adjusted } else { :passes }
   }
 
-  if adjusted.has(middle) { return :opened(middle) }
-  opener = adjusted.first_where(id => graph.ancestors([id]).has(middle)) else return :shared_effect
-  :opened(opener)
+  if opener_among(graph, selected, middle) is some(opener) { return :opened_by_sample(opener) }
+  :opened(opener_among(graph, adjusted, middle) else return :shared_effect)
+}
+
+fn opener_among(graph: Dag, ids: [Id], effect: Id) -> Id? {
+  claim (result is none) == not graph.leads_to_any(effect, ids)
+
+  if ids.has(effect) { effect } else { ids.first_where(id => graph.ancestors([id]).has(effect)) }
 }
 
 // Each list has the shortest paths first. `open` and `blocked` are the misleading ones.
@@ -103,11 +124,13 @@ spec fn is_path(plan: Study, ids: [Id]) -> Bool {
 
 pub fn survey(plan: Study, adjusted: [Id], max_steps: Size = usual_max_steps) -> Survey {
   claim every trail in result.open {
-    plan.is_misleading(trail.ids) and blocking.is_open(plan.graph, adjusted, trail.ids)
+    plan.is_misleading(trail.ids)
+      and blocking.is_open(plan.graph, adjusted + plan.selected, trail.ids)
   }
 
   claim every trail in result.blocked {
-    plan.is_misleading(trail.ids) and not blocking.is_open(plan.graph, adjusted, trail.ids)
+    plan.is_misleading(trail.ids)
+      and not blocking.is_open(plan.graph, adjusted + plan.selected, trail.ids)
   }
 
   claim every trail in result.causal {
@@ -123,7 +146,7 @@ pub fn survey(plan: Study, adjusted: [Id], max_steps: Size = usual_max_steps) ->
   claim result.open.all_distinct(trail => trail.ids)
 
   // However soon it's cut short, it never looks as though a set with only safe members were enough.
-  claim if every id in adjusted { plan.may_adjust_for(id) } {
+  claim if plan.is_safe(adjusted) {
     result.open.is_empty() == plan.blocks_misleading_paths(adjusted)
   }
 
@@ -135,7 +158,7 @@ pub fn survey(plan: Study, adjusted: [Id], max_steps: Size = usual_max_steps) ->
   }
 
   trails = trails_along(plan, adjusted, found)
-  prove if every id in adjusted { plan.may_adjust_for(id) } {
+  prove if plan.is_safe(adjusted) {
     plan.blocks_misleading_paths(adjusted)
       or any trail in trails { not trail.is_causal() and trail.is_open() }
   }
@@ -160,7 +183,7 @@ fn trails_along(plan: Study, adjusted: [Id], found: Set<List<Id>>) -> List<Trail
 
   claim result.all_distinct(trail => trail.ids)
 
-  trails = found.map(ids => Trail.along(plan.graph, adjusted, ids))
+  trails = found.map(ids => Trail.along(plan.graph, adjusted, plan.selected, ids))
   trails.sorted_by(trail => trail.ids.size)
 }
 
@@ -168,16 +191,15 @@ fn trails_along(plan: Study, adjusted: [Id], found: Set<List<Id>>) -> List<Trail
 fn add_open_paths(plan: Study, adjusted: [Id], max_steps: Size, edit found: Set<List<Id>>) {
   proved require every ids in found { is_path(plan, ids) }
   claim every ids in found { is_path(plan, ids) }
-  claim if every id in adjusted { plan.may_adjust_for(id) } {
-    has_an_open_path_if_any(plan, adjusted, found.keys())
-  }
+  claim if plan.is_safe(adjusted) { has_an_open_path_if_any(plan, adjusted, found.keys()) }
 
-  opened = plan.graph.ancestors(adjusted)
+  held = adjusted + plan.selected
+  opened = plan.graph.ancestors(held)
   _ = follow(plan, max_steps, edit found, (before, middle, after) => {
     if blocking.is_shared_effect(plan.graph, before, middle, after) {
       opened.has(middle)
     } else {
-      not adjusted.has(middle)
+      not held.has(middle)
     }
   })
 

@@ -77,7 +77,7 @@ view Impossible(plan: Study, path: [Id]) {
     <p>"Whichever safe variables you adjust for, some path stays open."</p>
   }
 
-  trail = Trail.along(plan.graph, [], path)
+  trail = Trail.along(plan.graph, [], plan.selected, path)
   note = if trail.is_open() {
     "Nothing that's safe to adjust for blocks this path."
   } else {

@@ -5,7 +5,7 @@ fn explained(text: Str, size: Int) -> Text {
   drawn = notation.parse(text)
   explain(
     drawn,
-    Trail.along(drawn.graph, drawn.with_role(:adjusted), drawn.variables.keys()[..size]),
+    Trail.along(drawn.graph, drawn.with_role(:adjusted), [], drawn.variables.keys()[..size]),
   )
 }
 

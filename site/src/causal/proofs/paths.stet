@@ -28,7 +28,7 @@ proof fn steps_are_true(graph: Dag, adjusted: [Id], trail: Trail) {
 }
 
 spec fn is_sorted_right(plan: Study, adjusted: [Id], trail: Trail) -> Bool {
-  trail.is_open() == blocking.is_open(plan.graph, adjusted, trail.ids)
+  trail.is_open() == blocking.is_open(plan.graph, adjusted + plan.selected, trail.ids)
     and trail.is_causal() == not plan.is_misleading(trail.ids)
 }
 
@@ -136,7 +136,7 @@ proof fn going_on_misses_no_path(
 
 spec fn has_an_open_path_if_any(plan: Study, adjusted: [Id], found: [List<Id>]) -> Bool {
   plan.blocks_misleading_paths(adjusted) or any ids in found {
-    plan.is_misleading(ids) and blocking.is_open(plan.graph, adjusted, ids)
+    plan.is_misleading(ids) and blocking.is_open(plan.graph, adjusted + plan.selected, ids)
   }
 }
 

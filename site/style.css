@@ -13,6 +13,8 @@
   --causal: light-dark(#0b7a6b, #4fd1b9);
   --adjusted: light-dark(#8f6200, #e8b84a);
   --adjusted-fill: light-dark(#ffeeb8, #42350f);
+  --selection: light-dark(#7a3a9c, #d5a6f2);
+  --selection-fill: light-dark(#f3e6fb, #35223f);
 }
 
 h2, h3 { font-family: var(--font-heading); letter-spacing: 0; }

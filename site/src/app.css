@@ -24,6 +24,7 @@ h1 { display: flex; align-items: center; gap: 0.5rem; margin: 0; color: var(--st
     display: grid;
     grid-template: auto minmax(0, 1fr) auto / minmax(0, 1fr);
     height: 100%;
+    container-type: inline-size;
   }
 
   header { gap: 1rem; padding: 0.5rem 1.25rem; }

@@ -17,7 +17,7 @@ p { margin: 0; }
 .one-line :is(button, label) { flex: none; }
 #name { flex: 0 1 18rem; min-width: 0; font-weight: 600; }
 #strength { flex: 0 1 14rem; min-width: 0; }
-.roles { --gap: 1rem; }
+.roles { --gap: 1rem; row-gap: 0.25rem; }
 
 .legend {
   display: flex;
@@ -52,6 +52,13 @@ p { margin: 0; }
   border: 2px solid var(--adjusted);
   border-radius: 1px;
   background: var(--adjusted-fill);
+}
+
+.selection { border: 4px double var(--selection); background: var(--selection-fill); }
+
+/* In a narrow pane, the roles take two lines. */
+@container (max-width: 37rem) {
+  .inspector { height: 8rem; }
 }
 
 @media (max-width: 799px) {

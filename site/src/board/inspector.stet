@@ -30,6 +30,7 @@ view Legend() {
     <li><span class="stroke causal"></span>"Real effect"</li>
     <li><span class="stroke misleading"></span>"Open misleading path"</li>
     <li><span class="box adjusted"></span>"Adjusted for"</li>
+    <li><span class="box selection"></span>"Selection variable"</li>
     <li><span class="box"></span>"Unmeasured"</li>
   </ul>
 }
@@ -91,15 +92,18 @@ view Roles(id: Id, role: Role) {
       />
       "Measured"
     </label>
-    <label>
-      <input
-        type="checkbox"
-        checked={role == :adjusted}
-        disabled={role.is_studied() or role == :unmeasured}
-        on.change={switch_role(:adjusted, checked)}
-      />
-      "Adjusted"
-    </label>
+    for (part, label) in [(Role.adjusted, "Adjusted"), (Role.selected, "Selection variable")]
+        key part.name {
+      <label>
+        <input
+          type="checkbox"
+          checked={role == part}
+          disabled={role.is_studied() or role == :unmeasured}
+          on.change={switch_role(part, checked)}
+        />
+        {label}
+      </label>
+    }
   </div>
 }
 

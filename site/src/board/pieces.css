@@ -27,6 +27,7 @@
 .node { --fill: var(--card); --edge: var(--line); --ink: var(--foreground); }
 .is-cause, .is-outcome { --fill: var(--studied); --edge: var(--studied); --ink: var(--paper); }
 .is-adjusted { --fill: var(--adjusted-fill); --edge: var(--adjusted); }
+.is-selected { --fill: var(--selection-fill); --edge: var(--selection); }
 .is-unmeasured { --fill: var(--paper); --ink: var(--muted-foreground); }
 
 .body rect {

@@ -76,6 +76,9 @@ fn press_on_variable(id: Id, event: KeyEvent) {
 }
 
 pub view Node(id: Id, variable: Variable, tile: Tile) {
+  // Read aloud, "selected" would sound as though she had just picked it.
+  role = if variable.role == :selected { "selection variable" } else { variable.role.name }
+
   <g
     class="node is-{variable.role.name}"
     class.dimmed={spotlight.dims_variable(id)}
@@ -86,16 +89,17 @@ pub view Node(id: Id, variable: Variable, tile: Tile) {
     <g
       id="node-{id}"
       class="body"
-      aria-label="{variable.name}, {variable.role.name}"
+      aria-label="{variable.name}, {role}"
       role="button"
       tabindex="0"
       on.pointerdown={pointer.grab(:variable(id), event)}
       on.keydown={press_on_variable(id, event)}
     >
       <Outline tile={tile} is_square={variable.role == :adjusted}/>
+      if variable.role == :selected { <Outline tile={tile} is_square={false} gap={-4.0}/> }
       top = 11.0 - tile.height / 2.0
-      if variable.role.is_studied() {
-        <text class="role" y={top + 5.0}>{variable.role.name}</text>
+      if shapes.caption(variable) is some(caption) {
+        <text class="role" y={top + 5.0}>{caption}</text>
       }
       for i, line in tile.lines key i {
         <text y={top + shapes.caption_height(variable) + (F64(i) + 0.5) * shapes.line_height}>

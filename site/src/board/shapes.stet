@@ -13,7 +13,7 @@ pub data Tile { center: Point, width: F64 = 0.0, height: F64 = 0.0, lines: List<
 
 pub fn Tile.of(variable: Variable) -> Tile {
   lines = wrap(variable.name)
-  var widest = if variable.role.is_studied() { 60.0 } else { 44.0 }
+  var widest = if caption(variable) is not none { 60.0 } else { 44.0 }
   for line in lines { widest = max(widest, text_width(line)) }
   Tile {
     center: variable.at,
@@ -23,9 +23,17 @@ pub fn Tile.of(variable: Variable) -> Tile {
   }
 }
 
-// The cause and the outcome say which they are, above their names.
+// The cause, the outcome and a selection variable say which they are, above their names.
+pub fn caption(variable: Variable) -> Text? {
+  match variable.role {
+    :cause | :outcome => variable.role.name
+    :selected => "selection"
+    :adjusted | :measured | :unmeasured => none
+  }
+}
+
 pub fn caption_height(variable: Variable) -> F64 {
-  if variable.role.is_studied() { 15.0 } else { 0.0 }
+  if caption(variable) is not none { 15.0 } else { 0.0 }
 }
 
 pub fn tiles(drawn: Diagram) -> Map<Id, Tile> {

@@ -12,7 +12,8 @@ pub const max_name_length = 40
 const max_distance = 5000.0
 
 // A variable has just one role, so one that's unmeasured can't be adjusted for or studied.
-pub type Role = cause | outcome | adjusted | measured | unmeasured
+// Everyone in the sample has the same value of one that's selected.
+pub type Role = cause | outcome | adjusted | measured | unmeasured | selected
 
 pub fn Role.is_studied(self) -> Bool { self is :cause | :outcome }
 
@@ -120,13 +121,14 @@ pub fn Diagram.study(self) -> Study? {
   claim if result is some(plan) {
     identical(plan.graph, @graph)
       and plan.measured == @measured()
+      and plan.selected == @with_role(:selected)
       and @role(plan.cause) == :cause
       and @role(plan.outcome) == :outcome
   }
 
   cause = try @with_role(:cause).first()
   outcome = try @with_role(:outcome).first()
-  Study { graph: @graph, cause, outcome, measured: @measured() }
+  Study { graph: @graph, cause, outcome, measured: @measured(), selected: @with_role(:selected) }
 }
 
 pub fn Diagram.add(edit self, name: Str, at: Point) -> Id {
@@ -229,7 +231,7 @@ pub fn Diagram.adjust_for(edit self, set: [Id]) {
   claim every id, was in old @variables {
     @role(id) == match was.role {
       :adjusted | :measured => if set.has(id) { :adjusted } else { :measured }
-      :cause | :outcome | :unmeasured => was.role
+      :cause | :outcome | :unmeasured | :selected => was.role
     }
   }
 

@@ -65,6 +65,13 @@ test "only a measured variable that isn't being studied can be adjusted for" {
   expect drawn.with_role(:adjusted) == [1]
 }
 
+test "using a set leaves a selection variable alone" {
+  var drawn = chain_of_three()
+  drawn.set_role(0, :selected)
+  drawn.adjust_for([each(0, 1), 1])
+  expect drawn.with_role(:selected) == [0] and drawn.with_role(:adjusted) == [1]
+}
+
 test "a removed variable leaves nothing behind for the next one" {
   var drawn = chain_of_three()
   drawn.set_strength(stress_to_sleep, 10)

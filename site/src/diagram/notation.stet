@@ -16,6 +16,7 @@ table keyword(role: Role) -> Str? {
   :cause      => "exposure"
   :outcome    => "outcome"
   :adjusted   => "adjusted"
+  :selected   => "selected"
   :unmeasured => "latent"
   :measured   => none
 }
@@ -230,7 +231,9 @@ fn Reader.describe_variables(edit self, ids: [Id], name: Str, value: Text?) {
   }
 
   role = Role.all.first_where(known => keyword(known) == name or known.name == name)
-    else fail @problem("“{name}” isn't one of exposure, outcome, latent, adjusted or pos.")
+    else fail @problem(
+      "“{name}” isn't one of exposure, outcome, latent, adjusted, selected or pos."
+    )
   if value is not none { fail @problem("“{name}” doesn't take a value.") }
   for id in ids {
     if role.is_studied() and @drawn.with_role(role).any(other => other != id) {

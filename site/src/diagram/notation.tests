@@ -48,12 +48,19 @@ test "a mistake is reported with its line" {
   expect complaint("a -- b") == "1: “--” doesn't belong here."
   expect complaint(`dag { a`) == "1: The text stops too soon."
   expect complaint("a [latnet]")
-    == "1: “latnet” isn't one of exposure, outcome, latent, adjusted or pos."
+    == "1: “latnet” isn't one of exposure, outcome, latent, adjusted, selected or pos."
   expect complaint("a -> b [latent]").starts_with("1: “latent” can't describe an arrow.")
   expect complaint("a [exposure]\nb [exposure]") == "2: There can only be one exposure."
   expect complaint("a [latent, adjusted]") == "1: a can only have one role."
   expect complaint("a -> b [beta=2]") == "1: An arrow's beta is a number from -1 to 1."
   expect complaint(`a [pos="nan,1"]`).starts_with("1: A position is two numbers")
+}
+
+test "any number of variables can be selected, but none that has another role" {
+  expect parse("\{s t} [selected]").with_role(:selected) == [0, 1]
+  other = each("latent", "exposure", "outcome", "adjusted")
+  expect complaint(each("s [selected, {other}]", "s [{other}, selected]"))
+    == "1: s can only have one role."
 }
 
 test "a mistyped arrow is refused" {

@@ -8,7 +8,8 @@ pub spec fn is_a_choice(drawn: Diagram, id: Id) -> Bool {
   drawn.role(id) is some(:measured | :adjusted)
 }
 
-// No suggestion has a variable that she has marked as unmeasured, as the cause or as the outcome.
+// No suggestion has a variable that she has marked as unmeasured, selected, the cause or the
+// outcome.
 pub proof fn suggestions_respect_roles(drawn: Diagram) {
   claim if drawn.study() is some(plan) and plan.advise() is :adjust_for(listing) {
     every set in listing.sets {

@@ -94,7 +94,7 @@ view Impossible(plan: Study, path: [Id]) {
 }
 
 view OwnChoice(plan: Study) {
-  choices = plan.measured.filter(id => id != plan.cause and id != plan.outcome)
+  choices = plan.measured.filter(id => id != plan.cause and id != plan.outcome and not plan.selected.has(id))
 
   if choices.is_empty() { return }
   <section class="topic">

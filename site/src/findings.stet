@@ -8,10 +8,12 @@ pub live study = document.drawn.study()
 pub live graph = document.drawn.graph
 pub live measured = document.drawn.measured()
 pub live adjusted = document.drawn.with_role(:adjusted)
+pub live selected = document.drawn.with_role(:selected)
 live unmeasured = document.drawn.with_role(:unmeasured)
 
 pub live advice = @study?.advise()
 pub live worth_measuring = @study?.worth_measuring(@unmeasured) else []
+pub live is_sample_to_blame = @study?.is_sample_to_blame() else false
 pub live survey = if @study is some(plan) { paths.survey(plan, @adjusted) } else { Survey {} }
 
 pub live misleading_arrows = arrows_on(@survey.open)

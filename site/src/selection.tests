@@ -74,3 +74,105 @@ test "the mark is in view without scrolling, on a phone and in a narrow pane" {
   expect tab.bounding_box("Name").y >= strip.y and box.y + box.height <= strip.y + strip.height
   expect selected(tab) == ["Age"] and not tab.overflows_horizontally(css("html"))
 }
+
+fn open_study(text: Str) -> BrowserTab {
+  tab = open_page()
+  tab.store(:unsent, "diagram", "x [exposure]; y [outcome]; {text}")
+  tab
+}
+
+fn detail(tab: BrowserTab) -> Text { tab.texts(css(".verdict p")).join("") }
+
+const blame = "The way the sample is chosen is to blame."
+
+const real_effect =
+  "If the diagram is right, the association that's left is the cause's real effect."
+
+const in_sample = "That holds for people like those in the sample."
+
+test "a sample of tracker wearers opens a path that no set can block" {
+  tab = open_page()
+  mark(tab, "Wears a tracker")
+  expect verdict(tab) == "4 misleading paths are open"
+  expect detail(tab) == "The choice of sample opened 1 of them."
+  expect suggestions(tab) == [] and tab.is_visible(blame)
+  expect tab.is_visible("Measuring Love of gadgets or Worry about sleep would solve it.")
+  reason = "Opened by the choice of sample: everyone is alike in Wears a tracker, a shared effect."
+  expect tab.texts(css(".advice small"))
+    == ["{reason} Nothing that's safe to adjust for blocks this path."]
+  tab.click("Paths")
+  expect tab.texts(css(".open-paths small")).last() == reason
+  expect tab.texts(css(".path .selection")) == ["Wears a tracker"]
+
+  tab.click("What to adjust for")
+  tab.click("Undo")
+  expect verdict(tab) == "3 misleading paths are open" and not tab.has_text(css("aside"), "sample")
+  expect suggestions(tab) == ["Age + Workload", "Age + Stress + Caffeine"]
+}
+
+test "the verdict credits the sample with a path that it blocks, and approves for people like them" {
+  tab = open_page()
+  mark(tab, "Age")
+  expect detail(tab).ends_with("no effect at all. The choice of sample blocks 1 other path.")
+  tab.click("Adjust for Workload")
+  expect detail(tab) == "{real_effect} {in_sample} The choice of sample blocks 1 misleading path."
+}
+
+test "selecting on a consequence brings no warning, but may open a path" {
+  tab = open_study("x -> y; x -> s; l -> s; l -> y; s [selected]")
+  expect verdict(tab) == "1 misleading path is open" and suggestions(tab) == ["l"]
+  expect detail(tab) == "The choice of sample opened it."
+  tab.click("Paths")
+  expect tab.texts(css(".open-paths .route")) == ["x → s ← l → y"]
+}
+
+test "adjusting for nothing is approved where selection does no harm" {
+  tab = open_study(each("x -> y; x -> s; s [selected]", "y -> s; s [selected]"))
+  expect verdict(tab) == "No misleading path is open" and detail(tab).ends_with(in_sample)
+  expect suggestions(tab) == [""] and tab.is_visible("Nothing at all")
+}
+
+test "a consequence that would block the sample's path isn't suggested" {
+  tab = open_study("x -> y; x -> d; d -> s; l -> s; l -> y; s [selected]; l [latent]")
+  expect suggestions(tab) == [] and tab.is_visible(blame)
+  expect tab.is_visible("Measuring l would solve it.")
+}
+
+test "a variable that distorts the effect is named, with the reason" {
+  (text, reason) = each(
+    (
+      "x -> m; m -> y; m -> s; s [selected]",
+      "s follows from m, which lies between the cause and the outcome.",
+    ),
+    ("x -> y; y -> s; s [selected]", "s follows from the outcome."),
+    ("x -> m; m -> y; m [selected]", "m lies between the cause and the outcome."),
+    (
+      "x -> m -> y -> \{s t}; x -> k; \{k m s t} [selected]",
+      "m lies between the cause and the outcome. s and t follow from the outcome.",
+    ),
+  )
+  tab = open_study(text)
+  expect verdict(tab) == "The choice of sample distorts the effect"
+  expect detail(tab) == "{reason} No adjustment can undo that."
+  expect tab.texts(css(".distortion"))[0].starts_with("{reason} A sample") and tab.is_visible(blame)
+  expect tab.count(css(".suggestion, .remedy, .verdict.sound")) == 0
+}
+
+test "distortion comes after an adjusted consequence and before open paths, and needn't be the only fault" {
+  tab = open_study("x -> m -> y -> s; x <- u -> y; s [selected]; u [latent]")
+  expect verdict(tab) == "The choice of sample distorts the effect"
+  expect not tab.is_visible(blame) and tab.count(css(".remedy")) == 0
+  tab.click("m")
+  expect verdict(tab) == "You've adjusted for a consequence" and tab.count(css(".distortion")) == 1
+}
+
+test "a path that takes two selection variables to open closes when one mark goes" {
+  tab = open_study(
+    "x -> y; a -> x; a -> s; b -> s; b -> t; c -> t; c -> y; s [selected]; t [selected]"
+  )
+  expect verdict(tab) == "1 misleading path is open" and suggestions(tab) == ["a", "b", "c"]
+  mark(tab, "t")
+  expect suggestions(tab) == [""]
+  tab.click("t")
+  expect detail(tab) == "The choice of sample and your adjusting together opened it."
+}

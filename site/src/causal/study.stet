@@ -192,6 +192,7 @@ pub fn Study.judge(self, set: [Id]) -> Verdict {
 pub fn Study.is_sample_to_blame(self) -> Bool {
   claim result == (not @is_possible() and Study { ..self, selected: [] }.is_possible())
 
+  if @selected.is_empty() { return false }
   not @is_possible_with([]) and Study { ..self, selected: [] }.is_possible_with([])
 }
 

@@ -3,12 +3,13 @@ import icons { Icon }
 import ../causal/blockers { Listing }
 import ../causal/dag { Id }
 import ../causal/paths { Trail }
-import ../causal/study { Study }
+import ../causal/study { Distortion, Study }
 import ../document
 import ../findings
 import ../wording { listed }
 import ./estimates { Estimates }
-import ./path_list { PathCard }
+import ./path_list { PathCard, explain_openings }
+import ./verdict { explain_distortions }
 
 const sets_shown_at_first = 8
 
@@ -17,7 +18,8 @@ pub view Advice(plan: Study) {
     match findings.advice {
       some(:adjust_for(listing)) => <Suggestions listing={listing}/>
       some(:impossible(path)) => <Impossible plan={plan} path={path}/>
-      some(:distorted(_)) | none => {}
+      some(:distorted(all)) => <Distorted all={all}/>
+      none => {}
     }
   </section>
   <OwnChoice plan={plan}/>
@@ -35,7 +37,9 @@ view Suggestions(listing: Listing) {
   } else {
     <p class="muted">
       if listing.sets.size == 1 { "It" } else { "Each" }
-      " blocks every misleading path, with nothing to spare."
+      " blocks every misleading path"
+      if not findings.selected.is_empty() { " in this sample" }
+      ", with nothing to spare."
     </p>
   }
   for i, set in listing.sets key i {
@@ -69,8 +73,26 @@ view Suggestion(set: [Id]) {
   </button>
 }
 
-view Impossible(plan: Study, path: [Id]) {
+view NoSet() {
   <h3>"No set of measured variables is enough"</h3>
+  if findings.is_sample_to_blame {
+    <p class="blame">
+      <strong>"The way the sample is chosen is to blame."</strong>
+      " With no selection variables, some set would be enough."
+    </p>
+  }
+}
+
+view Distorted(all: [Distortion]) {
+  <NoSet/>
+  <p class="distortion">
+    "{explain_distortions(document.drawn, all)} "
+    "A sample that's chosen this way hides or bends the effect itself, whatever you adjust for or measure."
+  </p>
+}
+
+view Impossible(plan: Study, path: [Id]) {
+  <NoSet/>
   if plan.graph.has_arrow(plan.outcome, plan.cause) {
     <p>"The outcome has an arrow straight into the cause, and no adjustment can block that."</p>
   } else {
@@ -79,7 +101,9 @@ view Impossible(plan: Study, path: [Id]) {
 
   trail = Trail.along(plan.graph, [], plan.selected, path)
   note = if trail.is_open() {
-    "Nothing that's safe to adjust for blocks this path."
+    "{explain_openings(document.drawn, trail)} Nothing that's safe to adjust for blocks this path.".trim()
+  } else if trail.steps.any(step => step.gate is :opened_by_sample(_)) {
+    "With this choice of sample, blocking the other paths opens this one."
   } else {
     "Blocking the other paths opens this one."
   }

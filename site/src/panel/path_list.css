@@ -23,6 +23,13 @@
   box-shadow: 0 0 0 1px var(--adjusted);
 }
 
+.selection {
+  padding: 0 0.2rem;
+  border: 3px double var(--selection);
+  border-radius: 0.4rem;
+  background: var(--selection-fill);
+}
+
 .badge { font-family: var(--font-sans); vertical-align: middle; }
 small { color: var(--muted-foreground); }
 p { margin: 0; }

@@ -7,6 +7,7 @@ import ../findings
 import ../wording { listed }
 
 const page_size = 12
+const by_sample = "by the choice of sample: everyone is alike in"
 
 pub view PathList() {
   if not findings.survey.is_complete {
@@ -54,7 +55,10 @@ pub view PathCard(trail: Trail, note: Str) {
         <span class="joint">
           if step.is_forward() { " → " } else { " ← " }
         </span>
-        <span class.adjusted={step.gate == :adjusted or step.gate == :opened(step.id)}>
+        <span
+          class.adjusted={step.gate == :adjusted or step.gate == :opened(step.id)}
+          class.selection={findings.selected.has(step.id)}
+        >
           {document.drawn.name(step.id)}
         </span>
       }
@@ -64,6 +68,11 @@ pub view PathCard(trail: Trail, note: Str) {
 }
 
 fn explain(drawn: Diagram, trail: Trail) -> Text {
+  if trail.is_blocked_by_sample() {
+    verb = if trail.is_causal() { "Lost" } else { "Blocked" }
+    return "{verb} {by_sample} {listed(names_at(drawn, trail, :selected))}."
+  }
+
   adjusted = listed(names_at(drawn, trail, :adjusted))
   if trail.is_causal() {
     return if trail.is_open() {
@@ -78,23 +87,28 @@ fn explain(drawn: Diagram, trail: Trail) -> Text {
     return "Blocked at {name}, a shared effect that you haven't adjusted for."
   }
 
-  if trail.was_opened() { return explain_openings(drawn, trail) }
+  if trail.was_opened() or trail.was_opened_by_sample() { return explain_openings(drawn, trail) }
   turn = trail.steps.find_where(step => step.is_forward())
     else return "It runs backward, from the outcome to the cause."
   "{drawn.name(trail.ids[turn])} is a cause of both ends."
 }
 
-fn explain_openings(drawn: Diagram, trail: Trail) -> Text {
+pub fn explain_openings(drawn: Diagram, trail: Trail) -> Text {
   var sentences = List<Text>()
   for step in trail.steps {
-    :opened(opener) = step.gate else continue
+    (means, opener) = match step.gate {
+      :opened(id) => ("by adjusting for", id)
+      :opened_by_sample(id) => (by_sample, id)
+      else => continue
+    }
+
     reason = if opener == step.id {
       "a shared effect"
     } else {
       "which follows from the shared effect {drawn.name(step.id)}"
     }
 
-    sentences.push("Opened by adjusting for {drawn.name(opener)}, {reason}.")
+    sentences.push("Opened {means} {drawn.name(opener)}, {reason}.")
   }
 
   sentences.join(" ")

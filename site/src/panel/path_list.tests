@@ -5,7 +5,12 @@ fn explained(text: Str, size: Int) -> Text {
   drawn = notation.parse(text)
   explain(
     drawn,
-    Trail.along(drawn.graph, drawn.with_role(:adjusted), [], drawn.variables.keys()[..size]),
+    Trail.along(
+      drawn.graph,
+      drawn.with_role(:adjusted),
+      drawn.with_role(:selected),
+      drawn.variables.keys()[..size],
+    ),
   )
 }
 
@@ -15,3 +20,12 @@ expect explained("x -> a -> y; a [adjusted]", 3) == "Lost by adjusting for a."
 
 expect explained("x -> a <- y; a -> b; b [adjusted]", 3)
   == "Opened by adjusting for b, which follows from the shared effect a."
+
+test "she isn't blamed for what the choice of sample does" {
+  expect explained("x <- a <- b -> y; a [adjusted]; b [selected]", 4)
+    == "Blocked by the choice of sample: everyone is alike in b."
+  expect explained("x -> a -> y; a [selected]", 3)
+    == "Lost by the choice of sample: everyone is alike in a."
+  expect explained("x -> a <- y; a -> s; a [adjusted]; s [selected]", 3)
+    == "Opened by the choice of sample: everyone is alike in s, which follows from the shared effect a."
+}

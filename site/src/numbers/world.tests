@@ -23,7 +23,7 @@ test "however an arrow is written, its ends are related the way that its beta sa
 }
 
 // This knows nothing of paths, so it would catch a mistake in the definitions that the proofs use.
-test "adjusting for any suggested set recovers the real effect" (seed: u32) {
+test "adjusting for any suggested set recovers the real effect" (seed: u32, has_selection: Bool) {
   var rng = random.new(seed), drawn = Diagram()
   for i in 0..10 { _ = drawn.add("{i}", point.Point {}) }
   for arrow in random_dag(edit rng, 10).arrows {
@@ -31,11 +31,12 @@ test "adjusting for any suggested set recovers the real effect" (seed: u32) {
     drawn.set_strength(arrow, rng.between(-100, 100))
   }
 
-  plan = Study { graph: drawn.graph, cause: 0, outcome: 1, measured: drawn.measured() }
+  selected = drawn.measured().filter(id => has_selection and id > 1 and rng.chance(0.2))
+  plan = Study { graph: drawn.graph, cause: 0, outcome: 1, measured: drawn.measured(), selected }
   :adjust_for(listing) = plan.advise() else return
   world = World.of(drawn)
   for set in listing.sets {
-    expect world.estimate(0, 1, set) is some(found)
+    expect world.estimate(0, 1, set + selected) is some(found)
       and (found - world.real_effect(0, 1)).abs() < 1e-9
   }
 }

@@ -11,8 +11,8 @@ const rounding_error = 1e-7
 pub view Estimates(plan: Study) {
   live made_up = World.of(document.drawn)
   live real = @made_up.real_effect(plan.cause, plan.outcome)
-  live unadjusted = @made_up.estimate(plan.cause, plan.outcome, [])
-  live chosen = @made_up.estimate(plan.cause, plan.outcome, findings.adjusted)
+  live unadjusted = @made_up.estimate(plan.cause, plan.outcome, plan.selected)
+  live chosen = @made_up.estimate(plan.cause, plan.outcome, findings.adjusted + plan.selected)
 
   (some(plain), some(hers)) = (@unadjusted, @chosen) else return
 
@@ -28,6 +28,9 @@ pub view Estimates(plan: Study) {
     </dl>
     <small class="muted">
       "This is a made-up, linear world, in standard deviations. Select an arrow to set its strength."
+      if not plan.selected.is_empty() {
+        " Both estimates are from within the sample, with the selection variables held fixed."
+      }
     </small>
   </section>
 }

@@ -1,5 +1,5 @@
 import test_tabs { css }
-import ../helpers { arrow, choose, open_page }
+import ../helpers { arrow, choose, node, open_page }
 
 with test_tabs
 
@@ -29,4 +29,18 @@ test "in the birth-weight paradox, a harm is drawn to the right and its estimate
   // The dashed line marks the end of the real effect's bar.
   expect tab.bounding_boxes(css(".truth"))
     .all(line => (line.x - bars[0].x - bars[0].width).abs() < 2.0)
+}
+
+test "the estimates are from within the sample, and the real effect stays" {
+  tab = open_page()
+  tab.press_in(node("Wears a tracker"), "enter")
+  tab.click("Selection variable")
+  expect tab.texts(css(".estimate .number")) == ["−0.15", "−0.27", "−0.27"]
+  expect tab.has_text(css(".topics"), "Both estimates are from within the sample")
+
+  tab.click("Undo")
+  tab.press_in(node("Age"), "enter")
+  tab.click("Selection variable")
+  tab.click("Adjust for Workload")
+  expect tab.texts(css(".estimate .number")) == ["−0.15", "−0.39", "−0.15"]
 }

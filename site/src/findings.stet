@@ -6,7 +6,7 @@ import ./document
 
 pub live study = document.drawn.study()
 pub live graph = document.drawn.graph
-pub live measured = document.drawn.measured()
+pub live recorded = document.drawn.recorded()
 pub live adjusted = document.drawn.with_role(:adjusted)
 pub live selected = document.drawn.with_role(:selected)
 live unmeasured = document.drawn.with_role(:unmeasured)

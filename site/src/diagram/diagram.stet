@@ -115,6 +115,15 @@ pub fn Diagram.measured(self) -> List<Id> {
   @variables.keys().filter(id => @role(id) != :unmeasured)
 }
 
+// The variables that her data has a column for. One that's selected would be the same in every row.
+pub fn Diagram.recorded(self) -> List<Id> {
+  claim every id: Id {
+    result.has(id) == (@role(id) is some(role) and role != :unmeasured and role != :selected)
+  }
+
+  @measured().filter(id => @role(id) != :selected)
+}
+
 // The question that the diagram asks, once it has a cause and an outcome.
 pub fn Diagram.study(self) -> Study? {
   claim (result is none) == (@with_role(:cause).is_empty() or @with_role(:outcome).is_empty())

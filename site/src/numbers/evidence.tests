@@ -1,4 +1,5 @@
 import ../causal/independence
+import ../diagram/notation
 import ../examples/examples { Example }
 import ./world
 
@@ -47,10 +48,25 @@ test "data that's made up from a diagram shows each of its independences" {
   for example in Example.all {
     drawn = example.diagram()
     rows = world.sample(drawn, 1000, 1)
-    for ends in independence.pairs(drawn.measured()) {
-      predicted = independence.between(drawn.graph, [], drawn.measured(), ends) else continue
+    for ends in independence.pairs(drawn.recorded()) {
+      predicted = independence.between(
+        drawn.graph,
+        drawn.with_role(:selected),
+        drawn.recorded(),
+        ends,
+      ) else continue
       expect weigh(rows, drawn.names(predicted.ids())) is some(found)
         and found.correlation.abs() < 0.12
     }
   }
+}
+
+// Here s is (x + y + chance) / √3, so x and y each have a third of their variance in it. That
+// leaves them a correlation of -1/3 over 2/3.
+test "made-up data comes from within the sample, and has no column for a selection variable" {
+  rows =
+    world.sample(notation.parse("x -> s <- y [beta=1]; s -> c [beta=1]; s [selected]"), 4000, 1)
+  expect weigh(rows, ["x", "y"]) is some(found) and (found.correlation + 0.5).abs() < 0.05
+  expect weigh(rows, ["x", "c"]) is some(found) and found.correlation.abs() < 0.05
+  expect rows.column("s") is none
 }

@@ -43,16 +43,16 @@ pub fn World.estimate(self, cause: Id, outcome: Id, adjusted: [Id]) -> F64? {
   vectors.dot(rest, @mixes[outcome]) / vectors.dot(rest, rest)
 }
 
-// What she would measure in a study of this many cases.
+// What she would measure in a study of this many cases, who all have the average value of each
+// selection variable. So what those would explain is taken out of every other variable.
 pub fn sample(drawn: Diagram, row_count: Size, seed: Int) -> Dataset {
   world = World.of(drawn)
   var rng = random.new(seed), measurements = Dataset(row_count)
   cases = List.filled_by(row_count, _ => world.sources.map(_ => rng.normal()))
-  for id in drawn.measured() {
-    measurements.add(
-      drawn.name(id),
-      cases.map(chances => some(vectors.dot(world.mixes[id], chances))),
-    )
+  selection = Adjustment(drawn.with_role(:selected).map(id => world.mixes[id]))
+  for id in drawn.recorded() {
+    mix = selection.remainder(world.mixes[id]) else panic("each variable has a chance of its own")
+    measurements.add(drawn.name(id), cases.map(chances => some(vectors.dot(mix, chances))))
   }
 
   measurements

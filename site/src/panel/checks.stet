@@ -18,10 +18,10 @@ pub var all = List<Check>()
 pub var percent_done: Int? = none
 
 pub live test_count = @all.count(check => check.result is not none)
-pub live measured_names = document.drawn.names(findings.measured)
+pub live recorded_names = document.drawn.names(findings.recorded)
 
 pub fn work_out() {
-  pairs = independence.pairs(findings.measured)
+  pairs = independence.pairs(findings.recorded)
   var found = List<Check>(), slice_start = Clock.monotonic()
   for i, ends in pairs {
     if (i + 1) % pairs_per_slice == 0 or Clock.monotonic() - slice_start > time_per_slice {
@@ -30,7 +30,7 @@ pub fn work_out() {
       slice_start = Clock.monotonic()
     }
 
-    if independence.between(findings.graph, [], findings.measured, ends) is some(predicted) {
+    if independence.between(findings.graph, findings.selected, findings.recorded, ends) is some(predicted) {
       found.push(check_of(predicted))
     }
   }

@@ -69,7 +69,7 @@ pub view DataSource() {
 
 view Opened(opened: Source) {
   missing =
-    document.drawn.names(findings.measured).filter(name => @measurements?.column(name) is none)
+    document.drawn.names(findings.recorded).filter(name => @measurements?.column(name) is none)
 
   <div class="row">
     <strong>"{opened.title}, {opened.measurements.row_count.with_noun("row", "rows")}"</strong>

@@ -3,6 +3,7 @@ import fields
 import extra/data_table
 import ../board/spotlight { Spot }
 import ../causal/dag { Id }
+import ../document
 import ../findings
 import ../numbers/evidence { Evidence }
 import ../wording { listed, signed }
@@ -29,10 +30,16 @@ fn row_at(index: Size) -> Row {
 
 pub view Predictions() {
   task keep_up {
-    restart on findings.graph, findings.measured, checks.measured_names, data_source.measurements
+    restart on findings.graph,
+      findings.selected,
+      findings.recorded,
+      checks.recorded_names,
+      data_source.measurements
 
     await checks.work_out()
   }
+
+  within = if findings.selected.is_empty() { "" } else { " within the sample" }
 
   <section class="topic">
     if checks.percent_done is some(percent) {
@@ -40,10 +47,15 @@ pub view Predictions() {
       <progress aria-label="Progress" value={percent} max="100"></progress>
     } else if checks.all.is_empty() {
       <h3>"Nothing to test"</h3>
-      <p class="muted">"This diagram doesn't say that any two measured variables are unrelated."</p>
+      <p class="muted">
+        "This diagram doesn't say that any two measured variables are unrelated{within}."
+      </p>
     } else {
       <h3>"{checks.all.size.with_noun("independence", "independences")} to test"</h3>
       <p class="muted">
+        if not findings.selected.is_empty() {
+          "These hold within the sample, where everyone is alike in {listed(document.drawn.names(findings.selected))}. "
+        }
         "If one of these pairs is clearly related in your data, "
         "the diagram lacks something, or an arrow points the wrong way."
       </p>

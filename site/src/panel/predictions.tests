@@ -109,3 +109,29 @@ test "the board stops picking out a finding that has gone, however it went" {
   tab.hover(css("h1"))
   expect becomes_true(2s, () => tab.count(css(".dimmed")) == 0)
 }
+
+test "the independences are those within the sample, and need no column for a selection variable" {
+  tab = open_page()
+  tab.store(:unsent, "diagram", "x -> s; y -> s; s -> c; s [selected]")
+  tab.click("Test the diagram")
+  expect tab.texts(css(".prediction"))
+    == ["x and c with no adjustment", "y and c with no adjustment"]
+  expect tab.has_text(css(".topics"), "These hold within the sample, where everyone is alike in s.")
+  tab.click("Try made-up data")
+  expect tab.is_visible("This data contradicts none of the 2 that it can test.")
+
+  tab.add_file("mine.csv", "text/csv", "x,y,c\n1,1,1\n1,0,0\n0,1,0\n0,0,1\n".bytes)
+  tab.drop_files(css(".source"), ["mine.csv"])
+  expect tab.is_visible("mine.csv, 4 rows") and tab.count(css(".source .warning")) == 0
+  expect tab.texts(css(".outcome")) == ["Fits r = 0.00", "Fits r = 0.00"]
+}
+
+// The variables that have columns are the same before and after.
+test "the independences follow a variable that goes from unmeasured to selected" {
+  tab = open_page()
+  tab.store(:unsent, "diagram", "x -> s; y -> s; s [latent]")
+  tab.click("Test the diagram")
+  expect tab.count(css(".prediction")) == 1 and not tab.has_text(css(".topics"), "sample")
+  tab.store(:unsent, "diagram", "x -> s; y -> s; s [selected]")
+  expect tab.is_visible("Nothing to test") and tab.has_text(css(".topics"), "within the sample")
+}

@@ -102,11 +102,13 @@ test "an arrow from the outcome into the cause can't be adjusted away" {
   expect tab.texts(css(".advice .route")) == ["x ← y"] and tab.count(css(".remedy")) == 0
 }
 
-test "the help explains the three shapes, and its keys don't reach the board" {
+test "the help explains the three shapes and selection, and its keys don't reach the board" {
   tab = open_page()
   tab.click(node("Age"))
   tab.click("How it works")
-  expect tab.texts(css("dialog h3")) == ["A shared cause", "A step on the way", "A shared effect"]
+  expect tab.texts(css("dialog h3"))
+    == ["A shared cause", "A step on the way", "A shared effect", "How the sample was chosen"]
+  expect tab.has_text(css("dialog"), "add a variable “Over 65”, draw an arrow to it from Age")
   tab.press("delete")
   tab.click("Close")
   expect tab.count(node("Age")) == 1

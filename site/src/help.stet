@@ -1,4 +1,4 @@
-// A short lesson in the three shapes that every path is made of.
+// A short lesson in the three shapes that every path is made of, and in selection.
 import widgets/dialog
 import widgets/shortcuts
 import ./keys
@@ -26,9 +26,20 @@ pub view Help(on.close) {
       </Lesson>
     </div>
     <p>
-      "To adjust for a variable is to compare cases that are alike in it, by regression, by matching "
-      "or by whom you recruit. The advice is only as good as the diagram, and its strongest "
-      "assumptions are the arrows that you leave out."
+      "To adjust for a variable is to compare cases that are alike in it, by regression or by "
+      "matching. The advice is only as good as the diagram, and its strongest assumptions are the "
+      "arrows that you leave out."
+    </p>
+    <h3>"How the sample was chosen"</h3>
+    <p>
+      "If everyone in your sample has the same value of a variable, such as “Stayed in the study”, "
+      "mark it as a " <strong>"selection variable"</strong> ". It blocks and opens paths just as "
+      "adjusting would, but you can't take it back. If it's a step on the way to the outcome, or "
+      "follows from one or from the outcome, it distorts the effect itself."
+    </p>
+    <p>
+      "A range isn't one value. If everyone is over 65, they still differ in age. So add a variable "
+      "“Over 65”, draw an arrow to it from Age, and mark that one."
     </p>
     <div class="wide-only">
       <shortcuts.Sheet commands={keys.commands}/>

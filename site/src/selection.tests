@@ -176,3 +176,16 @@ test "a path that takes two selection variables to open closes when one mark goe
   tab.click("t")
   expect detail(tab) == "The choice of sample and your adjusting together opened it."
 }
+
+test "in the example, those who stay make the drug look better until severity is adjusted for" {
+  tab = open_page()
+  choose(tab, "Dropping out of a trial")
+  expect selected(tab) == ["Stayed in", "the study"]
+    and detail(tab) == "The choice of sample opened it."
+  tab.click("Adjust for Severity at the start")
+  expect detail(tab) == "{real_effect} {in_sample}"
+
+  // By hand, the drug correlates 0.147 with recovery and -0.372 with staying, and those two 0.313.
+  // So the estimate is (0.147 + 0.372 × 0.313) / (1 - 0.372²).
+  expect tab.texts(css(".estimate .number")) == ["+0.15", "+0.31", "+0.15"]
+}

@@ -7,6 +7,7 @@ pub table Example | title: Str                 | lesson: Str {
   birth_weight    | "The birth-weight paradox" | "Adjusting makes smoking look good"
   tutoring        | "Tutoring and exams"       | "Blocking one path opens another"
   coffee          | "Coffee and the heart"     | "No set will do"
+  dropping_out    | "Dropping out of a trial"  | "Those who stay make a drug look better"
   warm_up         | "Warming up and injury"    | "A larger one, after Shrier and Platt"
 }
 
@@ -14,6 +15,7 @@ const sleep: Str = embed "sleep.dag"
 const birth_weight: Str = embed "birth_weight.dag"
 const tutoring: Str = embed "tutoring.dag"
 const coffee: Str = embed "coffee.dag"
+const dropping_out: Str = embed "dropping_out.dag"
 const warm_up: Str = embed "warm_up.dag"
 
 table text_of(example: Example) -> Str {
@@ -21,6 +23,7 @@ table text_of(example: Example) -> Str {
   :birth_weight => birth_weight
   :tutoring     => tutoring
   :coffee       => coffee
+  :dropping_out => dropping_out
   :warm_up      => warm_up
 }
 

@@ -8,6 +8,7 @@ expect suggested(:sleep) == ["Age + Caffeine + Stress", "Age + Workload"]
 expect suggested(:birth_weight) == ["Poverty"]
 expect suggested(:tutoring) == ["Aptitude + Selective school", "Family income + Selective school"]
 expect suggested(:coffee) == []
+expect suggested(:dropping_out) == ["Severity at the start"]
 
 expect suggested(:warm_up) == [
   "Balance before game + Coach",

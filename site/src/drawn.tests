@@ -72,10 +72,23 @@ test "all that the page says about a random diagram is what the model says" {
   }
 }
 
-fn sketch_of(arrows: Str, unmeasured: Str = "", adjusted: Str = "") -> Sketch {
+test "all that the page says about a random diagram with selection is what the model says" {
+  set_time_limit(120s)
+  var rng = random.new(each(100..106))
+  tab = open_page()
+  for _ in 0..4 {
+    var sketch = random_sketch(edit rng)
+    for _ in 0..2 { sketch.roles[Id(2 + rng.below(size - 2))] = :selected }
+    open_sketch(tab, sketch)
+    expect_page(tab, sketch)
+  }
+}
+
+fn sketch_of(arrows: Str, unmeasured: Str = "", adjusted: Str = "", selected: Str = "") -> Sketch {
   var roles = Map.of(ids(arrows.replace(" ", "")), variable => (variable, Role.measured))
   for variable in ids(unmeasured) { roles[variable] = :unmeasured }
   for variable in ids(adjusted) { roles[variable] = :adjusted }
+  for variable in ids(selected) { roles[variable] = :selected }
   roles[id("x")] = :cause
   roles[id("y")] = :outcome
   Sketch { graph: dag_of(arrows), roles }
@@ -96,18 +109,28 @@ test "the page agrees with the model on shapes that random diagrams seldom have"
     // There are more sets and paths than are shown at first.
     sketch_of("ax ab bc cy dx de ef fy"),
     sketch_of("ax bx cx dx ab bc cd ay by cy dy"),
+    // One path is opened by the sample, one by her, and one by the two together.
+    sketch_of("xs as ay at bt by xt", adjusted: "t", selected: "s"),
+    sketch_of("cx cs as ay at bt by dx dt", adjusted: "t", selected: "s"),
+    // She has adjusted for a shared effect that the sample had opened already.
+    sketch_of("ax am bm by ms", adjusted: "m", selected: "s"),
+    // The sample opens half of a path, and blocking another opens the rest.
+    sketch_of("ux um vm vs ws wy mx my", unmeasured: "uvw", selected: "s"),
+    // Two variables distort the effect for different reasons.
+    sketch_of("xm mn ny ms yt", selected: "nst"),
   )
   tab = open_page()
   open_sketch(tab, sketch)
   expect_page(tab, sketch)
 }
 
-type Edit = adjust | measure | study | draw | reverse | erase | remove
+type Edit = adjust | select | measure | study | draw | reverse | erase | remove
 
 // Makes an edit with the page's controls, and returns the diagram that it should leave.
 fn make(tab: BrowserTab, take before: Sketch, kind: Edit, edit rng: random.Rng) -> Sketch {
   var sketch = before
-  other = rng.choice(sketch.having([:measured, :adjusted, :unmeasured])) else return sketch
+  other =
+    rng.choice(sketch.having([:measured, :adjusted, :unmeasured, :selected])) else return sketch
   role = sketch.roles[other]
   tab.press_in(node(letter(other)), "enter")
   match kind {
@@ -115,7 +138,11 @@ fn make(tab: BrowserTab, take before: Sketch, kind: Edit, edit rng: random.Rng) 
       tab.click("Adjusted")
       sketch.roles[other] = if role == :adjusted { :measured } else { :adjusted }
     }
-    :adjust | :measure => {
+    :select if role != :unmeasured => {
+      tab.click("Selection variable")
+      sketch.roles[other] = if role == :selected { :measured } else { :selected }
+    }
+    :adjust | :select | :measure => {
       tab.click("Measured")
       sketch.roles[other] = if role == :unmeasured { :measured } else { :unmeasured }
     }

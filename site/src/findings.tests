@@ -51,3 +51,17 @@ test "a long list of sets is shown in full when she asks" {
   tab.click("Show all 16 sets")
   expect Set.of(suggestions(tab)).size == 16 and not tab.is_visible(cut_short)
 }
+
+// Nothing leads from v10 to v12, so what's selected after them opens paths and distorts nothing.
+test "the largest diagram gets advice with selection variables in it" {
+  set_time_limit(120s)
+  tab = open_page()
+  text = tangle().replace("v30 [exposure] v39", "v10 [exposure] v12").replace("v11 -> v12\n", "")
+  tab.store(:unsent, "diagram", text + "\{v6 v35 v39} [selected]")
+  expect verdict(tab).starts_with("At least ") and suggestions(tab) == []
+  expect tab.is_visible("The way the sample is chosen is to blame.")
+  tab.click("Test the diagram")
+  expect becomes_true(30s, () => tab.has_text(css(".topics"), "These hold within the sample"))
+  tab.click("Try made-up data")
+  expect becomes_true(30s, () => tab.has_text(css(".topics"), "This data contradicts none"))
+}

@@ -118,7 +118,9 @@ view Impossible(plan: Study, path: [Id]) {
 }
 
 view OwnChoice(plan: Study) {
-  choices = plan.measured.filter(id => id != plan.cause and id != plan.outcome and not plan.selected.has(id))
+  choices = plan.measured.filter(
+    id => id != plan.cause and id != plan.outcome and not plan.selected.has(id)
+  )
 
   if choices.is_empty() { return }
   <section class="topic">

@@ -30,7 +30,8 @@ pub fn work_out() {
       slice_start = Clock.monotonic()
     }
 
-    if independence.between(findings.graph, findings.selected, findings.recorded, ends) is some(predicted) {
+    if independence.between(findings.graph, findings.selected, findings.recorded, ends)
+        is some(predicted) {
       found.push(check_of(predicted))
     }
   }

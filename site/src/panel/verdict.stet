@@ -89,7 +89,8 @@ pub fn explain_distortions(drawn: Diagram, all: [Distortion]) -> Text {
     match source {
       none => "{names} lie{s} between the cause and the outcome."
       some(id) if drawn.role(id) == :outcome => "{names} follow{s} from the outcome."
-      some(id) => "{names} follow{s} from {drawn.name(id)}, which lies between the cause and the outcome."
+      some(id) =>
+        "{names} follow{s} from {drawn.name(id)}, which lies between the cause and the outcome."
     }
   })
 
@@ -114,10 +115,16 @@ view OpenPaths() {
     if by_her > 0 {
       "You opened {share(by_her, open.size)} by adjusting for a shared effect, or for something that follows from one."
     }
-    if by_sample > 0 { " The choice of sample opened {share(by_sample, open.size)}." }
-    if by_both > 0 { " The choice of sample and your adjusting together opened {share(by_both, open.size)}." }
+    if by_sample > 0 {
+      " The choice of sample opened {share(by_sample, open.size)}."
+    }
+    if by_both > 0 {
+      " The choice of sample and your adjusting together opened {share(by_both, open.size)}."
+    }
     <BlockedBySample noun="other path"/>
   </p>
 }
 
-fn share(count: Int, total: Int) -> Text { if total == 1 { "it" } else { "{count} of them" } }
+fn share(count: Int, total: Int) -> Text {
+  if total == 1 { "it" } else { "{count} of them" }
+}

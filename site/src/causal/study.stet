@@ -81,8 +81,21 @@ pub fn Study.distortions(self) -> List<Distortion> {
 
   if @selected.is_empty() { return [] }
   carriers = @graph.ancestors([@outcome]).filter(id => id != @cause and @is_consequence(id))
+  prove every id: Id { carriers.has(id) == @carries_effect(id) }
   var all = List<Distortion>()
-  for selected in @selected {
+  for at, selected in @selected {
+    invariant every found in all {
+      @selected.has(found.selected)
+        and @carries_effect(found.source)
+        and dag.leads_to(@graph.arrows, found.source, found.selected)
+    }
+
+    invariant every id in @selected[..at] {
+      if @distorts(id) {
+        any found in all { found.selected == id }
+      }
+    }
+
     // The nearest ancestors come first.
     source = @graph.ancestors([selected]).keys().first_where(id => carriers.has(id)) else continue
     all.push(Distortion { selected, source })
@@ -134,7 +147,10 @@ pub fn Study.advise(self, max_tries: Size = usual_max_tries) -> Advice {
   }
 
   match blockers.find_one(@graph, ends, @selected, allowed) {
-    :unblockable(path) => :impossible(path)
+    :unblockable(path) => {
+      proof path_from_a_door_misleads(self, ends, path)
+      :impossible(path)
+    }
     :blocker(fallback) => {
       var listing = blockers.list_smallest(@graph, ends, @selected, allowed, max_tries)
       if listing.sets.is_empty() { listing.sets.push(fallback) }
@@ -144,6 +160,23 @@ pub fn Study.advise(self, max_tries: Size = usual_max_tries) -> Advice {
 
       :adjust_for(listing)
     }
+  }
+}
+
+// The other harm: neither a set that's enough nor the choice of sample blocks any of the real
+// effect.
+pub proof fn enough_keeps_the_effect(study: Study, set: [Id], ids: [Id]) {
+  require study.is_enough(set)
+  require blocking.is_path(study.graph, study.cause, study.outcome, ids)
+    and not study.is_misleading(ids)
+  claim blocking.is_open(study.graph, set + study.selected, ids)
+
+  prove every i in 1..ids.size - 1 {
+    study.carries_effect(ids[i]) and dag.leads_to(study.graph.arrows, ids[i], ids[i])
+  } by {
+    chain_leads_on(study.graph, ids, 0, i)
+    chain_leads_on(study.graph, ids, i, ids.size - 1)
+    dag.leads_to_itself(study.graph.arrows, ids[i])
   }
 }
 
@@ -215,7 +248,9 @@ pub fn Study.open_misleading_path(self, adjusted: [Id]) -> List<Id>? {
     only_the_doors_matter(self, ends, adjusted)
   }
 
-  open_path(@graph, ends, adjusted + @selected)
+  ids = try open_path(@graph, ends, adjusted + @selected)
+  proof path_from_a_door_misleads(self, ends, ids)
+  ids
 }
 
 pub fn Study.is_consequence(self, id: Id) -> Bool {

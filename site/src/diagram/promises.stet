@@ -33,6 +33,7 @@ pub fn using_a_set_is_sound(take drawn: Diagram, set: [Id]) -> Bool {
   adjusted = used.with_role(:adjusted)
   proof dag.leads_to_itself(plan.graph.arrows, plan.cause)
   prove every id: Id { adjusted.has(id) == set.has(id) }
+  prove every id: Id { now.selected.has(id) == plan.selected.has(id) }
   proof study.only_members_matter(plan, now, set, adjusted)
   now.judge(adjusted) is :sound
 }

@@ -26,7 +26,36 @@ proof fn open_path_uses_a_door(study: Study, ends: Ends, set: [Id], ids: [Id]) {
     blocking.turning_back_needs_adjusting(study.graph, held, ids, 1, i - 1)
   }
 
-  dag.parents_lead_on(study.graph, ids[1], set)
+  prove dag.leads_to(study.graph.arrows, study.cause, ids[1]) by {
+    dag.leads_to_itself(study.graph.arrows, ids[1])
+    dag.arrow_leads_on(study.graph.arrows, dag.Arrow { from: study.cause, to: ids[1] }, ids[1])
+  }
+
+  if study.graph.leads_to_any(ids[1], set) { dag.parents_lead_on(study.graph, ids[1], set) }
+  prove study.graph.leads_to_any(ids[1], study.selected)
+
+  // Since nothing distorts the effect, that first step isn't on the way to the outcome.
+  prove not study.carries_effect(ids[1])
+}
+
+proof fn chain_leads_on(graph: Dag, ids: [Id], from: Int, to: Int) {
+  require blocking.is_walk(graph, ids) and 0 <= from <= to < ids.size
+  require every i in 1..ids.size { not graph.has_arrow(ids[i], ids[i - 1]) }
+  claim dag.leads_to(graph.arrows, ids[from], ids[to])
+  decreases to - from
+
+  if from == to { return }
+  chain_leads_on(graph, ids, from + 1, to)
+  dag.arrow_leads_on(graph.arrows, dag.Arrow { from: ids[from], to: ids[from + 1] }, ids[to])
+}
+
+// No side door leads to the outcome, so a path through one has to turn back somewhere.
+proof fn path_from_a_door_misleads(study: Study, ends: Ends, ids: [Id]) {
+  require are_doors(study, ends) and blocking.is_path(study.graph, study.cause, study.outcome, ids)
+  require ends.may_begin_with(study.graph, ids[1])
+  claim study.is_misleading(ids)
+
+  if not study.is_misleading(ids) { chain_leads_on(study.graph, ids, 1, ids.size - 1) }
 }
 
 proof fn only_the_doors_matter(study: Study, ends: Ends, set: [Id]) {
@@ -41,6 +70,9 @@ proof fn only_the_doors_matter(study: Study, ends: Ends, set: [Id]) {
     }
   } by {
     if study.is_misleading(path.ids) { open_path_uses_a_door(study, ends, set, path.ids) }
+    if ends.may_begin_with(study.graph, path.ids[1]) {
+      path_from_a_door_misleads(study, ends, path.ids)
+    }
   }
 }
 
@@ -57,12 +89,14 @@ pub proof fn only_members_matter(before: Study, after: Study, set: [Id], same: [
   require identical(after.graph, before.graph)
     and after.cause == before.cause
     and after.outcome == before.outcome
+  require every id: Id { after.selected.has(id) == before.selected.has(id) }
   require every id: Id { same.has(id) == set.has(id) }
   require before.blocks_misleading_paths(set)
   claim after.blocks_misleading_paths(same)
 
   prove every id: Id {
-    after.graph.leads_to_any(id, same) == before.graph.leads_to_any(id, set)
+    after.graph.leads_to_any(id, same + after.selected)
+      == before.graph.leads_to_any(id, set + before.selected)
   }
 }
 

@@ -130,6 +130,8 @@ pub fn list_smallest(
   candidates.put([])
   while tried < min(candidates.size, max_tries) {
     invariant are_in_order(sets) and every set in sets { set.size <= level }
+
+    // Every set that blocks all the paths has a part that's listed, or that's waiting to be tried.
     invariant misses_nothing(graph, ends, selected, allowed, sets, candidates.keys(), tried)
 
     // The candidates are tried in order of size, and `level` is the size that's been reached.

@@ -176,7 +176,6 @@ pub proof fn enough_keeps_the_effect(study: Study, set: [Id], ids: [Id]) {
   } by {
     chain_leads_on(study.graph, ids, 0, i)
     chain_leads_on(study.graph, ids, i, ids.size - 1)
-    dag.leads_to_itself(study.graph.arrows, ids[i])
   }
 }
 

@@ -32,7 +32,6 @@ proof fn open_path_uses_a_door(study: Study, ends: Ends, set: [Id], ids: [Id]) {
   }
 
   if study.graph.leads_to_any(ids[1], set) { dag.parents_lead_on(study.graph, ids[1], set) }
-  prove study.graph.leads_to_any(ids[1], study.selected)
 
   // Since nothing distorts the effect, that first step isn't on the way to the outcome.
   prove not study.carries_effect(ids[1])

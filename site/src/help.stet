@@ -34,7 +34,7 @@ pub view Help(on.close) {
     <p>
       "If everyone in your sample has the same value of a variable, such as “Stayed in the study”, "
       "mark it as a " <strong>"selection variable"</strong> ". It blocks and opens paths just as "
-      "adjusting would, but you can't take it back. If it's a step on the way to the outcome, or "
+      "adjusting would, whatever else you adjust for. If it's a step on the way to the outcome, or "
       "follows from one or from the outcome, it distorts the effect itself."
     </p>
     <p>

@@ -11,11 +11,11 @@ It's written in Stet, whose pages are experimental. It has only been tried in Ch
 
 ## Using it
 
-- **Draw.** Add a variable with the button or a double click, and drag from the dot at its side to draw an arrow. Select one to rename it, or to mark it as the cause, the outcome or unmeasured. With the keyboard, Enter selects, and the arrow keys move a variable or pan the board, whichever has the focus.
-- **What to adjust for** has the suggested sets. Use one, or tick your own, and see which paths open and close. If no set will do, it says what else you'd have to measure, where that would help. A chart shows how far off your estimate would be in a made-up linear world.
+- **Draw.** Add a variable with the button or a double click, and drag from the dot at its side to draw an arrow. Select one to rename it, or to mark it as the cause, the outcome, unmeasured or a selection variable. With the keyboard, Enter selects, and the arrow keys move a variable or pan the board, whichever has the focus.
+- **What to adjust for** has the suggested sets. Use one, or tick your own, and see which paths open and close. If no set will do, it says whether the sample is to blame, and what else you'd have to measure, where that would help. A chart shows how far off your estimate would be in a made-up linear world.
 - **Paths** says why each path is open or blocked. Point at one to see it on the diagram.
 - **Test the diagram** lists the independences, and can check them against a CSV file.
-- The top bar has Undo, five examples, a link to share, and the diagram as text in DAGitty's notation.
+- The top bar has Undo, six examples, a link to share, and the diagram as text in DAGitty's notation.
 
 ## Its rules
 
@@ -27,46 +27,49 @@ A *selection variable* has the same value for everyone in the sample. It blocks 
 
 *The advice*
 
-- Every suggested set blocks all the misleading paths, and would leave one open without any one of its members.
-- No suggested set has an unmeasured variable, the cause, the outcome or a consequence of the cause.
-- If any set keeps those rules, at least one is suggested.
+- Every suggested set, together with the selection variables, blocks all the misleading paths, and would leave one open without any one of its members. It and they block no chain from the cause to the outcome.
+- No suggested set has an unmeasured variable, a selection variable, the cause, the outcome or a consequence of the cause.
+- If any set is enough, at least one is suggested.
+- While a selection variable distorts the effect, no set is suggested or approved, and nothing is advised for measuring. Just the variables that distort it are named, each with a variable on a chain that it is or follows from.
+- The sample is blamed exactly when no set is enough, but one would be with the selection marks removed.
 - Smaller sets come first, and none is listed twice. Unless the list says that it's cut short, every set that's enough is on it, or contains one that is. A list of two or more that's cut short leaves out none that's smaller than its last. If it has just one set, that may not be the smallest.
-- When no set will do, the path that's given is a misleading one, and no safe variable on it would block it. Measuring what's advised would make some set enough, and there's such advice whenever measuring could help.
-- A set of your own is approved exactly when it blocks all the misleading paths and has none of the forbidden variables. Otherwise the verdict names just the consequences in it, or if there are none, a misleading path really is open. Using a suggested set always leads to approval.
+- When no set will do and the effect isn't distorted, the path that's given is a misleading one, and no safe or selection variable on it would block it. Measuring what's advised would make some set enough, and there's such advice whenever measuring could help.
+- A set of your own is approved exactly when it's enough. Otherwise the verdict names just the consequences in it. If there are none, it names the variables that distort the effect, and if there are none of those, a misleading path really is open. Using a suggested set always leads to approval.
 
 *The paths and independences*
 
-- Each listed path is a real one, and is rightly grouped as open, blocked or causal. No open one is counted twice, and every path is listed unless the list says that it's cut short. Even then, an open path is listed if there's any, as long as you haven't adjusted for a consequence.
+- Each listed path is a real one, and is rightly grouped as open, blocked or causal within the sample. No open one is counted twice, and every path is listed unless the list says that it's cut short. Even then, an open path is listed if there's any, as long as you haven't adjusted for a consequence and the effect isn't distorted.
 - The arrows that count as the real effect are just those on a chain from the cause to the outcome.
-- The independence that's found for a pair of variables follows from the diagram, and adjusts only for measured variables that are all needed. If none is found, the pair has none. The list of pairs to try has every pair.
+- The independence that's found for a pair of variables follows from the diagram within the sample, and adjusts only for variables that are all needed. The variables that it and the pairs are drawn from are just the measured ones that aren't selection variables. If none is found, the pair has none. The list of pairs to try has every pair.
 
 *The edits*
 
 - An arrow is refused exactly when it would close a circle, and so is reversing one. The diagram is then unchanged.
 - No diagram has a circle, a dangling arrow, two causes, two outcomes, more than 40 variables, or two names that differ only in case.
 - An unmeasured variable stays so until you mark it as measured.
-- Drawing, reversing or deleting an arrow, setting its strength, deleting a variable, setting a role and using a set each make just that change. A new cause or outcome leaves the old one as a measured variable, and a deleted variable takes its arrows. Adding or renaming a variable gives it the name that you typed, tidied, and moving one puts it where you asked, rounded and on the board. Those leave the other variables and all the arrows alone.
+- Drawing, reversing or deleting an arrow, setting its strength, deleting a variable, setting a role and using a set each make just that change, so using a set leaves a selection variable alone. A new cause or outcome leaves the old one as a measured variable, and a deleted variable takes its arrows. Adding or renaming a variable gives it the name that you typed, tidied, and moving one puts it where you asked, rounded and on the board. Those leave the other variables and all the arrows alone.
 
 The proofs stop at the functions in causal/ and diagram/. They take as given the definitions above, the short helpers that the claims share with the code, such as `has_arrow`, `is_shared_effect` and `on_board`, and Stet's comparison of Unicode names.
 
 **Checked by the compiler:** the page's code can't make a request or load an address ([package.stet](package.stet)). That doesn't cover its style sheets.
 
-**Checked at run time:** a new arrow joins variables that exist, an arrow that's reversed exists, and a variable that's made the cause, the outcome or adjusted isn't unmeasured.
+**Checked at run time:** a new arrow joins variables that exist, an arrow that's reversed exists, and a variable that's made the cause, the outcome, adjusted or a selection variable isn't unmeasured.
 
 **Only tested:**
 
 - That the searches end, that a small diagram's lists aren't cut short, and that shorter paths come first. The searches are compared with a slow model that tries every path and subset of small random diagrams, with many different limits on their tries.
 - That the advice on what to measure has every variable that would do by itself, or else a group with none to spare.
-- All that the page shows, and all that its controls do, including the loop that goes through the pairs. For random diagrams of seven variables, and after random edits, the board, verdict, sets, paths, reasons and independences are read back and compared with the slow model ([drawn.tests](site/src/drawn.tests)).
+- All that the page shows, and all that its controls do, including the loop that goes through the pairs, and whether a path is put down to the sample or to your adjusting. For random diagrams of seven variables, with and without selection, and after random edits, the board, verdict, sets, paths, reasons and independences are read back and compared with the slow model ([drawn.tests](site/src/drawn.tests)).
 - That text which is accepted keeps every variable, arrow, role and strength that it gives, and that what's written reads back the same. The notation hasn't been tried against DAGitty itself.
 - Links, CSV, Undo and what's saved. How a name is tidied and which are refused, where a new variable is put, and the circle that a refusal names.
-- The chart and the statistics. One test checks the proofs' definitions from outside: in random linear worlds, adjusting for each suggested set recovers the real effect.
+- The chart, the made-up data and the statistics. One test checks the proofs' definitions from outside: in random linear worlds, adjusting for each suggested set recovers the real effect, within a selected sample too.
 
 ## Choices and limits
 
 - The question is always the total effect of one cause on one outcome, and those two count as measured, so an unmeasured variable can't be made either. Adjusting for any consequence of the cause gets a warning, even where it happens to be harmless. "No set is enough" is only about adjustment: another design, such as an instrument, may still work.
 - A selection variable counts as measured, so an unmeasured one can't be made one. It may be a consequence of the cause, which alone gets no warning. The verdict warns first of an adjusted consequence, then of a distorted effect, and then of open paths.
 - Where the choice of sample blocks a path or opens a shared effect, it alone is named, even if your adjusting would have done the same. A path that needs one shared effect opened by each is put down to both. The sample is "to blame" if no set is enough, but one would be if the selection variables were ordinary measured ones.
+- Selection means one value for everyone, so a range such as "over 65" needs its own variable, with an arrow from Age. In the chart and the made-up data, each selection variable is held at its average. Data that has been made up isn't drawn again when the marks change.
 - A diagram has up to 40 variables. Their names have up to 40 characters, and must differ by more than case.
 - A crowded diagram can have too many sets or paths to list. The page then lists some, and says so. Only the listed misleading paths are colored and counted, with "At least", but the verdict is still decided exactly.
 - The search for sets stops after 400 tries. If it has found nothing by then, the page shows one set that's enough and has nothing to spare, but may be far from the smallest. In one diagram of 29 variables it had 18 members, where 9 would do.

@@ -2,6 +2,8 @@
 
 A causal diagram for designing a study. Draw what you think causes what, and the page finds the paths that could mislead you, suggests small sets of measured variables that block them, and lists independences that your data could test. It runs in the browser, and sends nothing anywhere.
 
+**A question for the owner:** should a merge be refused if a chain of arrows runs from one of the two, through a third variable, to the other? The ticket doesn't say. Merging the ends of `a -> m -> b` would close a circle, which the brief forbids, and dropping an arrow would break the ticket's rule that m keeps both. So for now it's refused, and the message gives the chain.
+
 It's written in Stet, whose pages are experimental. It has only been tried in Chromium.
 
     stet run --watch    # serves it at http://127.0.0.1:8080
@@ -11,7 +13,7 @@ It's written in Stet, whose pages are experimental. It has only been tried in Ch
 
 ## Using it
 
-- **Draw.** Add a variable with the button or a double click, and drag from the dot at its side to draw an arrow. Select one to rename it, or to mark it as the cause, the outcome, unmeasured or a selection variable. With the keyboard, Enter selects, and the arrow keys move a variable or pan the board, whichever has the focus.
+- **Draw.** Add a variable with the button or a double click, and drag from the dot at its side to draw an arrow. Select one to rename it, or to mark it as the cause, the outcome, unmeasured or a selection variable. If two variables stand for one thing, select one, press "Merge into" and pick the other. With the keyboard, Enter selects, and the arrow keys move a variable or pan the board, whichever has the focus.
 - **What to adjust for** has the suggested sets. Use one, or tick your own, and see which paths open and close. If no set will do, it says whether the sample is to blame, and what else you'd have to measure, where that would help. A chart shows how far off your estimate would be in a made-up linear world.
 - **Paths** says why each path is open or blocked. Point at one to see it on the diagram.
 - **Test the diagram** lists the independences, and can check them against a CSV file.
@@ -22,6 +24,8 @@ It's written in Stet, whose pages are experimental. It has only been tried in Ch
 A path between the cause and the outcome is *misleading* unless all its arrows point toward the outcome. A set *blocks* a path if it has a variable that the path passes through, other than a shared effect, or if the path has a shared effect that isn't in the set and leads to nothing in it. The claims use these definitions as they stand, over every path ([blocking.stet](site/src/causal/blocking.stet), [study.stet](site/src/causal/study.stet)).
 
 A *selection variable* has the same value for everyone in the sample. It blocks and opens paths as an adjusted one does, and is never suggested. It *distorts the effect* if it's on a chain of arrows from the cause to the outcome, or follows from a variable that is, counting the outcome but not the cause. A set is *enough* if no selection variable distorts the effect, the set and the selection variables together block every misleading path, and the set has none of the *forbidden* variables: the cause, its consequences, the outcome, and the unmeasured and selection variables. The chart's estimates, the independences and the made-up data are all within the sample.
+
+*Merging* one variable into another removes the first. The second keeps its name and place, and takes over the first's arrows with their directions and strengths. Where both had an arrow to the same variable, or from it, the second's is kept, and an arrow between the two goes. The *marks* are cause, outcome, adjusted, unmeasured and selection variable, and the merged variable has whichever either had. A merge is refused if their marks differ, or else if it would close a circle. One that's refused or cancelled changes nothing.
 
 **Proved,** for every diagram, of calls that return:
 

@@ -8,6 +8,11 @@ pub fn Arrow.reversed(self) -> Arrow { Arrow { from: @to, to: @from } }
 
 pub fn Arrow.touches(self, id: Id) -> Bool { @from == id or @to == id }
 
+// The same arrow, with any end that was at `gone` moved to `kept`.
+pub fn Arrow.redirected(self, gone: Id, kept: Id) -> Arrow {
+  Arrow { from: if @from == gone { kept } else { @from }, to: if @to == gone { kept } else { @to } }
+}
+
 // The arrow that was refused would have closed a circle.
 pub data Circular { arrow: Arrow }
 
@@ -138,4 +143,13 @@ pub fn Dag.ancestors(self, targets: [Id]) -> Set<Id> {
 
   proof has_all_ancestors(@arrows, found)
   found
+}
+
+// The variable that a detour goes to first. The arrow itself needn't be there.
+pub fn Dag.detour_start(self, arrow: Arrow) -> Id? {
+  claim (result is not none) == has_detour(@arrows, arrow)
+
+  upstream = @ancestors([arrow.to])
+  @arrows.keys()
+    .first_where(first => first != arrow and first.from == arrow.from and upstream.has(first.to))?.to
 }

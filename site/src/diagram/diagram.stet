@@ -17,13 +17,29 @@ pub type Role = cause | outcome | adjusted | measured | unmeasured | selected
 
 pub fn Role.is_studied(self) -> Bool { self is :cause | :outcome }
 
+table Role.description(self) -> Str {
+  :cause      => "the cause"
+  :outcome    => "the outcome"
+  :adjusted   => "adjusted for"
+  :measured   => "measured"
+  :unmeasured => "unmeasured"
+  :selected   => "a selection variable"
+}
+
 pub data Variable { name: Text, role: Role = :measured, at: Point = Point {} }
 
 // How hard an arrow pushes in a simulated study, in hundredths.
 pub type Strength = Int where -100 <= it <= 100
 pub const usual_strength: Strength = 50
 
-pub type Refusal = circular(names: List<Text>) | blank_name | long_name | name_taken(Text) | full
+pub type Refusal =
+  | circular(names: List<Text>)
+  | blank_name
+  | long_name
+  | name_taken(Text)
+  | full
+  | different_marks(gone: Variable, kept: Variable)
+  | circular_merge(chain: List<Text>)  // It runs from one of the two to the other.
 
 pub fn Refusal.message(self) -> Text {
   match self {
@@ -33,6 +49,12 @@ pub fn Refusal.message(self) -> Text {
     :long_name => "A name can have up to {max_name_length} characters."
     :name_taken(name) => "There's already a variable called {name}."
     :full => "A diagram can have up to {max_variables} variables."
+    :different_marks(gone, kept) =>
+      "{gone.name} is {gone.role.description()} and {kept.name} is {kept.role.description()}, "
+        + "so they can't be merged. A variable can only have one mark."
+    :circular_merge(chain) =>
+      "Nothing can cause itself, and merging the ends of this chain would close a circle: "
+        + "{chain.join(" → ")}."
   }
 }
 
@@ -334,4 +356,92 @@ pub fn Diagram.set_strength(edit self, arrow: Arrow, strength: Strength) {
   } else {
     @strengths[arrow] = strength
   }
+}
+
+// The arrow's strength, if it's there.
+spec fn drawn_strength(drawn: Diagram, from: Id, to: Id) -> Strength? {
+  if drawn.graph.has_arrow(from, to) { drawn.strength(Arrow { from, to }) } else { none }
+}
+
+// Makes two variables one. Any role but `measured` is a mark.
+pub fn Diagram.merge(edit self, gone: Id, kept: Id) {
+  require gone != kept and @variables.has(gone) and @variables.has(kept)
+  spec before = old self
+  spec marks_differ = before.role(gone) != :measured
+    and before.role(kept) != :measured
+    and before.role(gone) != before.role(kept)
+
+  // A chain that goes from one to the other by way of a third would become a circle.
+  claim fails
+    == (marks_differ
+      or dag.has_detour(before.graph.arrows, Arrow { from: gone, to: kept })
+      or dag.has_detour(before.graph.arrows, Arrow { from: kept, to: gone }))
+  claim if fails { identical(self, before) }
+  claim if succeeds {
+    not @variables.has(gone)
+      and @variables.get(kept)?.name == before.variables.get(kept)?.name
+      and identical(@variables.get(kept)?.at, before.variables.get(kept)?.at)
+      and (@role(kept) == before.role(kept) or @role(kept) == before.role(gone))
+  }
+
+  // No mark is lost, so merging never makes an unmeasured variable one that might be suggested.
+  claim if succeeds {
+    every id in [gone, kept] {
+      before.role(id) == :measured or @role(kept) == before.role(id)
+    }
+  }
+
+  // Each other variable is joined to the merged one just as it was to `kept`, or else to `gone`.
+  claim if succeeds {
+    every other: Id {
+      if other != gone and other != kept {
+        drawn_strength(self, other, kept) == drawn_strength(
+          before,
+          other,
+          if before.graph.has_arrow(other, kept) { kept } else { gone },
+        )
+          and drawn_strength(self, kept, other) == drawn_strength(
+            before,
+            if before.graph.has_arrow(kept, other) { kept } else { gone },
+            other,
+          )
+      }
+    }
+  }
+
+  claim every other: Id {
+    other == gone or other == kept or identical(@variables.get(other), before.variables.get(other))
+  }
+
+  claim every arrow: Arrow {
+    arrow.touches(gone) or arrow.touches(kept) or treat_alike(before, self, arrow)
+  }
+
+  role = merged_role(@variables[gone], @variables[kept])
+  @refuse_detour(Arrow { from: gone, to: kept })
+  @refuse_detour(Arrow { from: kept, to: gone })
+
+  var merged = self
+  merged.remove(gone)
+  merged.set_role(kept, role)
+  for arrow in @graph.arrows {
+    moved = arrow.redirected(gone, kept)
+    if moved.from == moved.to or @graph.arrows.has(moved) { continue }
+    merged.connect(moved)
+    merged.set_strength(moved, @strength(arrow))
+  }
+
+  self = merged
+}
+
+fn merged_role(gone: Variable, kept: Variable) -> Role {
+  if gone.role == :measured { return kept.role }
+  if kept.role != :measured and kept.role != gone.role { fail Refusal.different_marks(gone, kept) }
+  gone.role
+}
+
+fn Diagram.refuse_detour(self, ends: Arrow) {
+  start = @graph.detour_start(ends) else return
+  rest = paths.chain(@graph, start, ends.to) else panic("a detour gets there")
+  fail Refusal.circular_merge(@names([ends.from] + rest))
 }

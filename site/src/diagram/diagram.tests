@@ -101,3 +101,85 @@ test "an arrow is turned round unless another chain goes its way, which is then 
     expect changed == drawn
   }
 }
+
+test "a merged variable has the mark that either had, and different marks are refused" {
+  (first, second) = (Role.all[each(0..6)], Role.all[each(0..6)])
+  if first == second and first.is_studied() { return }
+  var drawn = chain_of_three()
+  drawn.set_role(0, first)
+  drawn.set_role(1, second)
+  marks = Set.of([first, second].filter(role => role != :measured)).keys()
+  if marks.size == 2 {
+    expect drawn.merge(0, 1) fails Refusal.different_marks(_, _)
+  } else {
+    drawn.merge(0, 1)
+    expect drawn.role(1) == (marks.first() else Role.measured)
+  }
+}
+
+test "a merge keeps the second's strength even where that's the usual one" {
+  var drawn = chain_of_three()
+  drawn.connect(age_to_sleep)
+  drawn.set_strength(age_to_sleep, -30)
+  drawn.merge(0, 1)
+  expect drawn.graph.arrows.keys() == [stress_to_sleep]
+  expect drawn.strength(stress_to_sleep) == usual_strength
+}
+
+test "the ends of a chain can't be merged either way, even with an arrow between them" {
+  (gone, kept) = each((Id(0), Id(2)), (Id(2), Id(0)))
+  var drawn = chain_of_three()
+  if each(false, true) { drawn.connect(age_to_sleep) }
+  expect drawn.merge(gone, kept) fails Refusal.circular_merge(["Age", "Stress", "Sleep"])
+}
+
+// The arrows that she would have redrawn by hand, with their strengths.
+fn redrawn(drawn: Diagram, gone: Id, kept: Id) -> Map<Arrow, Strength> {
+  var arrows = Map<Arrow, Strength>()
+  for arrow in drawn.graph.arrows {
+    if arrow.from == gone and arrow.to != kept {
+      arrows[Arrow { from: kept, to: arrow.to }] = drawn.strength(arrow)
+    } else if arrow.to == gone and arrow.from != kept {
+      arrows[Arrow { from: arrow.from, to: kept }] = drawn.strength(arrow)
+    }
+  }
+
+  for arrow in drawn.graph.arrows {
+    if arrow.from != gone and arrow.to != gone { arrows[arrow] = drawn.strength(arrow) }
+  }
+
+  arrows
+}
+
+// Takes away the arrows whose tails have no cause. Only a circle stops that from taking them all.
+fn has_circle(arrows: [Arrow]) -> Bool {
+  if arrows.is_empty() { return false }
+  left = arrows.filter(arrow => arrows.any(other => other.to == arrow.from))
+  left.size == arrows.size or has_circle(left)
+}
+
+test "a merge is the same as redrawing by hand, unless that makes a circle" (seed: u32) {
+  var rng = random.new(seed), drawn = Diagram()
+  for i in 0..6 { _ = drawn.add("{i}", Point { x: F64(i) }) }
+  for arrow in random_dag(edit rng, 6).arrows {
+    drawn.connect(arrow)
+    drawn.set_strength(arrow, [-30, usual_strength, 80][rng.below(3)])
+  }
+
+  gone = Id(rng.below(6))
+  for kept in drawn.variables.keys().filter(id => id != gone) {
+    wanted = redrawn(drawn, gone, kept)
+    var merged = copy drawn
+    merged.merge(gone, kept) catch refusal {
+      chains = (
+        model.paths(drawn.graph, [gone], kept) + model.paths(drawn.graph, [kept], gone)
+      ).filter(path => path.size > 2 and model.is_causal(drawn.graph, path))
+      expect refusal is :circular_merge(names) and chains.any(path => drawn.names(path) == names)
+      expect has_circle(wanted.keys()) and merged == drawn
+      continue
+    }
+
+    expect Map.of(merged.graph.arrows.keys(), arrow => (arrow, merged.strength(arrow))) == wanted
+    expect merged.variables.values() == drawn.variables.values().filter(it => it.name != "{gone}")
+  }
+}

@@ -9,6 +9,13 @@ pub fn open_page(address: Str = "/") -> BrowserTab {
   tab
 }
 
+// A diagram in which x is the cause and y is the outcome.
+pub fn open_study(text: Str) -> BrowserTab {
+  tab = open_page()
+  tab.store(:unsent, "diagram", "x [exposure]; y [outcome]; {text}")
+  tab
+}
+
 pub fn node(name: Str) -> Text { css(".node .body[aria-label^='{name},']") }
 
 pub fn arrow(label: Str) -> Text { css(".arrow[aria-label='{label}']") }

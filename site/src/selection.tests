@@ -1,6 +1,6 @@
 // Marking selection variables, and what the page then says.
 import test_tabs { BrowserTab, css }
-import ./helpers { choose, node, open_page, suggestions, verdict }
+import ./helpers { choose, node, open_page, open_study, suggestions, verdict }
 
 with test_tabs
 
@@ -73,12 +73,6 @@ test "the mark is in view without scrolling, on a phone and in a narrow pane" {
   (box, strip) = (tab.bounding_box("Selection variable"), tab.bounding_box(css(".inspector")))
   expect tab.bounding_box("Name").y >= strip.y and box.y + box.height <= strip.y + strip.height
   expect selected(tab) == ["Age"] and not tab.overflows_horizontally(css("html"))
-}
-
-fn open_study(text: Str) -> BrowserTab {
-  tab = open_page()
-  tab.store(:unsent, "diagram", "x [exposure]; y [outcome]; {text}")
-  tab
 }
 
 fn detail(tab: BrowserTab) -> Text { tab.texts(css(".verdict p")).join("") }

@@ -31,7 +31,7 @@ pub view Board() {
       aria-label="Causal diagram"
       tabindex="0"
       on.keydown={camera.press(event)}
-      class.picking={editor.selection is :tail(_)}
+      class.picking={editor.selection is :tail(_) | :merging(_)}
       on.pointerdown={pointer.press(event)}
       on.pointermove={pointer.move(event)}
       on.pointerup={pointer.lift(event)}

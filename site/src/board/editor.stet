@@ -11,7 +11,8 @@ pub type Selection =
   | nothing
   | variable(Id)
   | arrow(Arrow)
-  | tail(Id)  // A new arrow starts here, and the next variable that's picked is its head.
+  | tail(Id)     // A new arrow starts here, and the next variable that's picked is its head.
+  | merging(Id)  // This variable will be merged into the next one that's picked.
 
 var chosen = Selection.nothing
 
@@ -25,7 +26,7 @@ pub live selection = if exists(@chosen) { @chosen } else { Selection.nothing }
 fn exists(target: Selection) -> Bool {
   match target {
     :nothing => true
-    :variable(id) | :tail(id) => document.drawn.variables.has(id)
+    :variable(id) | :tail(id) | :merging(id) => document.drawn.variables.has(id)
     :arrow(arrow) => document.drawn.graph.arrows.has(arrow)
   }
 }
@@ -42,7 +43,11 @@ pub fn select(target: Selection) {
 }
 
 pub fn pick(id: Id) {
-  if @selection is :tail(from) { connect(Arrow { from, to: id }) } else { select(:variable(id)) }
+  match copy @selection {
+    :tail(from) => connect(Arrow { from, to: id })
+    :merging(gone) if gone != id => merge(gone, id)
+    else => select(:variable(id))
+  }
 }
 
 // Makes a change, or says why it's refused and returns false.
@@ -72,6 +77,11 @@ pub fn connect(arrow: Arrow) {
   select(:variable(arrow.from))
 }
 
+fn merge(gone: Id, kept: Id) {
+  is_merged = attempt(it => it.merge(gone, kept))
+  select(:variable(if is_merged { kept } else { gone }))
+}
+
 pub fn reverse(arrow: Arrow) {
   if attempt(it => it.reverse(arrow)) { select(:arrow(arrow.reversed())) }
 }
@@ -80,7 +90,7 @@ pub fn delete_selection() {
   match copy @selection {
     :variable(id) => document.change(it => it.remove(id))
     :arrow(arrow) => document.change(it => it.disconnect(arrow))
-    :nothing | :tail(_) => {}
+    :nothing | :tail(_) | :merging(_) => {}
   }
 
   select(:nothing)

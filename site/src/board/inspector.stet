@@ -12,14 +12,17 @@ pub view Inspector() {
       :nothing => <Legend/>
       :variable(id) => <VariableControls key={id} id={id} variable={document.drawn.variables[id]}/>
       :arrow(arrow) => <ArrowControls arrow={arrow}/>
-      :tail(id) => {
-        <div class="row">
-          <strong role="status">"Pick the variable that {document.drawn.name(id)} affects."</strong>
-          <button on.click={editor.select(:variable(id))}>"Cancel"</button>
-        </div>
-      }
+      :tail(id) => <Prompt id={id} text="Pick the variable that {document.drawn.name(id)} affects."/>
+      :merging(id) => <Prompt id={id} text="Pick the variable to merge {document.drawn.name(id)} into."/>
     }
   </section>
+}
+
+view Prompt(id: Id, text: Str) {
+  <div class="row">
+    <strong role="status">{text}</strong>
+    <button on.click={editor.select(:variable(id))}>"Cancel"</button>
+  </div>
 }
 
 view Legend() {
@@ -36,6 +39,11 @@ view Legend() {
 }
 
 view VariableControls(id: Id, variable: Variable) {
+  fn start_picking(purpose: editor.Selection) {
+    editor.select(purpose)
+    Window.focus("node-{id}")
+  }
+
   <div class="row one-line">
     <input
       id="name"
@@ -48,15 +56,10 @@ view VariableControls(id: Id, variable: Variable) {
       on.blur={editor.finish_typing()}
       on.keydown.enter={if editor.name_problem is none { Window.focus("node-{id}") }}
     />
-    <button
-      aria-label="Draw an arrow"
-      on.click={
-        editor.select(:tail(id))
-        Window.focus("node-{id}")
-      }
-    >
+    <button aria-label="Draw an arrow" on.click={start_picking(:tail(id))}>
       <Icon name={icons.move_up_right}/>"Draw an arrow"
     </button>
+    <button on.click={start_picking(:merging(id))}><Icon name={icons.merge}/>"Merge into"</button>
     <DeleteButton/>
   </div>
   if editor.name_problem is some(problem) {

@@ -82,7 +82,7 @@ pub view Node(id: Id, variable: Variable, tile: Tile) {
   <g
     class="node is-{variable.role.name}"
     class.dimmed={spotlight.dims_variable(id)}
-    class.selected={editor.selection == :variable(id) or editor.selection == :tail(id)}
+    class.selected={editor.selection is :variable(chosen) | :tail(chosen) | :merging(chosen) and chosen == id}
     transform="translate({tile.center.x} {tile.center.y})"
   >
     <Outline class="ring" tile={tile} is_square={variable.role == :adjusted} gap={5.0}/>
@@ -107,15 +107,18 @@ pub view Node(id: Id, variable: Variable, tile: Tile) {
         </text>
       }
     </g>
-    <g
-      id="handle-{id}"
-      class="handle"
-      aria-hidden="true"
-      on.pointerdown={pointer.grab(:handle(id), event)}
-    >
-      <circle class="reach" cx={tile.width / 2.0 + 8.0} r="19"/>
-      <circle class="dot" cx={tile.width / 2.0} r="8"/>
-    </g>
+    // The handle overlaps the variable, so a tap that's meant to cancel a merge could start an arrow.
+    if editor.selection != :merging(id) {
+      <g
+        id="handle-{id}"
+        class="handle"
+        aria-hidden="true"
+        on.pointerdown={pointer.grab(:handle(id), event)}
+      >
+        <circle class="reach" cx={tile.width / 2.0 + 8.0} r="19"/>
+        <circle class="dot" cx={tile.width / 2.0} r="8"/>
+      </g>
+    }
   </g>
 }
 

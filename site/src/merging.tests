@@ -198,3 +198,26 @@ test "a name that's still being typed is a step of its own before the merge" {
   tab.click("Undo")
   expect counts(tab) == (4, 4) and tab.count(node("c")) == 1
 }
+
+test "all of a variable's controls are in view on a phone or in a narrow pane, and taps can merge" {
+  set_time_limit(120s)
+  (width, height) = each((320, 568), (390, 664), (560, 740), (800, 600))
+  tab = test_tabs.open_blank_tab()
+  tab.set_reduced_motion(true)
+  tab.add_touch_screen()
+  tab.resize(width, height)
+  tab.visit("/")
+  tab.tap(node("Caffeine"))
+  strip = tab.bounding_box(css(".inspector"))
+  controls = tab.bounding_boxes(css(".inspector :is(input, button)"))
+  expect controls.size == 9 and tab.bounding_box("Name").width >= 90.0
+  expect strip.y + strip.height <= F64(height) and not tab.overflows_horizontally(css("html"))
+  for box in controls {
+    expect box.x >= strip.x and box.x + box.width <= strip.x + strip.width
+    expect box.y >= strip.y and box.y + box.height <= strip.y + strip.height
+  }
+
+  tab.tap("Merge into")
+  tab.tap(node("Stress"))
+  expect counts(tab) == (10, 14) and tab.value("Name") == "Stress"
+}

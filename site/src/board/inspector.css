@@ -10,6 +10,7 @@
   border-top: 1px solid var(--border);
   background: var(--card);
   outline: none;
+  container: strip / inline-size;
 }
 
 p { margin: 0; }
@@ -56,9 +57,26 @@ p { margin: 0; }
 
 .selection { border: 4px double var(--selection); background: var(--selection-fill); }
 
-/* In a narrow pane, the roles take two lines. */
+/* In a narrow pane, the roles take two lines. A touch screen's buttons are taller. */
 @container (max-width: 37rem) {
   .inspector { height: 8rem; }
+
+  @media (pointer: coarse) {
+    .inspector { height: 9rem; }
+  }
+}
+
+/* These take two short lines, which leaves room for the name without making the strip taller. */
+@container strip (max-width: 31rem) {
+  .picker {
+    max-width: 5.25em;
+    padding: 0 0.5em;
+    font-size: 0.8125rem;
+    line-height: 1;
+    white-space: normal;
+  }
+
+  .picker :global(svg) { display: none; }
 }
 
 @media (max-width: 799px) {

@@ -56,10 +56,10 @@ view VariableControls(id: Id, variable: Variable) {
       on.blur={editor.finish_typing()}
       on.keydown.enter={if editor.name_problem is none { Window.focus("node-{id}") }}
     />
-    <button aria-label="Draw an arrow" on.click={start_picking(:tail(id))}>
+    <button class="picker" aria-label="Draw an arrow" on.click={start_picking(:tail(id))}>
       <Icon name={icons.move_up_right}/>"Draw an arrow"
     </button>
-    <button on.click={start_picking(:merging(id))}><Icon name={icons.merge}/>"Merge into"</button>
+    <button class="picker" on.click={start_picking(:merging(id))}><Icon name={icons.merge}/>"Merge into"</button>
     <DeleteButton/>
   </div>
   if editor.name_problem is some(problem) {

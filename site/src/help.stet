@@ -30,6 +30,10 @@ pub view Help(on.close) {
       "matching. The advice is only as good as the diagram, and its strongest assumptions are the "
       "arrows that you leave out."
     </p>
+    <p>
+      "If two variables stand for one thing, select one, press " <strong>"Merge into"</strong>
+      " and pick the other, which keeps its name and takes over the first's arrows and mark."
+    </p>
     <h3>"How the sample was chosen"</h3>
     <p>
       "If everyone in your sample has the same value of a variable, such as “Stayed in the study”, "

@@ -221,3 +221,9 @@ test "all of a variable's controls are in view on a phone or in a narrow pane, a
   tab.tap(node("Stress"))
   expect counts(tab) == (10, 14) and tab.value("Name") == "Stress"
 }
+
+test "the help says how to merge" {
+  tab = open_page()
+  tab.click("How it works")
+  expect tab.has_text(css("dialog"), "select one, press Merge into and pick the other")
+}

@@ -1,7 +1,7 @@
 // The page against the slow model, on random diagrams.
 import random
 import test_tabs { BrowserTab }
-import ./causal/dag { Arrow, Id }
+import ./causal/dag { Arrow, Dag, Id }
 import ./causal/helpers as causal_helpers { confounded_dag, dag_of, id, ids, random_dag }
 import ./causal/model
 import ./diagram/diagram { Role }
@@ -227,4 +227,51 @@ test "each suggested set, when it's used, is all that's adjusted for and closes 
     expect helpers.verdict(tab) == "No misleading path is open"
     expect_view(tab, sketch, :advice)
   }
+}
+
+// What a merge should leave, or none if it should be refused.
+fn merged(before: Sketch, gone: Id, kept: Id) -> Sketch? {
+  marks = [before.roles[gone], before.roles[kept]].filter(role => role != :measured)
+  if marks.size == 2 and marks[0] != marks[1] { return none }
+  var after = Sketch { graph: Dag(), roles: before.roles }
+  _ = after.roles.swap_remove(gone)
+  after.roles[kept] = marks.first() else :measured
+  for arrow in before.graph.arrows {
+    ends = [arrow.from, arrow.to].map(end => if end == gone { kept } else { end })
+    if ends[0] == ends[1] { continue }
+    if model.leads_to(after.graph, ends[1], ends[0]) { return none }
+    after.graph.add(Arrow { from: ends[0], to: ends[1] })
+  }
+
+  after
+}
+
+test "a topic keeps up with random merges, whether they're made or refused" {
+  set_time_limit(120s)
+  topic = each(Topic.advice, :paths, :predictions)
+  var rng = random.new(200 + each(0..2) * 3 + Int(topic))
+  var sketch = random_sketch(edit rng)
+  sketch.roles[Id(2 + rng.below(size - 2))] = :selected
+  tab = open_page()
+  open_sketch(tab, sketch)
+  tab.click(test_tabs.role(:tab, topic.title))
+  for round in 0..6 {
+    // Most pairs are refused, so every other one is drawn from those that aren't.
+    pairs = sketch.roles.keys()
+      .flat_map(gone => sketch.roles.keys().map(kept => (gone, kept)))
+      .filter(
+        ((gone, kept)) => gone != kept
+          and (round % 2 == 0 or merged(sketch, gone, kept) is not none)
+      )
+    (gone, kept) = rng.choice(pairs) else continue
+    tab.press_in(node(letter(gone)), "enter")
+    tab.press_in("Merge into", "enter")
+    tab.press_in(node(letter(kept)), "enter")
+    if merged(sketch, gone, kept) is some(after) { sketch = after }
+    expect_view(tab, sketch, topic)
+  }
+
+  expect sketch.roles.size < size
+  tab.reload()
+  expect_page(tab, sketch)
 }

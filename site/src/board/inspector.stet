@@ -12,8 +12,14 @@ pub view Inspector() {
       :nothing => <Legend/>
       :variable(id) => <VariableControls key={id} id={id} variable={document.drawn.variables[id]}/>
       :arrow(arrow) => <ArrowControls arrow={arrow}/>
-      :tail(id) => <Prompt id={id} text="Pick the variable that {document.drawn.name(id)} affects."/>
-      :merging(id) => <Prompt id={id} text="Pick the variable to merge {document.drawn.name(id)} into."/>
+      :tail(id) => <Prompt
+        id={id}
+        text="Pick the variable that {document.drawn.name(id)} affects."
+      />
+      :merging(id) => <Prompt
+        id={id}
+        text="Pick the variable to merge {document.drawn.name(id)} into."
+      />
     }
   </section>
 }
@@ -59,7 +65,9 @@ view VariableControls(id: Id, variable: Variable) {
     <button class="picker" aria-label="Draw an arrow" on.click={start_picking(:tail(id))}>
       <Icon name={icons.move_up_right}/>"Draw an arrow"
     </button>
-    <button class="picker" on.click={start_picking(:merging(id))}><Icon name={icons.merge}/>"Merge into"</button>
+    <button class="picker" on.click={start_picking(:merging(id))}>
+      <Icon name={icons.merge}/>"Merge into"
+    </button>
     <DeleteButton/>
   </div>
   if editor.name_problem is some(problem) {

@@ -82,7 +82,9 @@ pub view Node(id: Id, variable: Variable, tile: Tile) {
   <g
     class="node is-{variable.role.name}"
     class.dimmed={spotlight.dims_variable(id)}
-    class.selected={editor.selection is :variable(chosen) | :tail(chosen) | :merging(chosen) and chosen == id}
+    class.selected={
+      editor.selection is :variable(chosen) | :tail(chosen) | :merging(chosen) and chosen == id
+    }
     transform="translate({tile.center.x} {tile.center.y})"
   >
     <Outline class="ring" tile={tile} is_square={variable.role == :adjusted} gap={5.0}/>
@@ -107,7 +109,8 @@ pub view Node(id: Id, variable: Variable, tile: Tile) {
         </text>
       }
     </g>
-    // The handle overlaps the variable, so a tap that's meant to cancel a merge could start an arrow.
+    // The handle overlaps the variable, so a tap that's meant to cancel a merge could start an
+    // arrow.
     if editor.selection != :merging(id) {
       <g
         id="handle-{id}"

@@ -1,5 +1,6 @@
 // Arrows between variables, which never form a circle.
 part proofs/dag
+part proofs/merging
 
 pub type Id = u32
 pub data Arrow { from: Id, to: Id }
@@ -151,5 +152,7 @@ pub fn Dag.detour_start(self, arrow: Arrow) -> Id? {
 
   upstream = @ancestors([arrow.to])
   @arrows.keys()
-    .first_where(first => first != arrow and first.from == arrow.from and upstream.has(first.to))?.to
+    .first_where(
+      first => first != arrow and first.from == arrow.from and upstream.has(first.to)
+    )?.to
 }

@@ -358,9 +358,12 @@ pub fn Diagram.set_strength(edit self, arrow: Arrow, strength: Strength) {
   }
 }
 
-// The arrow's strength, if it's there.
-spec fn drawn_strength(drawn: Diagram, from: Id, to: Id) -> Strength? {
-  if drawn.graph.has_arrow(from, to) { drawn.strength(Arrow { from, to }) } else { none }
+// The merged variable's arrow is its own if it had one, or else is just as the other variable's
+// was.
+spec fn inherits(before: Diagram, after: Diagram, own: Arrow, other: Arrow) -> Bool {
+  source = if before.graph.arrows.has(own) { own } else { other }
+  after.graph.arrows.has(own) == before.graph.arrows.has(source)
+    and if before.graph.arrows.has(source) { after.strength(own) == before.strength(source) }
 }
 
 // Makes two variables one. Any role but `measured` is a mark.
@@ -395,15 +398,12 @@ pub fn Diagram.merge(edit self, gone: Id, kept: Id) {
   claim if succeeds {
     every other: Id {
       if other != gone and other != kept {
-        drawn_strength(self, other, kept) == drawn_strength(
-          before,
-          other,
-          if before.graph.has_arrow(other, kept) { kept } else { gone },
-        )
-          and drawn_strength(self, kept, other) == drawn_strength(
+        inherits(before, self, Arrow { from: other, to: kept }, Arrow { from: other, to: gone })
+          and inherits(
             before,
-            if before.graph.has_arrow(kept, other) { kept } else { gone },
-            other,
+            self,
+            Arrow { from: kept, to: other },
+            Arrow { from: gone, to: other },
           )
       }
     }
@@ -425,8 +425,16 @@ pub fn Diagram.merge(edit self, gone: Id, kept: Id) {
   merged.remove(gone)
   merged.set_role(kept, role)
   for arrow in @graph.arrows {
+    invariant every added in merged.graph.arrows { @graph.hands_on(gone, kept, added) }
+    invariant every own in @graph.arrows { own.touches(gone) or treat_alike(self, merged, own) }
+    invariant every done in @graph.arrows {
+      now = done.redirected(gone, kept)
+      _rest.has(done) or now.from == now.to or inherits(self, merged, now, done)
+    }
+
     moved = arrow.redirected(gone, kept)
     if moved.from == moved.to or @graph.arrows.has(moved) { continue }
+    proof dag.merging_makes_no_circle(@graph, merged.graph.arrows, gone, kept, arrow)
     merged.connect(moved)
     merged.set_strength(moved, @strength(arrow))
   }

@@ -1,19 +1,6 @@
 // Merging two variables closes no circle, unless there's a detour from one to the other.
 part of dag
 
-proof fn no_way_back(dag: Dag, a: Id, b: Id) {
-  require a != b and leads_to(dag.arrows, a, b)
-  claim not leads_to(dag.arrows, b, a)
-
-  prove every steps: Steps {
-    if leads_within(dag.arrows, a, b, steps.count) { not leads_to(dag.arrows, b, a) }
-  } by {
-    first = first_arrow(dag.arrows, a, b, steps.count)
-    within_leads_to(dag.arrows, first.to, b, Steps { count: steps.count - 1 })
-    leads_on(dag.arrows, first.to, b, a)
-  }
-}
-
 proof fn third_variable_makes_a_detour(dag: Dag, from: Id, middle: Id, to: Id) {
   require middle != from and middle != to
   claim if leads_to(dag.arrows, from, middle) and leads_to(dag.arrows, middle, to) {
@@ -21,14 +8,12 @@ proof fn third_variable_makes_a_detour(dag: Dag, from: Id, middle: Id, to: Id) {
   }
 
   if not leads_to(dag.arrows, middle, to) { return }
-  no_way_back(dag, middle, to)
   prove every steps: Steps {
     if leads_within(dag.arrows, from, middle, steps.count) {
       has_detour(dag.arrows, Arrow { from, to })
     }
   } by {
     first = first_arrow(dag.arrows, from, middle, steps.count)
-    within_leads_to(dag.arrows, first.to, middle, Steps { count: steps.count - 1 })
     leads_on(dag.arrows, first.to, middle, to)
   }
 }
@@ -61,16 +46,11 @@ proof fn chain_after_merging(
   claim leads_by_merging(dag.arrows, gone, kept, from, to)
   decreases max(steps, 0)
 
-  leads_to_itself(dag.arrows, from)
   if from == to { return }
   arrow = first_arrow(after, from, to, steps)
   chain_after_merging(dag, after, gone, kept, arrow.to, to, steps - 1)
-  leads_to_itself(dag.arrows, gone)
-  if dag.arrows.has(arrow) {
-    if leads_to(dag.arrows, arrow.to, to) { arrow_leads_on(dag.arrows, arrow, to) }
-    if leads_to(dag.arrows, arrow.to, gone) { arrow_leads_on(dag.arrows, arrow, gone) }
-    if leads_to(dag.arrows, arrow.to, kept) { arrow_leads_on(dag.arrows, arrow, kept) }
-  } else if arrow.to == kept and dag.has_arrow(from, gone) {
+  if dag.arrows.has(arrow) { return }
+  if arrow.to == kept and dag.has_arrow(from, gone) {
     arrow_leads_on(dag.arrows, Arrow { from, to: gone }, gone)
   } else if leads_to(dag.arrows, arrow.to, to) {
     arrow_leads_on(dag.arrows, Arrow { from: gone, to: arrow.to }, to)
@@ -94,10 +74,8 @@ pub proof fn merging_makes_no_circle(
 
   // The way back would put the arrow's other end on a chain between the two.
   third = if arrow.from == gone { arrow.to } else { arrow.from }
-  leads_to_itself(dag.arrows, arrow.to)
-  arrow_leads_on(dag.arrows, arrow, arrow.to)
-  third_variable_makes_a_detour(dag, gone, third, kept)
   third_variable_makes_a_detour(dag, kept, third, gone)
+  third_variable_makes_a_detour(dag, gone, third, kept)  // The chain could run either way.
   prove every steps: Steps { not leads_within(after, moved.to, moved.from, steps.count) } by {
     if leads_within(after, moved.to, moved.from, steps.count) {
       chain_after_merging(dag, after, gone, kept, moved.to, moved.from, steps.count)

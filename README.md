@@ -50,22 +50,24 @@ A *selection variable* has the same value for everyone in the sample. It blocks 
 
 - An arrow is refused exactly when it would close a circle, and so is reversing one. The diagram is then unchanged.
 - No diagram has a circle, a dangling arrow, two causes, two outcomes, more than 40 variables, or two names that differ only in case.
-- An unmeasured variable stays so until you mark it as measured.
+- An unmeasured variable stays so until you mark it as measured, and merging it with another leaves an unmeasured one.
 - Drawing, reversing or deleting an arrow, setting its strength, deleting a variable, setting a role and using a set each make just that change, so using a set leaves a selection variable alone. A new cause or outcome leaves the old one as a measured variable, and a deleted variable takes its arrows. Adding or renaming a variable gives it the name that you typed, tidied, and moving one puts it where you asked, rounded and on the board. Those leave the other variables and all the arrows alone.
+- A merge is refused exactly when the two have different marks, or a chain runs from one to the other through a third variable. The diagram is then unchanged.
+- Otherwise the first variable goes, and the second keeps its name and place, and has the mark that either had, if any. Each other variable has an arrow to the merged one just if it had one to either, and likewise from it. Its strength is the second's if the second had that arrow, and otherwise the first's. No other variable changes, and nor does any arrow between others.
 
 The proofs stop at the functions in causal/ and diagram/. They take as given the definitions above, the short helpers that the claims share with the code, such as `has_arrow`, `is_shared_effect` and `on_board`, and Stet's comparison of Unicode names.
 
 **Checked by the compiler:** the page's code can't make a request or load an address ([package.stet](package.stet)). That doesn't cover its style sheets.
 
-**Checked at run time:** a new arrow joins variables that exist, an arrow that's reversed exists, and a variable that's made the cause, the outcome, adjusted or a selection variable isn't unmeasured.
+**Checked at run time:** a new arrow joins variables that exist, an arrow that's reversed exists, a merge is of two different variables that exist, and a variable that's made the cause, the outcome, adjusted or a selection variable isn't unmeasured.
 
 **Only tested:**
 
 - That the searches end, that a small diagram's lists aren't cut short, and that shorter paths come first. The searches are compared with a slow model that tries every path and subset of small random diagrams, with many different limits on their tries.
 - That the advice on what to measure has every variable that would do by itself, or else a group with none to spare.
-- All that the page shows, and all that its controls do, including the loop that goes through the pairs, and whether a path is put down to the sample or to your adjusting. For random diagrams of seven variables, with and without selection, and after random edits, the board, verdict, sets, paths, reasons and independences are read back and compared with the slow model ([drawn.tests](site/src/drawn.tests)).
+- All that the page shows, and all that its controls do, including the loop that goes through the pairs, and whether a path is put down to the sample or to your adjusting. For random diagrams of seven variables, with and without selection, and after random edits and merges, the board, verdict, sets, paths, reasons and independences are read back and compared with the slow model ([drawn.tests](site/src/drawn.tests)).
 - That text which is accepted keeps every variable, arrow, role and strength that it gives, and that what's written reads back the same. The notation hasn't been tried against DAGitty itself.
-- Links, CSV, Undo and what's saved. How a name is tidied and which are refused, where a new variable is put, and the circle that a refusal names.
+- Links, CSV, Undo and what's saved. How a name is tidied and which are refused, where a new variable is put, and the circle, chain or marks that a refusal names. That a cancelled merge changes nothing.
 - The chart, the made-up data and the statistics. One test checks the proofs' definitions from outside: in random linear worlds, adjusting for each suggested set recovers the real effect, within a selected sample too.
 
 ## Choices and limits
@@ -74,6 +76,7 @@ The proofs stop at the functions in causal/ and diagram/. They take as given the
 - A selection variable counts as measured, so an unmeasured one can't be made one. It may be a consequence of the cause, which alone gets no warning. The verdict warns first of an adjusted consequence, then of a distorted effect, and then of open paths.
 - Where the choice of sample blocks a path or opens a shared effect, it alone is named, even if your adjusting would have done the same. A path that needs one shared effect opened by each is put down to both. The sample is "to blame" if no set is enough, but one would be if the selection variables were ordinary measured ones.
 - Selection means one value for everyone, so a range such as "over 65" needs its own variable, with an arrow from Age. In the chart and the made-up data, each selection variable is held at its average. Data that has been made up isn't drawn again when the marks change.
+- After a refused merge, the first variable's controls are shown again. A merge doesn't change open data, so the merged variable is matched to a column by its own name.
 - A diagram has up to 40 variables. Their names have up to 40 characters, and must differ by more than case.
 - A crowded diagram can have too many sets or paths to list. The page then lists some, and says so. Only the listed misleading paths are colored and counted, with "At least", but the verdict is still decided exactly.
 - The search for sets stops after 400 tries. If it has found nothing by then, the page shows one set that's enough and has nothing to spare, but may be far from the smallest. In one diagram of 29 variables it had 18 members, where 9 would do.

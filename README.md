@@ -27,35 +27,39 @@ A *selection variable* has the same value for everyone in the sample. It blocks 
 
 *Merging* one variable into another removes the first. The second keeps its name and place, and takes over the first's arrows with their directions and strengths. Where both had an arrow to the same variable, or from it, the second's is kept, and an arrow between the two goes. The *marks* are cause, outcome, adjusted, unmeasured and selection variable, and the merged variable has whichever either had. A merge is refused if their marks differ, or else if it would close a circle. One that's refused or cancelled changes nothing.
 
-**Proved,** for every diagram, of calls that return:
+**Proved,** for every diagram, as long as the calculation finishes:
 
 *The advice*
 
-- Every suggested set, together with the selection variables, blocks all the misleading paths, and would leave one open without any one of its members. It and they block no chain from the cause to the outcome.
+- Every suggested set, together with the selection variables, blocks all the misleading paths, and would leave one open without any one of its members. Neither the set nor the selection variables block a chain from the cause to the outcome.
 - No suggested set has an unmeasured variable, a selection variable, the cause, the outcome or a consequence of the cause.
 - If any set is enough, at least one is suggested.
-- While a selection variable distorts the effect, no set is suggested or approved, and nothing is advised for measuring. Just the variables that distort it are named, each with a variable on a chain that it is or follows from.
+- While a selection variable distorts the effect, no set is suggested or approved, and nothing is advised for measuring. Exactly the variables that distort it are named, and each is traced to a variable on a chain.
 - The sample is blamed exactly when no set is enough, but one would be with the selection marks removed.
-- Smaller sets come first, and none is listed twice. Unless the list says that it's cut short, every set that's enough is on it, or contains one that is. A list of two or more that's cut short leaves out none that's smaller than its last. If it has just one set, that may not be the smallest.
-- When no set will do and the effect isn't distorted, the path that's given is a misleading one, and no safe or selection variable on it would block it. Measuring what's advised would make some set enough, and there's such advice whenever measuring could help.
-- A set of your own is approved exactly when it's enough. Otherwise the verdict names just the consequences in it. If there are none, it names the variables that distort the effect, and if there are none of those, a misleading path really is open. Using a suggested set always leads to approval.
+- Smaller sets come first, and none is listed twice. Unless the list says that it's cut short, every set that's enough is on it, or contains one that is.
+- A list that's cut short leaves out no set that's smaller than its last, unless it has only one. That one may be far from the smallest.
+- When no set is enough and the effect isn't distorted, the path that's given is a misleading one. No selection variable blocks it, and only a forbidden variable could be adjusted for to block it. It isn't proved that this path is open, or that blocking the others would open it.
+- Measuring what's advised would make some set enough, and there's such advice whenever measuring could help.
+- A set of your own is approved exactly when it's enough. If it isn't, the verdict gives the first of these that's true: it has consequences of the cause, selection distorts the effect, or a misleading path is open. Using a suggested set always leads to approval.
 
 *The paths and independences*
 
 - Each listed path is a real one, and is rightly grouped as open, blocked or causal within the sample. No open one is counted twice, and every path is listed unless the list says that it's cut short. Even then, an open path is listed if there's any, as long as you haven't adjusted for a consequence and the effect isn't distorted.
 - The arrows that count as the real effect are just those on a chain from the cause to the outcome.
-- The independence that's found for a pair of variables follows from the diagram within the sample, and adjusts only for variables that are all needed. The variables that it and the pairs are drawn from are just the measured ones that aren't selection variables. If none is found, the pair has none. The list of pairs to try has every pair.
+- The independence that's found for a pair of variables follows from the diagram within the sample, and adjusts for nothing that could be dropped. It uses only measured variables that aren't selection variables. If none is found, no set of those would make the pair independent. That the page lists one for every pair that has one is only tested.
 
 *The edits*
 
 - An arrow is refused exactly when it would close a circle, and so is reversing one. The diagram is then unchanged.
 - No diagram has a circle, a dangling arrow, two causes, two outcomes, more than 40 variables, or two names that differ only in case.
 - An unmeasured variable stays so until you mark it as measured, and merging it with another leaves an unmeasured one.
-- Drawing, reversing or deleting an arrow, setting its strength, deleting a variable, setting a role and using a set each make just that change, so using a set leaves a selection variable alone. A new cause or outcome leaves the old one as a measured variable, and a deleted variable takes its arrows. Adding or renaming a variable gives it the name that you typed, tidied, and moving one puts it where you asked, rounded and on the board. Those leave the other variables and all the arrows alone.
+- Drawing, reversing or deleting an arrow, or setting its strength, changes nothing else. Deleting a variable takes its arrows, and nothing else.
+- Giving a variable a mark replaces the one that it had, and a new cause or outcome leaves the old one as a measured variable. Nothing else changes. Using a set changes only what's adjusted for.
+- Adding or renaming a variable gives it the name that you typed, tidied. Moving one puts it where you asked, rounded and on the board. None of these changes another variable or an arrow.
 - A merge is refused exactly when the two have different marks, or a chain runs from one to the other through a third variable. The diagram is then unchanged.
 - Otherwise the first variable goes, and the second keeps its name and place, and has the mark that either had, if any. Each other variable has an arrow to the merged one just if it had one to either, and likewise from it. Its strength is the second's if the second had that arrow, and otherwise the first's. No other variable changes, and nor does any arrow between others.
 
-The proofs stop at the functions in causal/ and diagram/. They take as given the definitions above, the short helpers that the claims share with the code, such as `has_arrow`, `is_shared_effect` and `on_board`, and Stet's comparison of Unicode names.
+The proofs cover the calculations and the single edits above, and not the page that calls them. Nor do they cover reading or writing text, which is also how a diagram is saved and linked. So the advice is proved for the diagram that the page holds, and it's only tested that this is the one you drew or typed. The proofs take as given the definitions above, the short helpers that the claims share with the code, such as `has_arrow`, `is_shared_effect` and `on_board`, and Stet's comparison of Unicode names.
 
 **Checked by the compiler:** the page's code can't make a request or load an address ([package.stet](package.stet)). That doesn't cover its style sheets.
 

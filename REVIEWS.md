@@ -37,3 +37,49 @@ These follow from choices that README.md gives or implies, so I haven't counted 
 7. **Should she be told when the saved diagram can't be read?** The sleep example opens with no notice. I could only cause that by editing the storage by hand.
 
 Two smaller things. With a variable selected and the "New or example" menu open, Backspace deletes the variable, though Undo brings it back. And the page can say "There are too many paths to list them all" when it has listed the only two, as when seven causes of x are all joined to each other, and none has another way to y.
+
+## 2027-01-08, at c63bbdf, a second look
+
+The code is the same as in the review above, so its bug and questions still stand. I found two more bugs, and in both the page shows arrows that aren't the diagram's. I found no panic and no lost work.
+
+### What I tried
+
+I looked at what's drawn on the screen, and at what the first review left. All of it was on the built page, in Chromium, and touch was emulated.
+
+- Arrange on two examples and on 60 random diagrams, long names, and names in Hebrew and Arabic.
+- About 3,000 random steps by mouse and keys, and over 2,000 by touch. They included keys pressed during a drag, a second finger, and turning the phone. After every 60, a second tab showed the same diagram, and Undo and Redo went to the start and back.
+- 300 random studies that no set can save, against a model of my own, since README.md names a gap there. The note under the path always agreed with whether it was open, though only three were closed. The chart's three numbers were right in all 300, with random strengths and adjusting.
+- Killing the browser half a second after an edit, which kept the edit, and blocked storage, which gets a notice.
+- About 30 CSV files, with labels, codes, a repeated heading, a last row cut short, and up to 100,000 columns (4 seconds). Made-up data fits all six examples.
+- Dragging among 40 variables and 780 arrows, which takes under 0.1 seconds a move.
+
+### Bugs
+
+1. **The page's own layout can hide an arrow, and show one that doesn't exist.**
+   - Input: apply this text, or press Arrange on it: `Screens [exposure]; Sleep [outcome]; Age -> Screens -> {Melatonin Bedtime} -> Sleep; Age -> Sleep`.
+   - Right answer: the board shows an arrow from Age to Sleep, and none from Screens to Sleep. The drawing is how she checks her assumptions, and the help says that the strongest are the arrows that she leaves out.
+   - What it did: Age → Sleep lay exactly on Age → Screens, went behind Screens, and came out below it. So the board seemed to have a direct arrow from the cause to the outcome, colored as misleading, and Age seemed to affect only Screens. Clicking the arrow from Age to Screens selected Age → Sleep, and Delete removed that one. Only the label under the board showed it.
+   - It's common. In 8 of 60 random diagrams of 5 to 10 variables, some arrow was so covered that I found no point where it could be clicked. After Arrange in the warm-up example, Contact sport → Balance in game seems to come out of Warming up.
+2. **With names in Hebrew or Arabic, the arrows in a path point the wrong way.**
+   - Input: apply this text, which says that age (גיל) affects screens (מסך) and sleep (שינה), and open Paths.
+
+     ```
+     מסך [exposure]
+     שינה [outcome]
+     גיל -> מסך
+     גיל -> שינה
+     מסך -> שינה
+     ```
+
+   - Right answer: with the names put in English, screens ← age → sleep, and screens → sleep, as on the board. README.md allows any name of up to 40 characters.
+   - What it did: from left to right, the screen had sleep → age ← screens, and sleep → screens. So a shared cause is shown as a shared effect, a shared effect as a shared cause, and the outcome as causing the cause. The label beside an arrow's Reverse button is backward too, so she may reverse an arrow that was right. So is the circle in a refusal. The board and the advice are right, and so is the text that a test reads back, so it takes a picture to see it.
+
+### For the owner to decide
+
+1. **Should the page say that "Related" can be wrong when a column isn't a straight-line quantity?** It says that "the diagram lacks something, or an arrow points the wrong way", and its note on straight lines warns only that passing proves nothing.
+   - Take `site -> {a b}`, with site coded 1, 2 and 3. Give each site the rows (1,1), (1,2), (2,1) and (2,2), and add 4 to both values at site 2. The two are unrelated at every site, but the page says "Related r = +0.93" after adjusting for site. With the sites as three words, the column would be skipped with a warning.
+   - Take `a; b`, and 25 copies of those four rows, which gives "Fits r = 0.00". One more row of `-99,-99`, a common code for missing, or a row of totals, gives "Related r = +1.00".
+2. **Should the page say which of two labels it counts as the higher?** Take `Stress; Caffeine`, with Caffeine at 1, 2, 1, 2 where Stress is `low`, and 5, 6, 5, 6 where it's `high`. The page says "Related r = −0.97", though more stress goes with more caffeine. With 0 and 1 it says +0.97. A column of just `Yes` and `yes` counts as two labels too.
+3. **Should Delete act on the variable that has the focus?** In the sleep example, select Age, press Tab to reach Stress, and press Delete. Age goes. Backspace on a checkbox in the findings also deletes whatever is selected. Undo brings it back.
+
+Two smaller things. Arrange overlaps long names, such as `baseline_systolic_blood_pressure` beside `highest_parental_education_level`, and hides their ends. And if the browser is killed within a few seconds of its first save, a link that's opened at the restart shows for a moment, and then gives way to her own diagram with no question or notice.

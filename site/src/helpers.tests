@@ -32,3 +32,9 @@ pub fn choose(tab: BrowserTab, example: Str) {
   tab.click("New or example")
   tab.click(example)
 }
+
+pub fn apply_text(tab: BrowserTab, text: Str) {
+  tab.click("Edit as text")
+  tab.type("Diagram text", text)
+  tab.click("Apply")
+}

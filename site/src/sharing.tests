@@ -1,5 +1,5 @@
 import test_tabs { BrowserTab, becomes_true, css }
-import ./helpers { choose, open_page, suggestions }
+import ./helpers { apply_text, choose, open_page, suggestions, verdict }
 
 with test_tabs
 
@@ -131,4 +131,44 @@ test "text from before another tab's change doesn't replace that unless she agre
   first.click("Apply")
   first.click("Replace")
   expect becomes_true(2s, () => not second.is_checked("Age")) and first.count(css("dialog")) == 0
+}
+
+test "text that runs two names together is refused with both, and the diagram stays" {
+  set_time_limit(120s)
+  tab = open_page()
+  tab.click("Edit as text")
+  for (text, complaint) in [
+    (
+      "x [exposure]; y [outcome]; x -> y; Age -> x; Age -> Sleep debt -> y",
+      "Line 1: “Sleep” and “debt” ",
+    ),
+    ("x [exposure]; x -> y; c -> x, y [outcome]", "Line 1: “x” and “y” "),
+    ("x [exposure]; y [outcome]; x -> y; u -> \{x y}\nu, v [latent]", "Line 2: “u” and “v” "),
+    (`dag { Screen use [exposure] }`, "Line 1: “Screen” and “use” "),
+  ] {
+    tab.type("Diagram text", text)
+    expect tab.is_disabled("Apply")
+    for words in [complaint, "quotation marks", "braces", "semicolon"] {
+      expect tab.has_text(css("dialog [role=status]"), words)
+    }
+  }
+
+  tab.click("Cancel")
+  expect tab.count(css(".node")) == 11 and tab.is_disabled("Undo")
+}
+
+test "with quotation marks or braces, the same text keeps its misleading path" {
+  set_time_limit(120s)
+  tab = open_page()
+  for (text, sets) in [
+    (`x [exposure] y [outcome] x -> y; Age -> x; Age -> "Sleep debt" -> y`, "Age, Sleep debt"),
+    (`x [exposure]; x -> y; c -> {x, y}; y [outcome]`, "c"),
+    (`x [exposure]; y [outcome]; x -> y; u -> {x y}; {u, v} [latent]`, ""),
+  ] {
+    apply_text(tab, text)
+    expect verdict(tab) == "1 misleading path is open"
+    expect suggestions(tab).sorted().join(", ") == sets
+  }
+
+  expect tab.is_visible("No set of measured variables is enough")
 }

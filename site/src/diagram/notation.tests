@@ -266,3 +266,54 @@ test "text that's accepted keeps all that it says, and has no other arrow" (
 
   expect Set.of(accepted.flat_map(statement => expect_kept(drawn, statement))) == drawn.graph.arrows
 }
+
+// A statement, with the name that it has at one of its ends, if it has one there.
+data Piece { text: Text, name: Text? = none, is_chain: Bool = false, is_lone: Bool = false }
+
+const first_pieces = [
+  Piece { text: "a", name: "a", is_lone: true },
+  Piece { text: `"a b"`, name: "a b", is_lone: true },
+  Piece { text: "a -> bb", name: "bb", is_chain: true },
+  Piece { text: "a <-\nGröße", name: "Größe", is_chain: true },
+  Piece { text: `{a, b} <-> "c;"`, name: "c;", is_chain: true },
+  Piece { text: `{a b}`, is_lone: true },
+  Piece { text: `a -> {b, c}`, is_chain: true },
+  Piece { text: "a -> b [beta=0.1]", is_chain: true },
+  Piece { text: `a [latent, pos="1,2"]` },
+  Piece { text: `bb="0,0,1,1"` },
+]
+
+const second_pieces = [
+  Piece { text: "x", name: "x", is_lone: true },
+  Piece { text: "x -> y", name: "x", is_chain: true },
+  Piece { text: `"x y" <- z`, name: "x y", is_chain: true },
+  Piece { text: "bb\n<-> y", name: "bb", is_chain: true },
+  Piece { text: `x [outcome pos="1,2"]`, name: "x" },
+  Piece { text: `{x, y}`, is_lone: true },
+  Piece { text: `{x y} -> z`, is_chain: true },
+  Piece { text: `{x y} [latent]` },
+  Piece { text: `bb="0,0,1,1"` },
+]
+
+test "no two statements are told apart by just spaces or commas between their names" {
+  (opening, closing) = each(("", ""), (`dag {`, `}`))
+  for first in first_pieces {
+    for second in second_pieces {
+      apart = parse("{opening}{first.text};{second.text}{closing}")
+      for gap in [" ", ",", " , ", "\t", ",,", " ; ", ",\n"] {
+        text = "{opening}{first.text}{gap}{second.text}{closing}"
+        is_left_off = (first.is_chain and second.is_lone) or (first.is_lone and second.is_chain)
+        if gap.has(';') or gap.has('\n') {
+          expect parse(text) == apart
+        } else if (first.name, second.name) is (some(left), some(right)) {
+          line = first.text.lines().size
+          expect complaint(text).starts_with("{line}: “{left}” and “{right}” ")
+        } else if is_left_off {
+          expect complaint(text).contains("A name is left off the arrow beside it.")
+        } else {
+          expect parse(text) == apart
+        }
+      }
+    }
+  }
+}

@@ -34,7 +34,7 @@ test "the largest diagram gets advice, and the page says what it has left out" {
 test "a variable can be deleted while the independences are being worked out" {
   set_time_limit(120s)
   tab = open_page()
-  tab.store(:unsent, "diagram", List.filled_by(40, i => "v{i}").join(" "))
+  tab.store(:unsent, "diagram", List.filled_by(40, i => "v{i}").join("; "))
   tab.click("Test the diagram")
   expect tab.is_visible("Working through each pair of variables")
   tab.press_in(node("v39"), "enter")

@@ -115,7 +115,7 @@ fn Reader.read_diagram(edit self) {
   while @at < @tokens.size { @read_statement() }
 }
 
-// In "c -> x, y" or "Age -> Sleep length", the last word was surely meant to be on the arrow.
+// In "c -> {x y} z" or "c -> x {y z}", the last names were surely meant to be on the arrow.
 fn Reader.read_statement(edit self) {
   runs_on = @tokens.get(@at) is some(first) and not first.follows_break
   form = @read_form()
@@ -188,11 +188,27 @@ fn Reader.hidden_name(self) -> Text {
 }
 
 fn Reader.read_group(edit self) -> List<Id> {
-  if not @skip(`{`) { return [@read_variable()] }
+  if not @skip(`{`) {
+    id = @read_variable()
+    @refuse_second_name()
+    return [id]
+  }
+
   var ids = List<Id>()
   while not @skip(`}`) { ids.push(@read_variable()) }
   if ids.is_empty() { fail @problem("There's no variable between the braces.") }
   ids
+}
+
+// To read "a -> Sleep debt -> b" or "u, v [latent]" as two statements would change the advice.
+fn Reader.refuse_second_name(self) {
+  next = @tokens.get(@at) else return
+  is_name = next.kind == :quoted or (is_plain_name(next.text) and not @has_keyword("bb", "="))
+  if next.follows_break or not is_name { return }
+  fail @problem(
+    "“{@tokens[@at - 1].text}” and “{next.text}” run together. Use quotation marks if they're one "
+      + "name, braces if they're a group, or a semicolon to keep them apart."
+  )
 }
 
 fn Reader.read_variable(edit self) -> Id {

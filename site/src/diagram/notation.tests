@@ -64,7 +64,7 @@ test "any number of variables can be selected, but none that has another role" {
 }
 
 test "a mistyped arrow is refused" {
-  expect complaint("x [exposure] y [outcome] x -> y c -> x c => y")
+  expect complaint("x [exposure] y [outcome] x -> y; c -> x; c => y")
     == "1: “=>” doesn't belong here."
   expect complaint(each("c = y", "c <= y", `"bb" = "0,0,1,1"`)) != "none"
   expect complaint("bb = y") == "1: A bounding box is four numbers."
@@ -88,7 +88,8 @@ test "signs between two names draw an arrow or are refused, unless they only sep
   for joint in singles + doubles + around_arrows {
     text = "c {joint} y"
     match joint.replace(",", "").replace(";", "") {
-      "" | "[]" => expect parse(text) == parse("c y")
+      "" if not joint.has(';') => expect complaint(text).starts_with("1: “c” and “y” ")
+      "" | "[]" => expect parse(text) == parse("c; y")
       "->" => expect arrows_in(text) == ["c>y"]
       "<-" => expect arrows_in(text) == ["y>c"]
       "<->" => expect arrows_in(text) == ["Hidden cause 1>c", "Hidden cause 1>y"]
@@ -131,7 +132,7 @@ test "every name in a line of arrows is on an arrow, or else the line is refused
   expect drawn.variables.all((id, _) => not drawn.graph.neighbors(id).is_empty())
 }
 
-expect arrows_in("p\na -> b; q r; c -> d, d -> e\nz") == ["a>b", "c>d", "d>e"]
+expect arrows_in("p\na -> b; q; r; c -> d; d -> e\nz") == ["a>b", "c>d", "d>e"]
 
 expect arrows_in(`"a  b" -> c; "a  b" -> d`) == ["a b>c", "a b>d"]
 
@@ -204,7 +205,7 @@ fn spelled(group: [Name]) -> Text {
 fn text_of(statement: Statement) -> Text {
   match statement {
     :describe(group, some(role)) => "{spelled(group)} [{role.name}]"
-    :describe(group, none) => ";{spelled(group)};"
+    :describe(group, none) => spelled(group)
     :join(left, sign, right, strength) => "{spelled(left)}{spelling(sign)}{spelled(right)}"
       + (strength.map(it => " [beta={F64(it) / 100.0}]") else "")
   }
@@ -256,7 +257,7 @@ test "text that's accepted keeps all that it says, and has no other arrow" (
 ) {
   var accepted = List<Statement>(), drawn = Diagram()
   for statement in statements {
-    drawn = parse((accepted + [statement]).map(text_of).join(" ")) catch problem {
+    drawn = parse((accepted + [statement]).map(text_of).join("; ")) catch problem {
       expect ["circle", "only"].any(reason => problem.message.contains(reason))
       continue
     }

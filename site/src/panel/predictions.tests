@@ -58,7 +58,7 @@ test "her own file is tested as far as its columns go, and a bad one doesn't rep
 
 test "two variables with similar names each get their own made-up data" {
   tab = open_page()
-  tab.store(:unsent, "diagram", `a_b "a b"`)
+  tab.store(:unsent, "diagram", `a_b; "a b"`)
   tab.click("Test the diagram")
   tab.click("Try made-up data")
   expect tab.is_visible("This data contradicts none of the 1 that it can test.")
@@ -66,12 +66,12 @@ test "two variables with similar names each get their own made-up data" {
 
 test "her file isn't saved" {
   tab = open_page()
-  tab.store(:unsent, "diagram", "a b")
+  tab.store(:unsent, "diagram", "a; b")
   tab.click("Test the diagram")
   tab.add_file("mine.csv", "text/csv", "a,b\n1,1\n2,0\n3,0\n4,1\n".bytes)
   tab.drop_files(css(".source"), ["mine.csv"])
   expect tab.is_visible("mine.csv, 4 rows")
-  expect tab.stored_keys(:unsent) == ["diagram"] and tab.stored(:unsent, "diagram") == "a b"
+  expect tab.stored_keys(:unsent) == ["diagram"] and tab.stored(:unsent, "diagram") == "a; b"
   expect tab.stored_keys(:local).is_empty() and tab.stored_keys(:session).is_empty()
   tab.reload()
   tab.click("Test the diagram")
@@ -83,7 +83,7 @@ test "no column of her file stands for two variables, and one with a variable's 
   set_time_limit(120s)
   (headings, tested) = each(("a_b,a b,c", 3), ("A_B,other,c", 1), ("a.b,other,c", 0))
   tab = open_page()
-  tab.store(:unsent, "diagram", `a_b "a b" c`)
+  tab.store(:unsent, "diagram", `a_b; "a b"; c`)
   tab.click("Test the diagram")
   tab.add_file("mine.csv", "text/csv", "{headings}\n1,1,1\n1,0,0\n0,1,0\n0,0,1\n".bytes)
   tab.drop_files(css(".source"), ["mine.csv"])
@@ -95,7 +95,7 @@ test "no column of her file stands for two variables, and one with a variable's 
 test "the board stops picking out a finding that has gone, however it went" {
   set_time_limit(120s)
   tab = open_page()
-  tab.store(:unsent, "diagram", "a b c d e f g h")
+  tab.store(:unsent, "diagram", "a; b; c; d; e; f; g; h")
   tab.click("Test the diagram")
   tab.hover(css(".prediction", text: "c and h with no adjustment"))
   expect tab.count(css(".node:not(.dimmed)")) == 2
@@ -103,7 +103,7 @@ test "the board stops picking out a finding that has gone, however it went" {
     "search" => tab.type(css("input[type=search]"), "nothing like it")
     "page" => tab.press_in("Next page", "enter")
     "topic" => tab.press_in("Test the diagram", "left")
-    else => tab.store(:unsent, "diagram", "a b c")
+    else => tab.store(:unsent, "diagram", "a; b; c")
   }
 
   tab.hover(css("h1"))

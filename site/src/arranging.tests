@@ -1,0 +1,93 @@
+// What the board shows after the page has arranged a diagram.
+import test_tabs { BoundingBox, BrowserTab, css }
+import unicode
+import ./diagram/point { Point }
+import ./examples/examples { Example }
+import ./helpers { apply_text, choose, node, open_page, suggestions }
+
+with test_tabs
+
+fn numbers_in(tab: BrowserTab, selector: Str, attribute: Str) -> List<F64> {
+  text = tab.attribute(css(selector), attribute) else panic("{selector} has no {attribute}")
+  unicode.split_where(text, c => c is not '0'..='9' | '.' | '-').filter_map(word => word.to_float())
+}
+
+// A hundred and one points along an arrow's line, in pixels from the board's top left corner.
+fn points_on(tab: BrowserTab, label: Str) -> List<Point> {
+  [left, top, scale] = numbers_in(tab, "#board > g", "transform") else panic("no camera")
+  line = numbers_in(tab, ".arrow[aria-label='{label}'] .line", "d")
+  ends = [0, 2, 4].map(i => Point { x: line[i], y: line[i + 1] })
+  (start, control, end) = (ends[0], ends[1], ends[2])
+  List.filled_by(101, i => {
+    share = F64(i) / 100.0
+    at = start.toward(control, share).toward(control.toward(end, share), share)
+    Point { x: left, y: top }.plus(at.times(scale))
+  })
+}
+
+fn expect_clear_of(tab: BrowserTab, label: Str, names: [Text]) {
+  frame = tab.bounding_box(css("#board"))
+  points = points_on(tab, label)
+  for name in names {
+    box = tab.bounding_box(node(name))
+    expect not points.any(at => {
+      box.overlaps(BoundingBox {
+        x: frame.x + at.x - 4.0,
+        y: frame.y + at.y - 4.0,
+        width: 8.0,
+        height: 8.0,
+      })
+    })
+  }
+}
+
+fn click_selects(tab: BrowserTab, label: Str, at: Point) -> Bool {
+  tab.point_at(css(".board"), at.x, at.y)
+  tab.pointer_down()
+  tab.pointer_up()
+  tab.texts(css(".inspector strong")) == [label]
+}
+
+test "an arrow that skips a row doesn't lie on another, or go behind a variable" {
+  set_time_limit(120s)
+  names: List<Text> = ["Age", "Screens", "Melatonin", "Bedtime", "Sleep"]
+  tab = open_page()
+  apply_text(
+    tab,
+    `Screens [exposure]; Sleep [outcome]; Age -> Screens -> {Melatonin Bedtime} -> Sleep; Age -> Sleep`,
+  )
+  for step in ["apply", "arrange", "reload"] {
+    if step == "arrange" { tab.click("Arrange") }
+    if step == "reload" { tab.reload() }
+    for (from, to) in [(0, 1), (1, 2), (1, 3), (2, 4), (3, 4), (0, 4)] {
+      label = "{names[from]} → {names[to]}"
+      expect_clear_of(tab, label, names.filter(name => name != names[from] and name != names[to]))
+      expect click_selects(tab, label, points_on(tab, label)[50])
+    }
+
+    expect suggestions(tab) == ["Age"]
+  }
+}
+
+test "no arrow goes behind a variable when the largest example is arranged" {
+  set_time_limit(120s)
+  drawn = Example.warm_up.diagram()
+  tab = open_page()
+  choose(tab, "Warming up and injury")
+  tab.click("Arrange")
+  for arrow in drawn.graph.arrows {
+    others = drawn.variables.keys().filter(id => not arrow.touches(id))
+    expect_clear_of(tab, drawn.names([arrow.from, arrow.to]).join(" → "), drawn.names(others))
+  }
+}
+
+test "long names that are side by side can be read whole" {
+  names = ["baseline_systolic_blood_pressure", "highest_parental_education_level"]
+  tab = open_page()
+  apply_text(tab, "x [exposure]; y [outcome]; x -> y; \{{names.join(" ")}} -> \{x y}")
+  expect not tab.bounding_box(node(names[0])).overlaps(tab.bounding_box(node(names[1])))
+  for name in names {
+    expect tab.bounding_box(css(".node text", text: name)).width
+      < tab.bounding_box(css("[aria-label^='{name},'] rect")).width
+  }
+}

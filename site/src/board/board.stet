@@ -3,12 +3,12 @@ import icons { Icon }
 import page
 import extra/gestures
 import extra/zoomable/buttons
+import ../diagram/shapes
 import ../document
 import ./camera
 import ./editor
 import ./pieces { DraftArrow, Link, Node }
 import ./pointer
-import ./shapes
 
 pub view Board() {
   live tiles = shapes.tiles(document.drawn)

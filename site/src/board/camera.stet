@@ -1,8 +1,8 @@
 // Which part of the board is in view.
 import extra/gestures { Motion, Placement }
 import ../diagram/point { Point }
+import ../diagram/shapes
 import ../document
-import ./shapes
 
 const min_scale = 0.05
 const max_scale = 3.0

@@ -2,11 +2,11 @@
 import ../causal/dag { Arrow, Id }
 import ../diagram/diagram { Variable }
 import ../diagram/point { Point }
+import ../diagram/shapes { Curve, Tile }
 import ../document
 import ../findings
 import ./editor
 import ./pointer
-import ./shapes { Curve, Tile }
 import ./spotlight
 
 // Whether this key presses a button. If so, the browser mustn't also use it to scroll.

@@ -2,10 +2,10 @@
 import extra/gestures { Pointers, Taps }
 import ../causal/dag { Arrow, Id }
 import ../diagram/point { Point }
+import ../diagram/shapes
 import ../document
 import ./camera
 import ./editor
-import ./shapes
 
 // What a press began on. A handle is the dot that an arrow is drawn from.
 pub type Grip = nothing | board | variable(Id) | handle(Id) | arrow(Arrow)

@@ -1,4 +1,4 @@
-import ../diagram/notation
+import ./notation
 
 expect wrap("Sleep length") == ["Sleep length"]
 expect wrap("Evening screen use") == ["Evening", "screen use"]

@@ -1,7 +1,7 @@
 // The boxes and curves that a diagram is drawn with.
 import ../causal/dag { Arrow, Id }
-import ../diagram/diagram { Diagram, Variable }
-import ../diagram/point { Point }
+import ./diagram { Diagram, Variable }
+import ./point { Point }
 
 pub const line_height = 19.0
 

@@ -82,6 +82,7 @@ The proofs cover the calculations and the single edits above, and not the page t
 - Selection means one value for everyone, so a range such as "over 65" needs its own variable, with an arrow from Age. In the chart and the made-up data, each selection variable is held at its average. Data that has been made up isn't drawn again when the marks change.
 - After a refused merge, the first variable's controls are shown again. A merge doesn't change open data, so the merged variable is matched to a column by its own name.
 - A diagram has up to 40 variables. Their names have up to 40 characters, and must differ by more than case.
+- After Arrange, or text in which a variable has no position, every arrow points downward and no variables overlap. With up to 15 variables and 30 arrows, no arrow passes behind a variable, and each has a stretch where a click selects it. Past that limit an arrow may be hidden, and so may one after you move, rename, add or connect variables, until you arrange again. Nothing but arranging moves your variables. Many long names can need so much room that you have to zoom in to read them.
 - A crowded diagram can have too many sets or paths to list. The page then lists some, and says so. Only the listed misleading paths are colored and counted, with "At least", but the verdict is still decided exactly.
 - The search for sets stops after 400 tries. If it has found nothing by then, the page shows one set that's enough and has nothing to spare, but may be far from the smallest. In one diagram of 29 variables it had 18 members, where 9 would do.
 - One independence is listed for each pair that has any, though the diagram may imply more.

@@ -53,14 +53,14 @@ pub action copy_link() {
 
 type Reading = readable(Diagram) | unreadable(Unreadable)
 
-fn reading_of(text: Str) -> Reading {
-  :readable(notation.parse(text) catch problem { return :unreadable(problem) })
+fn reading_of(text: Str, is_placed: Bool = true) -> Reading {
+  :readable(notation.parse(text, is_placed) catch problem { return :unreadable(problem) })
 }
 
 pub view TextDialog(on.close) {
   var original = notation.write(document.drawn)
   var text = notation.write(document.drawn)
-  live reading = reading_of(@text)
+  live reading = reading_of(@text, is_placed: false)
   live is_edited = @text != @original
 
   task guard_edits {
@@ -72,7 +72,7 @@ pub view TextDialog(on.close) {
   action apply() {
     skip if running
 
-    :readable(edited) = copy @reading else return
+    :readable(edited) = reading_of(@text) else return
     if notation.write(document.drawn) != @original {
       is_agreed = await dialog.confirm(
         "Replace the newer diagram?",

@@ -9,7 +9,7 @@ pub const max_variables = 40
 pub const max_name_length = 40
 
 // How far from the middle of the board a variable can be put.
-const max_distance = 5000.0
+pub const max_distance = 5000.0
 
 // A variable has just one role, so one that's unmeasured can't be adjusted for or studied.
 // Everyone in the sample has the same value of one that's selected.

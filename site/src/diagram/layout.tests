@@ -137,6 +137,25 @@ test "an arranged diagram of up to 15 variables and 30 arrows shows every one" (
   expect_arranged(marked)
 }
 
+// Any diagram within the limit is a part of one of these, so this is what makes the limit sure.
+test "when the search runs out of board, there's still room for every arrow between 15 variables" {
+  set_time_limit(120s)
+  var rng = random.new(0), drawn = Diagram()
+  naming = Naming.all[each(0..4)]
+  for _ in 0..15 {
+    id = drawn.add(name_for(drawn.variables.size, naming, edit rng), Point {})
+    drawn.set_role(id, :selected)
+    for from in 0..id { drawn.connect(Arrow { from, to: id }) }
+  }
+
+  off_board = List.filled_by(15, i => Tile { center: Point { y: 1000.0 * F64(i) } })
+  var plan = Plan { tiles: off_board, arrows: drawn.graph.arrows.keys(), step: Point {} }
+  plan.clear_arrows()
+  for i, tile in plan.tiles { drawn.move(Id(i), tile.center) }
+  expect_arranged(drawn)
+  expect_every_arrow_shows(drawn)
+}
+
 test "the largest diagram is arranged with no overlap, whatever its names" {
   set_time_limit(120s)
   var rng = random.new(each(0..3))

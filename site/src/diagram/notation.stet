@@ -57,10 +57,11 @@ fn quote(name: Str) -> Text {
   "\"{escaped}\""
 }
 
-pub fn parse(text: Str) -> Diagram fails Unreadable {
+// Arranging can take a tenth of a second, so it can be left out while she's still typing.
+pub fn parse(text: Str, is_placed: Bool = true) -> Diagram fails Unreadable {
   var reader = Reader { tokens: tokens.split(text) }
   reader.read_diagram() catch diagram.Refusal(refusal) { fail reader.problem(refusal.message()) }
-  reader.place_variables()
+  if is_placed { reader.place_variables() }
   reader.drawn
 }
 

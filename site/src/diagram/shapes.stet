@@ -58,6 +58,11 @@ pub fn Tile.covers(self, at: Point, margin: F64) -> Bool {
     and (at.y - @center.y).abs() <= @height / 2.0 + margin
 }
 
+pub fn Tile.is_within(self, gap: F64, other: Tile) -> Bool {
+  (other.center.x - @center.x).abs() < (@width + other.width) / 2.0 + gap
+    and (other.center.y - @center.y).abs() < (@height + other.height) / 2.0 + gap
+}
+
 // Breaks a long name at the space that's nearest its middle.
 fn wrap(name: Str) -> List<Text> {
   if name.char_count() <= 12 { return [name] }
@@ -102,9 +107,12 @@ pub fn route(all: Map<Id, Tile>, arrow: Arrow) -> Curve {
 // The curve from the edge of one box to the edge of the other.
 pub fn between(from: Tile, to: Tile, bend: F64 = 0.0) -> Curve {
   whole = bent(from.center, to.center, bend)
+
+  // However long an arrow is, it has to reach its boxes.
+  step = min(0.005, 4.0 / to.center.minus(from.center).length())
   var first = 0.0, last = 1.0
-  while first < 0.95 and from.covers(whole.at(first), 2.0) { first += 0.005 }
-  while last > first + 0.02 and to.covers(whole.at(last), 3.0) { last -= 0.005 }
+  while first < 0.95 and from.covers(whole.at(first), 2.0) { first += step }
+  while last > first + 0.02 and to.covers(whole.at(last), 3.0) { last -= step }
   Curve { start: whole.at(first), control: whole.blend(first, last), end: whole.at(last) }
 }
 

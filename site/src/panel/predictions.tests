@@ -1,4 +1,4 @@
-import test_tabs { becomes_true, css }
+import test_tabs { BrowserTab, becomes_true, css }
 import ../helpers { arrow, choose, node, open_page }
 
 with test_tabs
@@ -134,4 +134,57 @@ test "the independences follow a variable that goes from unmeasured to selected"
   expect tab.count(css(".prediction")) == 1 and not tab.has_text(css(".topics"), "sample")
   tab.store(:unsent, "diagram", "x -> s; y -> s; s [selected]")
   expect tab.is_visible("Nothing to test") and tab.has_text(css(".topics"), "within the sample")
+}
+
+// Opens a file that has this many of each row.
+fn open_counts(tab: BrowserTab, diagram: Str, headings: Str, rows: [(Int, Str)]) {
+  tab.store(:unsent, "diagram", diagram)
+  tab.click("Test the diagram")
+  lines = rows.map(((count, row)) => "{row}\n".repeat(count)).join("")
+  tab.add_file("mine.csv", "text/csv", "{headings}\n{lines}".bytes)
+  tab.drop_files(css(".source"), ["mine.csv"])
+}
+
+test "one row that has two rare values is unsure, and doesn't contradict the diagram" {
+  (yes, no) = each(("yes", "no"), ("1", "0"))
+  tab = open_page()
+  rows = [(1, "{yes},{yes}"), (2, "{yes},{no}"), (2, "{no},{yes}"), (95, "{no},{no}")]
+  open_counts(tab, "a; b", "a,b", rows.map(((count, row)) => (count, row[..])))
+  expect tab.texts(css(".outcome")) == ["Unsure r = +0.31"] and tab.count(css(".contradicted")) == 0
+  expect tab.texts(css(".summary")) == [
+    "This data contradicts none of the 1 that it can test, and 1 is unsure. "
+      + "Rare values can coincide by chance.",
+  ]
+}
+
+test "one more row can make a related pair unsure, but only if it's tested" {
+  set_time_limit(120s)
+  (extra, outcome, summary) = each(
+    ((0, "no,no"), "Related r = +0.67", "contradicts 1 of the 1 that it can test."),
+    ((1, "no,no"), "Unsure r = +0.67", "contradicts none of the 1 that it can test, and 1 is"),
+    ((1, "no,NA"), "Related r = +0.67", "contradicts 1 of the 1 that it can test."),
+  )
+  tab = open_page()
+  rows = [(15, "yes,yes"), (5, "yes,no"), (5, "no,yes"), (55, "no,no"), extra]
+  open_counts(tab, "a; b", "a,b", rows)
+  expect tab.texts(css(".outcome")) == [outcome] and tab.has_text(css(".summary"), summary)
+  expect tab.has_text(css(".summary"), "by chance") == outcome.starts_with("Unsure")
+}
+
+// Columns a, b and c are the same rare one, and d and e are common and much alike.
+test "a related pair comes before the unsure ones, and those before the ones that fit" {
+  tab = open_page()
+  rows = [
+    (1, "1,1,1,0,0"), (1, "1,1,1,1,1"), (39, "0,0,0,0,0"), (39, "0,0,0,1,1"), (10, "0,0,0,0,1"),
+    (10, "0,0,0,1,0"),
+  ]
+  open_counts(tab, "a; b; c; d; e", "a,b,c,d,e", rows)
+  expect tab.texts(css(".outcome"))
+    == List<Text>.filled(1, "Related r = +0.60")
+      + List<Text>.filled(3, "Unsure r = +1.00")
+      + List<Text>.filled(6, "Fits r = 0.00")
+  expect tab.has_text(
+    css(".summary"),
+    "contradicts 1 of the 10 that it can test, and 3 are unsure.",
+  )
 }

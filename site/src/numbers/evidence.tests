@@ -1,3 +1,4 @@
+import random
 import ../causal/independence
 import ../diagram/notation
 import ../examples/examples { Example }
@@ -69,4 +70,74 @@ test "made-up data comes from within the sample, and has no column for a selecti
   expect weigh(rows, ["x", "y"]) is some(found) and (found.correlation + 0.5).abs() < 0.05
   expect weigh(rows, ["x", "c"]) is some(found) and found.correlation.abs() < 0.05
   expect rows.column("s") is none
+}
+
+// The ways to choose some of a number of things.
+fn ways(total: Int, chosen: Int) -> F64 {
+  var product = 1.0
+  for i in 0..chosen { product *= F64(total - i) / F64(i + 1) }
+  product
+}
+
+// The chance of each overlap between two unrelated columns is known exactly. The test is meant to
+// raise a false alarm 5% of the time, which an overlap of whole rows can only come near.
+test "unrelated yes/no columns seldom contradict a diagram, however rare their values" {
+  size = each(4, 10, 25, 40)
+  for in_a in 1..size {
+    for in_b in 1..size {
+      var false_alarms = 0.0
+      for both in max(0, in_a + in_b - size)..=min(in_a, in_b) {
+        var rows = Dataset(size)
+        rows.add("a", List.filled_by(size, i => some(if i < in_a { 1.0 } else { 0.0 })))
+        rows.add(
+          "b",
+          List.filled_by(size, i => some(if 0 <= i - in_a + both < in_b { 1.0 } else { 0.0 })),
+        )
+        if weigh(rows, ["a", "b"])?.contradicts(1) == true {
+          false_alarms += ways(in_a, both) * ways(size - in_a, in_b - both) / ways(size, in_b)
+        }
+      }
+
+      expect false_alarms < 0.11
+    }
+  }
+}
+
+// The count of the rarer value, if there are just two.
+fn slow_rarer_count(values: [F64]) -> Int? {
+  var counts = Map<Text, Int>()
+  for value in values { counts.get_or_insert(value.to_fixed(1), 0) += 1 }
+  if counts.size == 2 { counts.values().min() } else { none }
+}
+
+// Any value may be missing or odd, so a column's third value may be on a row that isn't tested.
+test "a pair is let off just if both have two values and few are rare, on the rows tested" (
+  seed: u32,
+) {
+  var rng = random.new(seed), columns = List.filled(3, dataset.Column())
+  (size, share, usual) = (10 + rng.below(90), rng.float(), F64(rng.below(5)) - 2.0)
+  for _ in 0..size {
+    is_common = rng.chance(share)
+    for edit column in columns {
+      column.push(if is_common == rng.chance(0.9) { usual } else { 7.5 })
+    }
+  }
+
+  for _ in 0..rng.below(6) {
+    (row, odd, missing) = (rng.below(size), rng.below(6), rng.below(4))
+    if odd < 3 { columns[odd][row] = 9.0 }
+    if missing < 3 { columns[missing][row] = none }
+  }
+
+  names: List<Text> = if rng.chance(0.5) { ["0", "1"] } else { ["0", "1", "2"] }
+  var rows = Dataset(size)
+  for i, column in columns { rows.add("{i}", column) }
+  found = weigh(rows, names) else return
+  tested = List
+    .filled_by(size, i => i)
+    .filter(row => columns[..names.size].all(column => column[row] is not none))
+  counts =
+    columns[..2].filter_map(column => slow_rarer_count(tested.filter_map(row => column[row])))
+  is_rare = counts.size == 2 and counts[0] * counts[1] < 5 * tested.size
+  expect found.contradicts(1) == (found.p_value < 0.05 and not is_rare)
 }

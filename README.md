@@ -91,7 +91,7 @@ The proofs cover the calculations and the single edits above, and not the page t
 - Text that you've changed is kept until you apply or cancel it. Escape doesn't close it, and the browser asks before a reload.
 - In text, a selection variable is `[selected]`, and `a <-> b` becomes an unmeasured shared cause. Both of its arrows get the beta's size, and only the one to `b` gets a minus sign. Any other arrow than that, `->` and `<-` is refused, as are unknown attributes, empty braces, a value for a role, and a second role, position or beta that disagrees with the first. An arrow's bend is read and not used, and a beta is rounded to hundredths. A drawing that's under 40 units across is spread out, unless it has a wider bounding box, and a position past ±5000 is moved to the board's edge.
 - A name in text needs quotation marks unless it's only letters, digits, `_`, `.`, apostrophes and inner hyphens. Two names on a line can't have just spaces or commas between them, unless they're in a group's braces, as in `c -> {x y}`, which draws two arrows. So `a -> Sleep debt -> b`, `u, v [latent]` and `a -> b c -> d` are refused, and the message gives the line and both names. A name or a group on its own also needs a new line or a semicolon between it and an arrow, so `c -> {x y} z` is refused. Names that differ only in case are one variable.
-- A CSV file can be up to 5 MB of UTF-8, and isn't saved. A heading matches a name whatever its case, with `_` or `.` for a space unless that would fit two variables or two headings. A column is skipped unless it has a heading, and holds numbers or just two labels. Each test is a partial correlation on the rows that are complete for it, and a pair is "Related" if p is under 0.05 divided by the number of tests. With semicolons, `1.234` is read as a decimal. A test runs on as few as four rows, where "Related" can easily be chance.
+- A CSV file can be up to 5 MB of UTF-8, and isn't saved. A heading matches a name whatever its case, with `_` or `.` for a space unless that would fit two variables or two headings. A column is skipped unless it has a heading, and holds numbers or just two labels. Each test is a partial correlation on the rows that are complete for it, and a pair is "Related" if p is under 0.05 divided by the number of tests. It's "Unsure" instead if each of its columns has just two values on those rows, and the counts of the two rarer values multiply to under five times the number of rows, whatever is adjusted for. An unsure pair counts as tested but not as contradicted, and is listed after the related ones. With semicolons, `1.234` is read as a decimal. A test runs on as few as four rows, where "Related" can easily be chance.
 - The examples are for teaching, and their numbers are made up.
 
 ## The code

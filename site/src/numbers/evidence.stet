@@ -5,11 +5,20 @@ import ./vectors { Adjustment, Vector }
 // The chance that a true diagram is contradicted by any of its tests.
 const false_alarm_rate = 0.05
 
-pub data Evidence { correlation: F64, p_value: F64 }
+// If chance alone would put two rare values together on fewer rows than this, p can't be trusted.
+const least_expected_overlap = 5
+
+pub data Evidence { correlation: F64, p_value: F64, has_rare_values: Bool = false }
+
+pub type Finding = related | unsure | fits
 
 // The false alarms are shared out among all the tests that were run, as Bonferroni proposed.
-pub fn Evidence.contradicts(self, test_count: Size) -> Bool {
-  @p_value * F64(test_count) < false_alarm_rate
+pub fn Evidence.finding(self, test_count: Size) -> Finding {
+  if @p_value * F64(test_count) < false_alarm_rate {
+    if @has_rare_values { :unsure } else { :related }
+  } else {
+    :fits
+  }
 }
 
 // How the first two variables are related after adjusting for the rest. It's none if the data
@@ -26,7 +35,18 @@ pub fn weigh(measurements: Dataset, names: [Text]) -> Evidence? {
   second = vectors.unit(try adjustment.remainder(centered(columns[1])))
   correlation = vectors.dot(first, second).clamp(-1.0, 1.0)
   z = ((1.0 + correlation) / (1.0 - correlation)).ln() / 2.0 * F64(freedom).sqrt()
-  Evidence { correlation, p_value: both_tails(z) }
+  has_rare_values = (rarer_count(columns[0]), rarer_count(columns[1])) is (some(a), some(b))
+    and a * b < least_expected_overlap * columns[0].size
+  Evidence { correlation, p_value: both_tails(z), has_rare_values }
+}
+
+// How many rows have the rarer value, if the column has just two.
+fn rarer_count(column: [F64]) -> Int? {
+  first = try column.first()
+  second = try column.first_where(value => value != first)
+  if column.any(value => value != first and value != second) { return none }
+  count = column.count(value => value == first)
+  min(count, column.size - count)
 }
 
 // The named columns, without the rows in which any of them is missing.

@@ -37,12 +37,12 @@ test "there's no evidence without a column, without variation or without enough 
   rows = dataset.parse("x,y,same,twice\n1,2,0.1,2\n2,1,0.1,4\n3,5,0.1,6\n4,3,0.1,8\n")
   expect weigh(rows, ["x", each("other", "same")]) is none
   expect weigh(rows, ["x", "y", "same"]) is none
-  expect weigh(rows, ["x", "twice"]) is some(found) and found.contradicts(1)
+  expect weigh(rows, ["x", "twice"]) is some(found) and found.finding(1) == :related
 }
 
 test "more tests need stronger evidence" {
   found = Evidence { correlation: 0.1, p_value: 0.02 }
-  expect found.contradicts(2) and not found.contradicts(3)
+  expect found.finding(2) == :related and found.finding(3) == :fits
 }
 
 test "data that's made up from a diagram shows each of its independences" {
@@ -93,7 +93,7 @@ test "unrelated yes/no columns seldom contradict a diagram, however rare their v
           "b",
           List.filled_by(size, i => some(if 0 <= i - in_a + both < in_b { 1.0 } else { 0.0 })),
         )
-        if weigh(rows, ["a", "b"])?.contradicts(1) == true {
+        if weigh(rows, ["a", "b"])?.finding(1) == :related {
           false_alarms += ways(in_a, both) * ways(size - in_a, in_b - both) / ways(size, in_b)
         }
       }
@@ -139,5 +139,6 @@ test "a pair is let off just if both have two values and few are rare, on the ro
   counts =
     columns[..2].filter_map(column => slow_rarer_count(tested.filter_map(row => column[row])))
   is_rare = counts.size == 2 and counts[0] * counts[1] < 5 * tested.size
-  expect found.contradicts(1) == (found.p_value < 0.05 and not is_rare)
+  expect (found.finding(1) == :related) == (found.p_value < 0.05 and not is_rare)
+  expect (found.finding(1) == :unsure) == (found.p_value < 0.05 and is_rare)
 }

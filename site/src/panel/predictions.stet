@@ -5,7 +5,7 @@ import ../board/spotlight { Spot }
 import ../causal/dag { Id }
 import ../document
 import ../findings
-import ../numbers/evidence { Evidence }
+import ../numbers/evidence { Evidence, Finding }
 import ../wording { listed, signed }
 import ./checks
 import ./data_source { DataSource }
@@ -13,7 +13,7 @@ import ./data_source { DataSource }
 // With fewer rows than this, a search box and page buttons would only be clutter.
 const many_rows = 10
 
-// `doubt` grows with the evidence against a row, and is only for sorting.
+// `doubt` is only for sorting. It's greatest for a related pair, and then for an unsure one.
 data Row { index: Size, pair: Text, condition: Text, doubt: F64? }
 Row is fields.Fields
 
@@ -24,7 +24,7 @@ fn row_at(index: Size) -> Row {
     index,
     pair: listed(check.names[..2]),
     condition: if given.is_empty() { "with no adjustment" } else { "after adjusting for {given}" },
-    doubt: check.result.map(found => -found.p_value),
+    doubt: check.result.map(found => -found.p_value - F64(Int(found.finding(checks.test_count)))),
   }
 }
 
@@ -66,14 +66,22 @@ pub view Predictions() {
   </section>
 }
 
+fn count_of(finding: Finding) -> Int {
+  checks.all.count(check => check.result?.finding(checks.test_count) == finding)
+}
+
 view Summary() {
-  failed = checks.all.count(check => check.result?.contradicts(checks.test_count) else false)
+  (failed, unsure) = (count_of(:related), count_of(:unsure))
 
   <p class="summary" role="status" class.contradicted={failed > 0}>
     if checks.test_count == 0 {
       "This data can't test any of them."
     } else {
-      "This data contradicts {if failed == 0 { "none" } else { "{failed}" }} of the {checks.test_count} that it can test."
+      "This data contradicts {if failed == 0 { "none" } else { "{failed}" }} of the {checks.test_count} that it can test"
+      if unsure > 0 {
+        ", and {unsure.with_noun("is", "are")} unsure. Rare values can coincide by chance"
+      }
+      "."
     }
   </p>
   <small class="muted">
@@ -127,9 +135,13 @@ view Statement(row: Row, ids: [Id]) {
 
 view Outcome(result: Evidence?) {
   if result is some(found) {
-    is_contradicted = found.contradicts(checks.test_count)
-    <span class="outcome" class.contradicted={is_contradicted}>
-      if is_contradicted { "Related " } else { "Fits " }
+    finding = found.finding(checks.test_count)
+    <span class="outcome" class.contradicted={finding == :related}>
+      match finding {
+        :related => "Related "
+        :unsure => "Unsure "
+        :fits => "Fits "
+      }
       <small class="muted">"r = {signed(found.correlation)}"</small>
     </span>
   } else {

@@ -2,7 +2,7 @@
 
 A causal diagram for designing a study. Draw what you think causes what, and the page finds the paths that could mislead you, suggests small sets of measured variables that block them, and lists independences that your data could test. It runs in the browser, and sends nothing anywhere.
 
-**A question for the owner:** should a merge be refused if a chain of arrows runs from one of the two, through a third variable, to the other? The ticket doesn't say. Merging the ends of `a -> m -> b` would close a circle, which the brief forbids, and dropping an arrow would break the ticket's rule that m keeps both. So for now it's refused, and the message gives the chain.
+**A question for the owner:** should the field in "Edit as text" show Hebrew and Arabic names from left to right too? It holds the saved text, which mustn't gain characters, and a browser has no other way to order a field's words. So for now a line between two such names runs from right to left there. The browser turns its `->` round with it, so it still points from the cause to the effect, but a name that mixes directions can look split.
 
 It's written in Stet, whose pages are experimental. It has only been tried in Chromium.
 
@@ -83,6 +83,7 @@ The proofs cover the calculations and the single edits above, and not the page t
 - After a refused merge, the first variable's controls are shown again. A merge doesn't change open data, so the merged variable is matched to a column by its own name.
 - A diagram has up to 40 variables. Their names have up to 40 characters, and must differ by more than case.
 - After Arrange, or text in which a variable has no position, every arrow points downward and no variables overlap. With up to 15 variables and 30 arrows, no arrow passes behind a variable, and each has a stretch where a click selects it. Past that limit an arrow may be hidden, and so may one after you move, rename, add or connect variables, until you arrange again. Nothing but arranging moves your variables. Many long names can need so much room that you have to zoom in to read them.
+- In a path, an arrow's label and a refusal, names run from left to right in any script, and each reads in its own direction. A refusal has invisible marks round such a name for that, but the name itself, the saved text and links don't.
 - A crowded diagram can have too many sets or paths to list. The page then lists some, and says so. Only the listed misleading paths are colored and counted, with "At least", but the verdict is still decided exactly.
 - The search for sets stops after 400 tries. If it has found nothing by then, the page shows one set that's enough and has nothing to spare, but may be far from the smallest. In one diagram of 29 variables it had 18 members, where 9 would do.
 - One independence is listed for each pair that has any, though the diagram may imply more.

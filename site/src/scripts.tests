@@ -80,7 +80,8 @@ test "in any script, each refusal's circle runs from left to right" {
     tab.press_in(node(age), "enter")
   }
 
-  [drawing, merging] = tab.texts(css(".toast")) else panic("both should be refused")
+  // The newest comes first.
+  [merging, drawing] = tab.texts(css(".toast")) else panic("both should be refused")
   expect_chain(drawing, [sleep, age, sleep])
   expect_chain(merging, [age, screens, sleep])
 

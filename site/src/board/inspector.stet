@@ -2,6 +2,7 @@
 import icons { Icon }
 import ../causal/dag { Arrow, Id }
 import ../diagram/diagram { Role, Variable }
+import ../diagram/direction { isolable }
 import ../document
 import ../wording
 import ./editor
@@ -120,7 +121,11 @@ view Roles(id: Id, role: Role) {
 
 view ArrowControls(arrow: Arrow) {
   <div class="row one-line">
-    <strong>"{document.drawn.name(arrow.from)} → {document.drawn.name(arrow.to)}"</strong>
+    <strong>
+      <bdi>{isolable(document.drawn.name(arrow.from))}</bdi>
+      <span>" → "</span>
+      <bdi>{isolable(document.drawn.name(arrow.to))}</bdi>
+    </strong>
     <button on.click={editor.reverse(arrow)}><Icon name={icons.arrow_left_right}/>"Reverse"</button>
     <DeleteButton/>
   </div>

@@ -43,6 +43,9 @@
 :is(.is-cause, .is-outcome) .body text { font-weight: 600; }
 
 text { fill: var(--ink); font-size: 16px; text-anchor: middle; dominant-baseline: central; }
+
+/* Each name reads in its own direction, as it does in a path. */
+.body text { unicode-bidi: plaintext; }
 .role { font-size: 10px; letter-spacing: 0.12em; text-transform: uppercase; opacity: 0.75; }
 
 .body, .arrow { outline: none; cursor: pointer; }

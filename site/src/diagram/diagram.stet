@@ -3,6 +3,7 @@ import unicode
 import ../causal/dag { Arrow, Dag, Id }
 import ../causal/paths
 import ../causal/study { Study }
+import ./direction
 import ./point { Point }
 
 pub const max_variables = 40
@@ -44,7 +45,7 @@ pub type Refusal =
 pub fn Refusal.message(self) -> Text {
   match self {
     :circular(names) =>
-      "Nothing can cause itself, and that arrow would close a circle: {names.join(" → ")}."
+      "Nothing can cause itself, and that arrow would close a circle: {direction.chain(names)}."
     :blank_name => "A variable needs a name."
     :long_name => "A name can have up to {max_name_length} characters."
     :name_taken(name) => "There's already a variable called {name}."
@@ -54,7 +55,7 @@ pub fn Refusal.message(self) -> Text {
         + "so they can't be merged. A variable can only have one mark."
     :circular_merge(chain) =>
       "Nothing can cause itself, and merging the ends of this chain would close a circle: "
-        + "{chain.join(" → ")}."
+        + "{direction.chain(chain)}."
   }
 }
 

@@ -2,6 +2,7 @@
 import ../board/spotlight { Spot }
 import ../causal/paths { Gate, Trail }
 import ../diagram/diagram { Diagram }
+import ../diagram/direction { isolable }
 import ../document
 import ../findings
 import ../wording { listed }
@@ -50,17 +51,17 @@ pub view PathCard(trail: Trail, note: Str) {
     spot={Spot { ids: trail.ids, arrows: trail.arrows() }}
   >
     <span class="route">
-      {document.drawn.name(trail.ids[0])}
+      <bdi>{isolable(document.drawn.name(trail.ids[0]))}</bdi>
       for i, step in trail.steps key i {
         <span class="joint">
           if step.is_forward() { " → " } else { " ← " }
         </span>
-        <span
+        <bdi
           class.adjusted={step.gate == :adjusted or step.gate == :opened(step.id)}
           class.selection={findings.selected.has(step.id)}
         >
-          {document.drawn.name(step.id)}
-        </span>
+          {isolable(document.drawn.name(step.id))}
+        </bdi>
       }
     </span>
     <small>{note}</small>

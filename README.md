@@ -84,6 +84,7 @@ The proofs cover the calculations and the single edits above, and not the page t
 - A diagram has up to 40 variables. Their names have up to 40 characters, and must differ by more than case.
 - After Arrange, or text in which a variable has no position, every arrow points downward and no variables overlap. With up to 15 variables and 30 arrows, no arrow passes behind a variable, and each has a stretch where a click selects it. Past that limit an arrow may be hidden, and so may one after you move, rename, add or connect variables, until you arrange again. Nothing but arranging moves your variables. Many long names can need so much room that you have to zoom in to read them.
 - In a path, an arrow's label and a refusal, names run from left to right in any script, and each reads in its own direction. A refusal has invisible marks round such a name for that, but the name itself, the saved text and links don't.
+- Selecting a variable or an arrow scrolls the page just far enough to show the board and all the controls. On a phone, that can lose your place in the findings.
 - A crowded diagram can have too many sets or paths to list. The page then lists some, and says so. Only the listed misleading paths are colored and counted, with "At least", but the verdict is still decided exactly.
 - The search for sets stops after 400 tries. If it has found nothing by then, the page shows one set that's enough and has nothing to spare, but may be far from the smallest. In one diagram of 29 variables it had 18 members, where 9 would do.
 - One independence is listed for each pair that has any, though the diagram may imply more.

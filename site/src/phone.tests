@@ -42,6 +42,7 @@ test "a variable's controls are in view after she has scrolled to the sets" {
   phone.expect_in_view(node("Age"), 9)
   phone.tab.tap(arrow("Workload → Stress"))
   phone.expect_in_view(arrow("Workload → Stress"), 3)
+  expect phone.tab.is_focused(arrow("Workload → Stress"))
 }
 
 test "on a phone that's held sideways, the controls are in view, and taps can merge" {
@@ -111,6 +112,6 @@ test "a tap that brings the controls under her finger doesn't press one" {
     tab.scroll_by(css("h1"), 0.0, -500.0)
     tab.tap(node(name))
     phone.expect_in_view(node(name), 9)
-    expect tab.value("Name") == name and not tab.is_focused("Name") and tab.is_disabled("Undo")
+    expect tab.value("Name") == name and tab.is_focused(node(name)) and tab.is_disabled("Undo")
   }
 }

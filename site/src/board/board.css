@@ -35,7 +35,7 @@
     position: sticky;
     top: 0;
     z-index: 10;
-    height: min(78vw, 44vh);
+    height: var(--stuck-board-height);
     box-shadow: 0 1px var(--border);
   }
 }

@@ -35,6 +35,8 @@ pub view Board() {
       on.pointerdown={pointer.press(event)}
       on.pointermove={pointer.move(event)}
       on.pointerup={pointer.lift(event)}
+      // Selecting can scroll a control under her finger, and the click that follows would press it.
+      on.touchend={if editor.selection is not :nothing { event.prevent_default() }}
       on.pointercancel={pointer.cancel(event)}
       on.wheel.prevent={camera.follow(gestures.wheel(event))}
     >

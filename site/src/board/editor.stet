@@ -40,6 +40,11 @@ task start_afresh_with_each_diagram {
 pub fn select(target: Selection) {
   finish_typing()
   @chosen = target
+  if target is :nothing { return }
+
+  // The style sheets see to it that the window has room for both.
+  Window.scroll_into_view("board")
+  Window.scroll_into_view("inspector")
 }
 
 pub fn pick(id: Id) {

@@ -4,7 +4,8 @@
   align-content: safe center;
   gap: 0.5rem;
   /* The height is fixed, so that the board doesn't move when something is selected. */
-  height: 6.5rem;
+  --height: 6.5rem;
+  height: var(--height);
   overflow-y: auto;
   padding: 0.4rem 1.25rem;
   border-top: 1px solid var(--border);
@@ -13,7 +14,11 @@
   container: strip / inline-size;
 }
 
+/* Only an arrow between long names can need more. */
+.inspector:has(#strength) { height: auto; min-height: var(--height); }
+
 p { margin: 0; }
+strong { overflow-wrap: anywhere; }
 .one-line { flex-wrap: nowrap; }
 .one-line :is(button, label) { flex: none; }
 #name { flex: 0 1 18rem; min-width: 0; font-weight: 600; }
@@ -59,10 +64,10 @@ p { margin: 0; }
 
 /* In a narrow pane, the roles take two lines. A touch screen's buttons are taller. */
 @container (max-width: 37rem) {
-  .inspector { height: 8rem; }
+  .inspector { --height: 8rem; }
 
   @media (pointer: coarse) {
-    .inspector { height: 9rem; }
+    .inspector { --height: 9rem; }
   }
 }
 
@@ -80,9 +85,22 @@ p { margin: 0; }
 }
 
 @media (max-width: 799px) {
-  .inspector { height: auto; min-height: 6.75rem; padding-inline: 0.75rem; gap: 0.3rem; }
+  .inspector {
+    --height: 6.75rem;
+    flex: none;
+    height: auto;
+    min-height: var(--height);
+    padding-inline: 0.75rem;
+    gap: 0.3rem;
+  }
+
   .roles button { padding-inline: 0.5rem; }
   .roles :is(button, label) { font-size: 0.875rem; }
   .roles { --gap: 0.6rem; }
   .hint, .legend { font-size: 0.8rem; }
+}
+
+/* It has to stop below the board, which stays at the top of the window. */
+@media (max-width: 799px) and (min-height: 600px) {
+  .inspector { scroll-margin-top: var(--stuck-board-height); }
 }

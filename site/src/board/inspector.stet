@@ -8,7 +8,7 @@ import ../wording
 import ./editor
 
 pub view Inspector() {
-  <section class="inspector" aria-label="Selection" tabindex="-1">
+  <section id="inspector" class="inspector" aria-label="Selection" tabindex="-1">
     match editor.selection {
       :nothing => <Legend/>
       :variable(id) => <VariableControls key={id} id={id} variable={document.drawn.variables[id]}/>

@@ -20,6 +20,7 @@ pub view Link(arrow: Arrow, curve: Curve) {
   is_misleading = findings.misleading_arrows.has(arrow)
 
   <g
+    id="arrow-{arrow.from}-{arrow.to}"
     class="arrow"
     class.causal={findings.causal_arrows.has(arrow)}
     class.misleading={is_misleading}

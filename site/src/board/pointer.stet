@@ -84,12 +84,19 @@ pub fn abandon() {
   (@grip, @draft) = (:nothing, none)
 }
 
+// A finger's tap that selects something isn't followed by a click, so this moves the focus.
 fn tap(event: PointerEvent) {
   match copy @grip {
     :nothing => {}
-    :variable(id) => editor.pick(id)
+    :variable(id) => {
+      Window.focus("node-{id}")
+      editor.pick(id)
+    }
     :handle(id) => editor.select(:tail(id))
-    :arrow(arrow) => editor.select(:arrow(arrow))
+    :arrow(arrow) => {
+      Window.focus("arrow-{arrow.from}-{arrow.to}")
+      editor.select(:arrow(arrow))
+    }
     :board => {
       editor.select(:nothing)
       if @taps.is_double(event) { editor.add_variable(camera.point_under(event.x, event.y)) }

@@ -70,13 +70,16 @@ The proofs cover the calculations and the single edits above, and not the page t
 - That the searches end, that a small diagram's lists aren't cut short, and that shorter paths come first. The searches are compared with a slow model that tries every path and subset of small random diagrams, with many different limits on their tries.
 - That the advice on what to measure has every variable that would do by itself, or else a group with none to spare.
 - All that the page shows, and all that its controls do, including the loop that goes through the pairs, and whether a path is put down to the sample or to your adjusting. For random diagrams of seven variables, with and without selection, and after random edits and merges, the board, verdict, sets, paths, reasons and independences are read back and compared with the slow model ([drawn.tests](site/src/drawn.tests)).
-- That text which is accepted keeps every variable, arrow, role and strength that it gives, and that what's written reads back the same. The notation hasn't been tried against DAGitty itself.
+- That two names which run together are refused, that text which is accepted keeps every variable, arrow, role and strength that it gives, and that what's written reads back the same. The notation hasn't been tried against DAGitty itself.
+- Arranging. Within its limit, the search checks its own answer on every call, and otherwise falls back on a ring that's tested with every arrow between 15 of the largest names. Random diagrams are measured as the board draws them ([layout.tests](site/src/diagram/layout.tests)).
+- That names run from left to right in Hebrew and Arabic, and that the controls are in view on a phone, which was only emulated. Paths and labels are measured on the screen, but a refusal is only checked for its marks.
 - Links, CSV, Undo and what's saved. How a name is tidied and which are refused, where a new variable is put, and the circle, chain or marks that a refusal names. That a cancelled merge changes nothing.
-- The chart, the made-up data and the statistics. One test checks the proofs' definitions from outside: in random linear worlds, adjusting for each suggested set recovers the real effect, within a selected sample too.
+- The chart, the made-up data and the statistics, including which pairs are "Unsure". One test checks the proofs' definitions from outside: in random linear worlds, adjusting for each suggested set recovers the real effect, within a selected sample too.
 
 ## Choices and limits
 
-- The question is always the total effect of one cause on one outcome, and those two count as measured, so an unmeasured variable can't be made either. Adjusting for any consequence of the cause gets a warning, even where it happens to be harmless. "No set is enough" is only about adjustment: another design, such as an instrument, may still work.
+- The question is always the total effect of one cause on one outcome, and those two count as measured, so an unmeasured variable can't be made either. Adjusting for any consequence of the cause gets a warning, even where it happens to be harmless. "No set is enough" is only about adjustment: another design, such as an instrument, may still work. Nor does it try the cause's consequences, though with selection, adjusting for one can sometimes recover the effect.
+- A sample that's chosen on the outcome, as in a case-control study, is said to distort the effect. It may still give a valid odds ratio, which the page doesn't judge.
 - A selection variable counts as measured, so an unmeasured one can't be made one. It may be a consequence of the cause, which alone gets no warning. The verdict warns first of an adjusted consequence, then of a distorted effect, and then of open paths.
 - Where the choice of sample blocks a path or opens a shared effect, it alone is named, even if your adjusting would have done the same. A path that needs one shared effect opened by each is put down to both. The sample is "to blame" if no set is enough, but one would be if the selection variables were ordinary measured ones.
 - Selection means one value for everyone, so a range such as "over 65" needs its own variable, with an arrow from Age. In the chart and the made-up data, each selection variable is held at its average. Data that has been made up isn't drawn again when the marks change.
@@ -85,20 +88,26 @@ The proofs cover the calculations and the single edits above, and not the page t
 - After Arrange, or text in which a variable has no position, every arrow points downward and no variables overlap. With up to 15 variables and 30 arrows, no arrow passes behind a variable, and each has a stretch where a click selects it. Past that limit an arrow may be hidden, and so may one after you move, rename, add or connect variables, until you arrange again. Nothing but arranging moves your variables. Many long names can need so much room that you have to zoom in to read them.
 - In a path, an arrow's label and a refusal, names run from left to right in any script, and each reads in its own direction. A refusal has invisible marks round such a name for that, but the name itself, the saved text and links don't.
 - Selecting a variable or an arrow scrolls the page just far enough to show the board and all the controls. On a phone, that can lose your place in the findings.
-- A crowded diagram can have too many sets or paths to list. The page then lists some, and says so. Only the listed misleading paths are colored and counted, with "At least", but the verdict is still decided exactly.
-- The search for sets stops after 400 tries. If it has found nothing by then, the page shows one set that's enough and has nothing to spare, but may be far from the smallest. In one diagram of 29 variables it had 18 members, where 9 would do.
+- A crowded diagram can have too many sets or paths to list. The page then lists some, and says so. Only the listed misleading paths are colored and counted, with "At least", but the verdict is still decided exactly. It can say that there are too many paths when it has in fact listed them all.
+- The search for sets stops after 400 tries. If it has found nothing by then, the page shows one set that's enough and has nothing to spare, but may be far from the smallest. In one diagram of 29 variables it had 18 members, where 9 would do. The page says that others may work, but not that they may be smaller.
 - One independence is listed for each pair that has any, though the diagram may imply more.
+- Delete and Backspace remove what's selected, and not what has the focus, even from a checkbox or an open menu. Undo brings it back.
 - The browser keeps one diagram, which its tabs share. An example or a link asks before it replaces your own work, and so does text that you opened before another tab changed the diagram. Undo goes back 200 steps, until you reload or another tab saves.
-- If the saved text can't be read, the page opens the sleep example with no notice, and the next save moves that text to the key `diagram.unread`. Only another version of the page, or an edit by hand, should cause that.
+- If the saved text can't be read, the page opens the sleep example with no notice, and the next save moves that text to the key `diagram.unread`. Only another version of the page, or an edit by hand, should cause that. If the browser is killed within seconds of its first save, a link that's opened at the restart can give way to your own diagram, also with no notice.
 - Text that you've changed is kept until you apply or cancel it. Escape doesn't close it, and the browser asks before a reload.
 - In text, a selection variable is `[selected]`, and `a <-> b` becomes an unmeasured shared cause. Both of its arrows get the beta's size, and only the one to `b` gets a minus sign. Any other arrow than that, `->` and `<-` is refused, as are unknown attributes, empty braces, a value for a role, and a second role, position or beta that disagrees with the first. An arrow's bend is read and not used, and a beta is rounded to hundredths. A drawing that's under 40 units across is spread out, unless it has a wider bounding box, and a position past ±5000 is moved to the board's edge.
 - A name in text needs quotation marks unless it's only letters, digits, `_`, `.`, apostrophes and inner hyphens. Two names on a line can't have just spaces or commas between them, unless they're in a group's braces, as in `c -> {x y}`, which draws two arrows. So `a -> Sleep debt -> b`, `u, v [latent]` and `a -> b c -> d` are refused, and the message gives the line and both names. A name or a group on its own also needs a new line or a semicolon between it and an arrow, so `c -> {x y} z` is refused. Names that differ only in case are one variable.
-- A CSV file can be up to 5 MB of UTF-8, and isn't saved. A heading matches a name whatever its case, with `_` or `.` for a space unless that would fit two variables or two headings. A column is skipped unless it has a heading, and holds numbers or just two labels. Each test is a partial correlation on the rows that are complete for it, and a pair is "Related" if p is under 0.05 divided by the number of tests. It's "Unsure" instead if each of its columns has just two values on those rows, and the counts of the two rarer values multiply to under five times the number of rows, whatever is adjusted for. An unsure pair counts as tested but not as contradicted, and is listed after the related ones. With semicolons, `1.234` is read as a decimal. A test runs on as few as four rows, where "Related" can easily be chance.
+- A CSV file can be up to 5 MB of UTF-8, and isn't saved. A heading matches a name whatever its case, with `_` or `.` for a space unless that would fit two variables or two headings. A column is skipped unless it has a heading, and holds numbers or just two labels. Each test is a partial correlation on the rows that are complete for it, and a pair is "Related" if p is under 0.05 divided by the number of tests. It's "Unsure" instead if each of its columns has just two values on those rows, and the counts of the two rarer values multiply to under five times the number of rows, whatever is adjusted for. An unsure pair counts as tested but not as contradicted, and is listed after the related ones. A test runs on as few as four rows, where "Related" can easily be chance.
+- The page takes a file's values as they stand, and warns of none of these:
+  - Every number is a quantity on a straight line. So sites that are coded 1, 2 and 3, a code such as -99 for missing, or a row of totals can make a true diagram "Related".
+  - Every row counts as in the sample, even if a selection variable's column varies. Take out the other rows first.
+  - With semicolons, `1.234` is read as a decimal, so points for thousands give a wrong r.
+  - Of two labels, the one that sorts later counts as the higher, so `low` and `high` give r the opposite sign. `Yes` and `yes` are two labels.
 - The examples are for teaching, and their numbers are made up.
 
 ## The code
 
-In site/src, causal/ has the rules, with their lemmas in causal/proofs/. diagram/ has the drawn diagram, its notation and the proofs that join its edits to the advice, and numbers/ has the statistics. None of those has vars or views. board/ and panel/ are the two halves of the page.
+In site/src, causal/ has the rules, with their lemmas in causal/proofs/. diagram/ has the drawn diagram, its shapes, its layout, its notation and the proofs that join its edits to the advice, and numbers/ has the statistics. None of those has vars or views. board/ and panel/ are the two halves of the page.
 
 It uses Stet's look, icons, panes, gestures, undo, data table, code field, uploads, dialogs, toasts, tabs, menus, tooltips and shortcuts. These parts were left:
 

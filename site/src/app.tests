@@ -109,6 +109,10 @@ test "the help explains the three shapes and selection, and its keys don't reach
   expect tab.texts(css("dialog h3"))
     == ["A shared cause", "A step on the way", "A shared effect", "How the sample was chosen"]
   expect tab.has_text(css("dialog"), "add a variable “Over 65”, draw an arrow to it from Age")
+  expect tab.has_text(
+    css("dialog"),
+    "as in a case-control study, may still give a valid odds ratio",
+  )
   tab.press("delete")
   tab.click("Close")
   expect tab.count(node("Age")) == 1

@@ -42,6 +42,10 @@ pub view Help(on.close) {
       "follows from one or from the outcome, it distorts the effect itself."
     </p>
     <p>
+      "A sample that's chosen on the outcome, as in a case-control study, may still give a valid "
+      "odds ratio. This page doesn't judge that."
+    </p>
+    <p>
       "A range isn't one value. If everyone is over 65, they still differ in age. So add a variable "
       "“Over 65”, draw an arrow to it from Age, and mark that one."
     </p>

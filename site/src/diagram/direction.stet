@@ -16,9 +16,7 @@ pub fn isolable(name: Str) -> Text {
 }
 
 // The names with arrows between them, for a message.
-pub fn chain(names: [Text]) -> Text {
-  names.map(name => isolated(name)).join(" → ")
-}
+pub fn chain(names: [Text]) -> Text { names.map(name => isolated(name)).join(" → ") }
 
 fn isolated(name: Str) -> Text {
   if name.chars.all(c => c < first_hebrew) { return name }

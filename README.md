@@ -2,8 +2,6 @@
 
 A causal diagram for designing a study. Draw what you think causes what, and the page finds the paths that could mislead you, suggests small sets of measured variables that block them, and lists independences that your data could test. It runs in the browser, and sends nothing anywhere.
 
-**A question for the owner:** should the field in "Edit as text" show Hebrew and Arabic names from left to right too? It holds the saved text, which mustn't gain characters, and a browser has no other way to order a field's words. So for now a line between two such names runs from right to left there. The browser turns its `->` round with it, so it still points from the cause to the effect, but a name that mixes directions can look split.
-
 It's written in Stet, whose pages are experimental. It has only been tried in Chromium.
 
     stet run --watch    # serves it at http://127.0.0.1:8080
@@ -87,6 +85,7 @@ The proofs cover the calculations and the single edits above, and not the page t
 - A diagram has up to 40 variables. Their names have up to 40 characters, and must differ by more than case.
 - After Arrange, or text in which a variable has no position, every arrow points downward and no variables overlap. With up to 15 variables and 30 arrows, no arrow passes behind a variable, and each has a stretch where a click selects it. Past that limit an arrow may be hidden, and so may one after you move, rename, add or connect variables, until you arrange again. Nothing but arranging moves your variables. Many long names can need so much room that you have to zoom in to read them.
 - In a path, an arrow's label and a refusal, names run from left to right in any script, and each reads in its own direction. A refusal has invisible marks round such a name for that, but the name itself, the saved text and links don't.
+- In the field of "Edit as text", a line between two Hebrew or Arabic names runs from right to left. The browser turns its `->` round with it, so it still points from the cause to the effect, but a name that mixes directions can look split.
 - Selecting a variable or an arrow scrolls the page just far enough to show the board and all the controls. On a phone, that can lose your place in the findings.
 - A crowded diagram can have too many sets or paths to list. The page then lists some, and says so. Only the listed misleading paths are colored and counted, with "At least", but the verdict is still decided exactly. It can say that there are too many paths when it has in fact listed them all.
 - The search for sets stops after 400 tries. If it has found nothing by then, the page shows one set that's enough and has nothing to spare, but may be far from the smallest. In one diagram of 29 variables it had 18 members, where 9 would do. The page says that others may work, but not that they may be smaller.

@@ -172,3 +172,29 @@ test "with quotation marks or braces, the same text keeps its misleading path" {
 
   expect tab.is_visible("No set of measured variables is enough")
 }
+
+test "text that could have either of two complaints gets the one that helps" {
+  set_time_limit(120s)
+  tab = open_page()
+  tab.click("Edit as text")
+  for (text, status) in [
+    (`c -> {x y} z => w`, "Line 1: “=>” doesn't belong here."),
+    (
+      "c -> x y => w",
+      "Line 1: “x” and “y” run together. Use quotation marks if they're one name, "
+        + "braces if they're a group, or a semicolon to keep them apart.",
+    ),
+    (
+      "c -> x y→w",
+      "Line 1: “y→w” isn't an arrow such as ->. If it's a name, put it in quotation marks.",
+    ),
+    (`c -> {x y} z [latent]`, "4 variables and 2 arrows"),
+    (
+      List.filled_by(41, i => "v{i}").join("\n"),
+      "Line 41: A diagram can have up to 40 variables.",
+    ),
+  ] {
+    tab.type("Diagram text", text)
+    expect tab.texts(css("dialog [role=status]")) == [status]
+  }
+}

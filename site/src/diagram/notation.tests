@@ -73,9 +73,23 @@ test "a mistyped arrow is refused" {
   expect complaint(`c -> {}`) == "1: There's no variable between the braces."
 }
 
-test "a name that she meant as an arrow's end isn't left on its own" {
+test "two names with only a space or a comma between them run together" {
   text = each("c -> x, y", "a, b -> y", "Age -> Sleep length", "Screen use -> Sleep")
-  expect parse(text) fails Unreadable { .. }
+  expect complaint(text).contains("” run together.")
+}
+
+test "a name that she meant as an arrow's end isn't left on its own" {
+  text = each(`c -> {x y} z`, `c -> x {y z}`, `{a b} c -> y`, "c -> x [beta=0.1] y")
+  expect complaint(text).starts_with("1: A name is left off the arrow beside it.")
+}
+
+test "a statement that runs on and has another mistake gets the complaint that's met first" {
+  expect complaint("a -> b -> a c").starts_with("1: “a” and “c” run together.")
+  expect complaint(`c -> {x y} z w`).starts_with("1: “z” and “w” run together.")
+  expect complaint(`{a b} c -> c`).starts_with("1: Nothing can cause itself")
+  expect complaint("\{a b} c ->\nd").starts_with("2: A name is left off")
+  sign = each("--", "=>", "=")
+  expect complaint("c -> \{x y} z\n{sign} w") == "2: “{sign}” doesn't belong here."
 }
 
 // Every ASCII sign but the underscore, which is part of a name, and some that look like arrows.

@@ -3,8 +3,9 @@ import storage
 import extra/undo { History }
 import ./causal/dag { Id }
 import ./diagram/diagram { Diagram, Role }
-import ./diagram/notation
 import ./examples/examples { Example }
+import ./notation/reader
+import ./notation/writer
 
 live saved = storage.slot(
   "diagram",
@@ -32,7 +33,7 @@ pub live can_undo = @history.can_undo() or @before_gesture is not none
 pub live can_redo = @history.can_redo()
 
 fn if_readable(text: Str) -> Text? {
-  _ = notation.parse(text) catch _ { return none }
+  _ = reader.parse(text) catch _ { return none }
   text
 }
 
@@ -40,7 +41,7 @@ fn as_it_is(text: Text) -> Text { text }
 
 fn saved_diagram() -> Diagram {
   text = @saved.found else return Example.sleep.diagram()
-  notation.parse(text) catch _ { panic("the slot only holds text that can be read") }
+  reader.parse(text) catch _ { panic("the slot only holds text that can be read") }
 }
 
 // Another tab has saved. Undo mustn't erase its work, so the history goes.
@@ -51,7 +52,7 @@ fn load() {
   @history.clear()
 }
 
-fn save() { @saved.set(notation.write(@drawn)) }
+fn save() { @saved.set(writer.write(@drawn)) }
 
 // Makes a change as one step. If it fails, the diagram stays as it was.
 pub fn change<E>(make: fn(edit Diagram) fails E) fails E {

@@ -5,9 +5,10 @@ import extra/code_view
 import widgets/dialog
 import widgets/toasts
 import ./diagram/diagram { Diagram }
-import ./diagram/notation
-import ./diagram/tokens { Unreadable }
 import ./document
+import ./notation/reader
+import ./notation/tokens { Unreadable }
+import ./notation/writer
 import ./opening
 
 task open_linked_diagram {
@@ -40,7 +41,7 @@ pub action copy_link() {
   skip if running
 
   (page_address, _) = router.url.cut('#')
-  link = "{window.origin}{page_address}#{notation.write(document.drawn).percent_encode()}"
+  link = "{window.origin}{page_address}#{writer.write(document.drawn).percent_encode()}"
   if await Clipboard.write(link) {
     toasts.show("Copied a link that holds the whole diagram.", kind: :success)
   } else {
@@ -54,12 +55,12 @@ pub action copy_link() {
 type Reading = readable(Diagram) | unreadable(Unreadable)
 
 fn reading_of(text: Str, is_placed: Bool = true) -> Reading {
-  :readable(notation.parse(text, is_placed) catch problem { return :unreadable(problem) })
+  :readable(reader.parse(text, is_placed) catch problem { return :unreadable(problem) })
 }
 
 pub view TextDialog(on.close) {
-  var original = notation.write(document.drawn)
-  var text = notation.write(document.drawn)
+  var original = writer.write(document.drawn)
+  var text = writer.write(document.drawn)
   live reading = reading_of(@text, is_placed: false)
   live is_edited = @text != @original
 
@@ -73,7 +74,7 @@ pub view TextDialog(on.close) {
     skip if running
 
     :readable(edited) = reading_of(@text) else return
-    if notation.write(document.drawn) != @original {
+    if writer.write(document.drawn) != @original {
       is_agreed = await dialog.confirm(
         "Replace the newer diagram?",
         detail: "It has changed since you opened this text, perhaps in another tab.",

@@ -189,10 +189,7 @@ test "text that could have either of two complaints gets the one that helps" {
       "Line 1: “y→w” isn't an arrow such as ->. If it's a name, put it in quotation marks.",
     ),
     (`c -> {x y} z [latent]`, "4 variables and 2 arrows"),
-    (
-      List.filled_by(41, i => "v{i}").join("\n"),
-      "Line 41: A diagram can have up to 40 variables.",
-    ),
+    (List.filled_by(41, i => "v{i}").join("\n"), "Line 41: A diagram can have up to 40 variables."),
   ] {
     tab.type("Diagram text", text)
     expect tab.texts(css("dialog [role=status]")) == [status]

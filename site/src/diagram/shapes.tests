@@ -1,11 +1,11 @@
-import ./notation
+import ../notation/reader
 
 expect wrap("Sleep length") == ["Sleep length"]
 expect wrap("Evening screen use") == ["Evening", "screen use"]
 expect wrap("Hypercholesterolemia") == ["Hypercholesterolemia"]
 
 fn three_in_a_row() -> Map<Id, Tile> {
-  tiles(notation.parse(`a [pos="0,0"] b [pos="200,0"] c [pos="400,0"]`))
+  tiles(reader.parse(`a [pos="0,0"] b [pos="200,0"] c [pos="400,0"]`))
 }
 
 test "an arrow runs straight from the edge of one box to the edge of the next" {

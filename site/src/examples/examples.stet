@@ -1,6 +1,6 @@
 // Diagrams to start from. They're for teaching, and their arrows' strengths are made up.
 import ../diagram/diagram { Diagram }
-import ../diagram/notation
+import ../notation/reader
 
 pub table Example | title: Str                 | lesson: Str {
   sleep           | "Screens and sleep"        | "Two ways to block, and two traps"
@@ -28,7 +28,7 @@ table text_of(example: Example) -> Str {
 }
 
 pub fn Example.diagram(self) -> Diagram {
-  notation.parse(text_of(self)) catch _ { panic("an example can't be read") }
+  reader.parse(text_of(self)) catch _ { panic("an example can't be read") }
 }
 
 // Whether this is one of the examples, whatever is adjusted for in it.

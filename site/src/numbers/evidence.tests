@@ -1,7 +1,7 @@
 import random
 import ../causal/independence
-import ../diagram/notation
 import ../examples/examples { Example }
+import ../notation/reader
 import ./world
 
 expect both_tails(0.0).to_fixed(5) == "1.00000" and both_tails(-1.959964).to_fixed(5) == "0.05000"
@@ -65,8 +65,7 @@ test "data that's made up from a diagram shows each of its independences" {
 // Here s is (x + y + chance) / √3, so x and y each have a third of their variance in it. That
 // leaves them a correlation of -1/3 over 2/3.
 test "made-up data comes from within the sample, and has no column for a selection variable" {
-  rows =
-    world.sample(notation.parse("x -> s <- y [beta=1]; s -> c [beta=1]; s [selected]"), 4000, 1)
+  rows = world.sample(reader.parse("x -> s <- y [beta=1]; s -> c [beta=1]; s [selected]"), 4000, 1)
   expect weigh(rows, ["x", "y"]) is some(found) and (found.correlation + 0.5).abs() < 0.05
   expect weigh(rows, ["x", "c"]) is some(found) and found.correlation.abs() < 0.05
   expect rows.column("s") is none

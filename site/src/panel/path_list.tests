@@ -1,8 +1,8 @@
-import ../diagram/notation
+import ../notation/reader
 
 // Explains the path that goes through the first `size` variables in the order they're written.
 fn explained(text: Str, size: Int) -> Text {
-  drawn = notation.parse(text)
+  drawn = reader.parse(text)
   explain(
     drawn,
     Trail.along(

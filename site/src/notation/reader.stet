@@ -1,5 +1,5 @@
-// A diagram as text, in the part of DAGitty's notation that this page has a use for. The same text
-// is what's saved in the browser and put in a link.
+// Reads a diagram from text, in the part of DAGitty's notation that this page has a use for. The
+// same text is what's saved in the browser and put in a link.
 //
 //     dag {
 //       "Screen use" [exposure, pos="0,120"]
@@ -7,61 +7,20 @@
 //     }
 import unicode
 import ../causal/dag { Arrow, Id }
-import ./diagram { Diagram, Role, Strength }
-import ./layout
-import ./point { Point }
+import ../diagram/diagram { Diagram, Role, Strength }
+import ../diagram/point { Point }
+import ./placing
 import ./tokens { Token, Unreadable }
-
-table keyword(role: Role) -> Str? {
-  :cause      => "exposure"
-  :outcome    => "outcome"
-  :adjusted   => "adjusted"
-  :selected   => "selected"
-  :unmeasured => "latent"
-  :measured   => none
-}
-
-// DAGitty's own diagrams are only a few units across, so a drawing that's narrower than this is
-// spread out, unless its bounding box shows that it's meant to be so small.
-const least_span = 40.0
-const spread_span = 900.0
-
-pub fn write(drawn: Diagram) -> Text {
-  var text = "dag \{\n"
-  if is_tiny(span_of(drawn.variables.map((_, variable) => variable.at))) {
-    text.add("  bb=\"-5000,-5000,5000,5000\"\n")
-  }
-
-  for _, variable in drawn.variables {
-    role = keyword(variable.role).map(word => "{word}, ") else ""
-    position = "{variable.at.x.to_fixed(0)},{variable.at.y.to_fixed(0)}"
-    text.add("  {quote(variable.name)} [{role}pos=\"{position}\"]\n")
-  }
-
-  for arrow in drawn.graph.arrows {
-    text.add("  {quote(drawn.name(arrow.from))} -> {quote(drawn.name(arrow.to))}")
-    strength = drawn.strength(arrow)
-    if strength != diagram.usual_strength {
-      text.add(" [beta={(F64(strength) / 100.0).to_fixed(2)}]")
-    }
-
-    text.add("\n")
-  }
-
-  text + "}\n"
-}
-
-fn quote(name: Str) -> Text {
-  if name.bytes.all(c => c is 'a'..='z' | 'A'..='Z' | '0'..='9' | '_') { return name }
-  escaped = name.replace(`\`, `\\`).replace(`"`, `\"`)
-  "\"{escaped}\""
-}
+import ./writer { keyword }
 
 // Arranging can take a tenth of a second, so it can be left out while she's still typing.
 pub fn parse(text: Str, is_placed: Bool = true) -> Diagram fails Unreadable {
   var reader = Reader { tokens: tokens.split(text) }
   reader.read_diagram() catch diagram.Refusal(refusal) { fail reader.problem(refusal.message()) }
-  if is_placed { reader.place_variables() }
+  if is_placed {
+    placing.place(edit reader.drawn, reader.positions, reader.has_wide_box)
+  }
+
   reader.drawn
 }
 
@@ -140,7 +99,7 @@ fn Reader.read_form(edit self) -> Form {
     (_, box) = @read_setting()
     numbers = parse_numbers(box else "") else []
     [low_x, _, high_x, _] = numbers else fail @problem("A bounding box is four numbers.")
-    @has_wide_box = high_x - low_x >= least_span
+    @has_wide_box = placing.is_wide(high_x - low_x)
     return :other
   }
 
@@ -307,29 +266,3 @@ fn parse_point(text: Str) -> Point? {
   at = Point { x, y }
   if at.length().is_finite() { at } else { none }
 }
-
-fn Reader.place_variables(edit self) {
-  if @positions.size < @drawn.variables.size {
-    layout.tidy(edit @drawn)
-    return
-  }
-
-  points = @positions.values()
-  span = span_of(points)
-  is_spread = is_tiny(span) and not @has_wide_box
-  for id, at in @positions {
-    @drawn.move(id, if is_spread { at.minus(points[0]).times(spread_span / span) } else { at })
-  }
-}
-
-// The greatest distance between two of them.
-fn span_of(points: [Point]) -> F64 {
-  var span = 0.0
-  for a in points {
-    for b in points { span = max(span, a.minus(b).length()) }
-  }
-
-  span
-}
-
-fn is_tiny(span: F64) -> Bool { 0.01 < span < least_span }

@@ -1,3 +1,5 @@
+import ./writer { write }
+
 fn arrows_in(text: Str) -> List<Text> {
   drawn = parse(text)
   drawn.graph.arrows.map(arrow => drawn.names([arrow.from, arrow.to]).join(">"))
@@ -28,6 +30,7 @@ test "two variables that she has put close together are read back where they wer
   var drawn = Diagram()
   _ = drawn.add("a", Point { x: 290.0, y: 180.0 })
   _ = drawn.add("b", Point { x: 300.0, y: 200.0 })
+  expect write(drawn).contains(`bb="-5000,-5000,5000,5000"`)
   expect parse(write(drawn)) == drawn
 }
 

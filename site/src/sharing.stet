@@ -4,8 +4,8 @@ import router
 import extra/code_view
 import widgets/dialog
 import widgets/toasts
-import ./diagram/diagram { Diagram }
 import ./document
+import ./notation/builder { Counts }
 import ./notation/reader
 import ./notation/tokens { Unreadable }
 import ./notation/writer
@@ -20,21 +20,16 @@ task open_linked_diagram {
   // Left in the address, the link would replace her later changes at the next reload.
   router.replace("#")
 
-  // Without its brace, a link that was cut short would be read as a variable called "dag".
-  reading = if text.has('{') {
-    reading_of(text)
-  } else {
-    Reading.unreadable(Unreadable { line: 1, message: "The text stops too soon." })
-  }
-
-  match reading {
-    :readable(linked) => opening.open(linked)
-    :unreadable(problem) => toasts.show(
+  linked = reader.parse_link(text) catch problem {
+    toasts.show(
       "That link's diagram can't be opened. {problem.message}",
       kind: :error,
       duration: 0s,
     )
+    return
   }
+
+  opening.open(linked)
 }
 
 pub action copy_link() {
@@ -52,16 +47,16 @@ pub action copy_link() {
   }
 }
 
-type Reading = readable(Diagram) | unreadable(Unreadable)
+type Reading = readable(Counts) | unreadable(Unreadable)
 
-fn reading_of(text: Str, is_placed: Bool = true) -> Reading {
-  :readable(reader.parse(text, is_placed) catch problem { return :unreadable(problem) })
+fn reading_of(text: Str) -> Reading {
+  :readable(reader.count(text) catch problem { return :unreadable(problem) })
 }
 
 pub view TextDialog(on.close) {
   var original = writer.write(document.drawn)
   var text = writer.write(document.drawn)
-  live reading = reading_of(@text, is_placed: false)
+  live reading = reading_of(@text)
   live is_edited = @text != @original
 
   task guard_edits {
@@ -73,7 +68,7 @@ pub view TextDialog(on.close) {
   action apply() {
     skip if running
 
-    :readable(edited) = reading_of(@text) else return
+    edited = reader.parse(@text) catch _ { return }
     if writer.write(document.drawn) != @original {
       is_agreed = await dialog.confirm(
         "Replace the newer diagram?",
@@ -103,9 +98,10 @@ pub view TextDialog(on.close) {
     <code_view.CodeField aria-label="Diagram text" value={edit @text}/>
     <p role="status" class.danger={@reading is :unreadable(_)}>
       match @reading {
-        :readable(
-          edited
-        ) => "{edited.variables.size.with_noun("variable", "variables")} and {edited.graph.arrows.size.with_noun("arrow", "arrows")}"
+        :readable(counts) => {
+          "{counts.variables.with_noun("variable", "variables")} and "
+          "{counts.arrows.with_noun("arrow", "arrows")}"
+        }
         :unreadable(problem) => "Line {problem.line}: {problem.message}"
       }
     </p>

@@ -7,21 +7,36 @@
 //     }
 import unicode
 import ../causal/dag { Arrow, Id }
-import ../diagram/diagram { Diagram, Role, Strength }
-import ../diagram/point { Point }
-import ./placing
+import ../diagram/diagram { Diagram }
+import ./builder { BadSetting, Builder, Counts, Setting }
 import ./tokens { Token, Unreadable }
-import ./writer { keyword }
 
-// Arranging can take a tenth of a second, so it can be left out while she's still typing.
-pub fn parse(text: Str, is_placed: Bool = true) -> Diagram fails Unreadable {
+const cut_short = "The text stops too soon."
+
+pub fn parse(text: Str) -> Diagram fails Unreadable { read_all(text).finish() }
+
+// A link's text always has braces. If it was cut before them, `parse` would take its "dag" for a
+// variable.
+pub fn parse_link(text: Str) -> Diagram fails Unreadable {
+  if not text.has('{') { fail Unreadable { line: 1, message: cut_short } }
+  parse(text)
+}
+
+// Refuses just what `parse` does. It's quick enough to follow her typing, since it arranges
+// nothing.
+pub fn count(text: Str) -> Counts fails Unreadable { read_all(text).counts() }
+
+fn read_all(text: Str) -> Builder fails Unreadable {
   var reader = Reader { tokens: tokens.split(text) }
-  reader.read_diagram() catch diagram.Refusal(refusal) { fail reader.problem(refusal.message()) }
-  if is_placed {
-    placing.place(edit reader.drawn, reader.positions, reader.has_wide_box)
+  reader.read_diagram() catch problem {
+    fail match problem {
+      Unreadable(own) => own
+      BadSetting(setting) => reader.problem(setting.message)
+      diagram.Refusal(refusal) => reader.problem(refusal.message())
+    }
   }
 
-  reader.drawn
+  reader.builder
 }
 
 // What a statement is: names with nothing said of them, a chain of arrows, or anything else.
@@ -30,15 +45,8 @@ type Form = lone_names | chain | other
 type Reader {
   tokens: List<Token>,
   at: Size = 0,
-  drawn: Diagram = Diagram(),
+  builder: Builder = Builder(),
   last_form: Form = :other,
-  has_wide_box: Bool = false,
-  // One half of each two-headed arrow. A minus sign on both halves would cancel out.
-  unsigned: Set<Arrow> = Set(),
-  // What the text has said so far, which a later line mustn't overrule.
-  roles: Map<Id, Role> = Map(),
-  positions: Map<Id, Point> = Map(),
-  strengths: Map<Arrow, Strength> = Map(),
 }
 
 fn Reader.problem(self, message: Str) -> Unreadable {
@@ -60,7 +68,7 @@ fn Reader.skip(edit self, sign: Str) -> Bool {
 }
 
 fn Reader.read_word(edit self) -> Text {
-  token = @tokens.get(@at) else fail @problem("The text stops too soon.")
+  token = @tokens.get(@at) else fail @problem(cut_short)
   @at += 1
   if token.kind == :sign { fail @problem("“{token.text}” doesn't belong here.") }
   token.text
@@ -96,10 +104,7 @@ fn Reader.read_statement(edit self) {
 fn Reader.read_form(edit self) -> Form {
   // Any other setting than DAGitty's bounding box could be a mistyped arrow.
   if @has_keyword("bb", "=") {
-    (_, box) = @read_setting()
-    numbers = parse_numbers(box else "") else []
-    [low_x, _, high_x, _] = numbers else fail @problem("A bounding box is four numbers.")
-    @has_wide_box = placing.is_wide(high_x - low_x)
+    @builder.set_bounding_box(@read_setting().value)
     return :other
   }
 
@@ -108,43 +113,35 @@ fn Reader.read_form(edit self) -> Form {
     @at += 1
     right = @read_group()
     for from in left {
-      for to in right { arrows.append(@arrows_for(sign, Arrow { from, to })) }
+      for to in right { arrows.append(@arrows_for(from, sign, to)) }
     }
 
     left = right
   }
 
-  for arrow in arrows { @drawn.connect(arrow) }
+  @builder.connect(arrows)
   if not @skip("[") {
     return if arrows.is_empty() { :lone_names } else { :chain }
   }
 
   while not @skip("]") {
-    (name, value) = @read_setting()
+    setting = @read_setting()
     if arrows.is_empty() {
-      @describe_variables(left, name, value)
+      @builder.describe_variables(left, setting)
     } else {
-      @describe_arrows(arrows, name, value)
+      @builder.describe_arrows(arrows, setting)
     }
   }
 
   if arrows.is_empty() { :other } else { :chain }
 }
 
-// A two-headed arrow is short for a shared cause that isn't measured.
-fn Reader.arrows_for(edit self, sign: Str, arrow: Arrow) -> List<Arrow> {
-  if sign == "->" { return [arrow] }
-  if sign == "<-" { return [arrow.reversed()] }
-  hidden = @drawn.add(@hidden_name(), Point {})
-  @drawn.set_role(hidden, :unmeasured)
-  (left, right) = (Arrow { from: hidden, to: arrow.from }, Arrow { from: hidden, to: arrow.to })
-  if left != right { @unsigned.add(left) }
-  [left, right]
-}
-
-// If a later line had this name too, two variables would become one.
-fn Reader.hidden_name(self) -> Text {
-  @drawn.unused_name("Hidden cause", reserved: @tokens.map(token => token.text))
+fn Reader.arrows_for(edit self, left: Id, sign: Str, right: Id) -> List<Arrow> {
+  match sign {
+    "->" => [Arrow { from: left, to: right }]
+    "<-" => [Arrow { from: right, to: left }]
+    else => @builder.add_hidden_cause(left, right, @tokens)
+  }
 }
 
 fn Reader.read_group(edit self) -> List<Id> {
@@ -177,7 +174,7 @@ fn Reader.read_variable(edit self) -> Id {
     fail @problem("“{name}” isn't an arrow such as ->. If it's a name, put it in quotation marks.")
   }
 
-  @drawn.find(name) else @drawn.add(name, Point {})
+  @builder.variable(name)
 }
 
 // Without this, a mistyped arrow, as in "a > b" or "a→b", would become a variable.
@@ -188,81 +185,7 @@ fn is_plain_name(word: Str) -> Bool {
   })
 }
 
-fn Reader.read_setting(edit self) -> (Text, Text?) {
+fn Reader.read_setting(edit self) -> Setting {
   name = @read_word()
-  (name, if @skip("=") { @read_word() } else { none })
-}
-
-// An unknown setting is refused, since to skip a misspelled "latent" would change the advice.
-fn Reader.describe_variables(edit self, ids: [Id], name: Str, value: Text?) {
-  if name == "pos" {
-    at = @position_in(value)
-    for id in ids {
-      if @positions.get_or_insert(id, at) != at {
-        fail @problem("{@drawn.name(id)} can only have one position.")
-      }
-    }
-
-    return
-  }
-
-  role = Role.all.first_where(known => keyword(known) == name or known.name == name)
-    else fail @problem(
-      "“{name}” isn't one of exposure, outcome, latent, adjusted, selected or pos."
-    )
-  if value is not none { fail @problem("“{name}” doesn't take a value.") }
-  for id in ids {
-    if role.is_studied() and @drawn.with_role(role).any(other => other != id) {
-      fail @problem("There can only be one {name}.")
-    }
-
-    if @roles.get_or_insert(id, role) != role {
-      fail @problem("{@drawn.name(id)} can only have one role.")
-    }
-
-    @drawn.set_role(id, role)
-  }
-}
-
-fn Reader.describe_arrows(edit self, arrows: [Arrow], name: Str, value: Text?) {
-  // This is where DAGitty bends the arrow. The board finds its own curves.
-  if name == "pos" {
-    _ = @position_in(value)
-    return
-  }
-
-  if name != "beta" {
-    fail @problem("“{name}” can't describe an arrow. Give the variable a line of its own.")
-  }
-
-  beta =
-    parse_strength(value else "") else fail @problem("An arrow's beta is a number from -1 to 1.")
-  for arrow in arrows {
-    strength: Strength = if @unsigned.has(arrow) { beta.abs() } else { beta }
-    if @strengths.get_or_insert(arrow, strength) != strength {
-      fail @problem("An arrow can only have one beta.")
-    }
-
-    @drawn.set_strength(arrow, strength)
-  }
-}
-
-fn Reader.position_in(self, value: Text?) -> Point {
-  parse_point(value else "") else fail @problem("A position is two numbers, as in pos=\"40,120\".")
-}
-
-fn parse_strength(text: Str) -> Strength? {
-  Strength.of(try ((try text.to_float()) * 100.0).round().to_int())
-}
-
-fn parse_numbers(text: Str) -> List<F64>? {
-  var numbers = List<F64>()
-  for part in text.split(',') { numbers.push(try part.trim().to_float()) }
-  numbers
-}
-
-fn parse_point(text: Str) -> Point? {
-  [x, y] = (try parse_numbers(text)) else return none
-  at = Point { x, y }
-  if at.length().is_finite() { at } else { none }
+  Setting { name, value: if @skip("=") { @read_word() } else { none } }
 }

@@ -1,3 +1,5 @@
+import ../diagram/diagram { Role, Strength }
+import ../diagram/point { Point }
 import ./writer { write }
 
 fn arrows_in(text: Str) -> List<Text> {
@@ -42,6 +44,11 @@ test "a small drawing that's far from the origin keeps its shape when it's sprea
 fn complaint(text: Str) -> Text {
   _ = parse(text) catch problem { return "{problem.line}: {problem.message}" }
   "none"
+}
+
+test "counting finds what parsing would, and the same mistake" {
+  expect count("a <-> b -> c") == Counts { variables: 4, arrows: 3 }
+  expect count("a\nb [latnet]") fails Unreadable { line: 2, .. }
 }
 
 test "a mistake is reported with its line" {

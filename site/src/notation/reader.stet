@@ -9,7 +9,11 @@ import unicode
 import ../causal/dag { Arrow, Id }
 import ../diagram/diagram { Diagram }
 import ./builder { BadSetting, Builder, Counts, Setting }
+import ./run_ons { Phrase }
 import ./tokens { Token, Unreadable }
+
+const arrow_signs: List<Text> = ["->", "<-", "<->"]
+const mistyped_arrows: List<Text> = ["--", "=>", "="]
 
 const cut_short = "The text stops too soon."
 
@@ -39,16 +43,9 @@ fn read_all(text: Str) -> Builder fails Unreadable {
   reader.builder
 }
 
-// What a statement is: names with nothing said of them, a chain of arrows, or anything else.
-type Form = lone_names | chain | other
+type Reader { tokens: List<Token>, at: Size = 0, builder: Builder = Builder() }
 
-type Reader {
-  tokens: List<Token>,
-  at: Size = 0,
-  builder: Builder = Builder(),
-  last_form: Form = :other,
-}
-
+// A mistake is put on the line of the last token that was read.
 fn Reader.problem(self, message: Str) -> Unreadable {
   Unreadable { line: @tokens[max(@at - 1, 0)].line, message }
 }
@@ -69,47 +66,70 @@ fn Reader.skip(edit self, sign: Str) -> Bool {
 
 fn Reader.read_word(edit self) -> Text {
   token = @tokens.get(@at) else fail @problem(cut_short)
+  if token.kind == :sign { fail misplaced(token) }
   @at += 1
-  if token.kind == :sign { fail @problem("“{token.text}” doesn't belong here.") }
   token.text
 }
 
+fn misplaced(sign: Token) -> Unreadable {
+  Unreadable { line: sign.line, message: "“{sign.text}” doesn't belong here." }
+}
+
 fn Reader.read_diagram(edit self) {
-  if @has_keyword("dag", `{`) {
-    @at = 2
-    while not @skip(`}`) { @read_statement() }
-  }
+  var is_in_braces = @has_keyword("dag", `{`), previous = Phrase.other
+  if is_in_braces { @at = 2 }
+  while is_in_braces or @at < @tokens.size {
+    if is_in_braces and @skip(`}`) {
+      is_in_braces = false
+      continue
+    }
 
-  while @at < @tokens.size { @read_statement() }
+    start = @at
+    statement = @read_statement()
+    @refuse_mistyped_arrow()
+    @refuse_run_on(previous, statement, start)
+    previous = statement
+  }
 }
 
-// In "c -> {x y} z" or "c -> x {y z}", the last names were surely meant to be on the arrow.
-fn Reader.read_statement(edit self) {
-  runs_on = @tokens.get(@at) is some(first) and not first.follows_break
-  form = @read_form()
-  is_beside_arrow = (@last_form, form) is (:chain, :lone_names) | (:lone_names, :chain)
-
-  // The next statement has a better complaint about that.
-  is_before_mistyped_arrow = ["--", "=>", "="].any(sign => @has_sign(sign))
-  if runs_on and is_beside_arrow and not is_before_mistyped_arrow {
-    fail @problem(
-      "A name is left off the arrow beside it. Write c -> \{x y} for two arrows, put a name "
-        + "that has spaces in quotation marks, or give it a line of its own."
-    )
-  }
-
-  @last_form = form
+// A statement that stops at a mistyped arrow isn't what she meant, so it's judged no further.
+fn Reader.refuse_mistyped_arrow(self) {
+  if mistyped_arrows.any(sign => @has_sign(sign)) { fail misplaced(@tokens[@at]) }
 }
 
-fn Reader.read_form(edit self) -> Form {
-  // Any other setting than DAGitty's bounding box could be a mistyped arrow.
-  if @has_keyword("bb", "=") {
+// It's asked as soon as both phrases are known, which for two names is before the first one's
+// statement has drawn its arrows. `start` is where the second phrase begins.
+fn Reader.refuse_run_on(self, before: Phrase, after: Phrase, start: Size) {
+  if @tokens.get(start)?.follows_break == true { return }
+  if run_ons.complaint(before, after) is some(message) { fail @problem(message) }
+}
+
+fn Reader.read_statement(edit self) -> Phrase {
+  if @has_bounding_box() {
     @builder.set_bounding_box(@read_setting().value)
     return :other
   }
 
-  var left = @read_group(), arrows = List<Arrow>()
-  while ["->", "<-", "<->"].first_where(sign => @has_sign(sign)) is some(sign) {
+  ids = @read_group()
+  if @next_arrow_sign() is not none {
+    @read_chain(ids)
+    return :chain
+  }
+
+  if not @skip("[") { return :lone_names }
+  while not @skip("]") { @builder.describe_variables(ids, @read_setting()) }
+  :other
+}
+
+// No other setting may stand alone, since `c = y` could be a mistyped arrow.
+fn Reader.has_bounding_box(self) -> Bool { @has_keyword("bb", "=") }
+
+fn Reader.next_arrow_sign(self) -> Text? { arrow_signs.first_where(sign => @has_sign(sign)) }
+
+// Reads on from a chain's first group, to the end of its settings.
+fn Reader.read_chain(edit self, take first: List<Id>) {
+  var left = first, arrows = List<Arrow>()
+  while @next_arrow_sign() is some(sign) {
     @at += 1
     right = @read_group()
     for from in left {
@@ -120,20 +140,8 @@ fn Reader.read_form(edit self) -> Form {
   }
 
   @builder.connect(arrows)
-  if not @skip("[") {
-    return if arrows.is_empty() { :lone_names } else { :chain }
-  }
-
-  while not @skip("]") {
-    setting = @read_setting()
-    if arrows.is_empty() {
-      @builder.describe_variables(left, setting)
-    } else {
-      @builder.describe_arrows(arrows, setting)
-    }
-  }
-
-  if arrows.is_empty() { :other } else { :chain }
+  if not @skip("[") { return }
+  while not @skip("]") { @builder.describe_arrows(arrows, @read_setting()) }
 }
 
 fn Reader.arrows_for(edit self, left: Id, sign: Str, right: Id) -> List<Arrow> {
@@ -147,7 +155,7 @@ fn Reader.arrows_for(edit self, left: Id, sign: Str, right: Id) -> List<Arrow> {
 fn Reader.read_group(edit self) -> List<Id> {
   if not @skip(`{`) {
     id = @read_variable()
-    @refuse_second_name()
+    @refuse_run_on(:name(@tokens[@at - 1].text), @next_phrase(), @at)
     return [id]
   }
 
@@ -157,15 +165,11 @@ fn Reader.read_group(edit self) -> List<Id> {
   ids
 }
 
-// To read "a -> Sleep debt -> b" or "u, v [latent]" as two statements would change the advice.
-fn Reader.refuse_second_name(self) {
-  next = @tokens.get(@at) else return
-  is_name = next.kind == :quoted or (is_plain_name(next.text) and not @has_keyword("bb", "="))
-  if next.follows_break or not is_name { return }
-  fail @problem(
-    "“{@tokens[@at - 1].text}” and “{next.text}” run together. Use quotation marks if they're one "
-      + "name, braces if they're a group, or a semicolon to keep them apart."
-  )
+// All that can be told before it's read is whether it's a name.
+fn Reader.next_phrase(self) -> Phrase {
+  next = @tokens.get(@at) else return :other
+  is_name = next.kind == :quoted or (is_plain_name(next.text) and not @has_bounding_box())
+  if is_name { :name(next.text) } else { :other }
 }
 
 fn Reader.read_variable(edit self) -> Id {

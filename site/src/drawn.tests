@@ -5,8 +5,8 @@ import ./causal/dag { Arrow, Dag, Id }
 import ./causal/helpers as causal_helpers { confounded_dag, dag_of, id, ids, random_dag }
 import ./causal/model
 import ./diagram/diagram { Role }
+import ./drawn_helpers { Sketch, letter }
 import ./helpers { node, open_page }
-import ./reading { Sketch, letter }
 
 with test_tabs
 
@@ -39,21 +39,21 @@ table Topic   | title: Str {
 
 fn expect_topic(tab: BrowserTab, sketch: Sketch, topic: Topic) {
   match topic {
-    :advice => reading.expect_advice(tab, sketch)
-    :paths => reading.expect_paths(tab, sketch)
-    :predictions => reading.expect_independences(tab, sketch)
+    :advice => drawn_helpers.expect_advice(tab, sketch)
+    :paths => drawn_helpers.expect_paths(tab, sketch)
+    :predictions => drawn_helpers.expect_independences(tab, sketch)
   }
 }
 
 fn expect_view(tab: BrowserTab, sketch: Sketch, topic: Topic) {
-  reading.expect_board(tab, sketch)
-  reading.expect_verdict(tab, sketch)
+  drawn_helpers.expect_board(tab, sketch)
+  drawn_helpers.expect_verdict(tab, sketch)
   expect_topic(tab, sketch, topic)
 }
 
 fn expect_page(tab: BrowserTab, sketch: Sketch) {
-  reading.expect_board(tab, sketch)
-  reading.expect_verdict(tab, sketch)
+  drawn_helpers.expect_board(tab, sketch)
+  drawn_helpers.expect_verdict(tab, sketch)
   for topic in Topic.all {
     tab.click(test_tabs.role(:tab, topic.title))
     expect_topic(tab, sketch, topic)
@@ -168,7 +168,7 @@ fn make(tab: BrowserTab, take before: Sketch, kind: Edit, edit rng: random.Rng) 
     }
     :reverse | :erase => {
       arrow = rng.choice(sketch.graph.arrows.keys()) else return sketch
-      tab.press_in(helpers.arrow(reading.label(arrow)), "enter")
+      tab.press_in(helpers.arrow(drawn_helpers.label(arrow)), "enter")
       tab.click(if kind == :reverse { "Reverse" } else { "Delete" })
       sketch.graph.remove(arrow)
       is_circular = model.leads_to(sketch.graph, arrow.from, arrow.to)
@@ -216,7 +216,7 @@ test "each suggested set, when it's used, is all that's adjusted for and closes 
   var sketch = sketch_of("ax bx ca cb cd dy uc xm my xy", unmeasured: "u", adjusted: "m")
   tab = open_page()
   open_sketch(tab, sketch)
-  sets = helpers.suggestions(tab).map(text => reading.named_in(text))
+  sets = helpers.suggestions(tab).map(text => drawn_helpers.named_in(text))
   expect sets.size == 3
   for i, set in sets {
     tab.click(test_tabs.css(".suggestion:nth-of-type({i + 1})"))

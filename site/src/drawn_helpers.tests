@@ -1,5 +1,6 @@
-// Reads the whole page back, and compares it with the slow model. The variables' names are letters,
-// as they are in causal/helpers.tests, so the ids here needn't be the page's.
+// The checks that drawn.tests makes, which read the whole page back and compare it with the slow
+// model. The variables' names are letters, as they are in causal/helpers.tests, so the ids here
+// needn't be the page's.
 import test_tabs { BrowserTab, css }
 import ./causal/dag { Arrow, Dag, Id }
 import ./causal/model

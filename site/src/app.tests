@@ -1,5 +1,5 @@
 import test_tabs { css }
-import ./helpers { arrow, choose, node, open_page, suggestions, verdict }
+import ./helpers { arrow, choose, node, open_diagram, open_page, suggestions, verdict }
 
 with test_tabs
 
@@ -96,8 +96,7 @@ test "a study that no set can save shows the path, and what to measure" {
 }
 
 test "an arrow from the outcome into the cause can't be adjusted away" {
-  tab = open_page()
-  tab.store(:unsent, "diagram", "x [exposure] y [outcome] y -> x")
+  tab = open_diagram("x [exposure] y [outcome] y -> x")
   expect tab.has_text(css(".advice"), "The outcome has an arrow straight into the cause")
   expect tab.texts(css(".advice .route")) == ["x ← y"] and tab.count(css(".remedy")) == 0
 }

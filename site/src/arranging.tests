@@ -3,7 +3,7 @@ import test_tabs { BoundingBox, BrowserTab, css }
 import unicode
 import ./diagram/point { Point }
 import ./examples/examples { Example }
-import ./helpers { apply_text, choose, node, open_page, suggestions }
+import ./helpers { apply_text, choose, click_at, node, open_page, suggestions }
 
 with test_tabs
 
@@ -42,9 +42,7 @@ fn expect_clear_of(tab: BrowserTab, label: Str, names: [Text]) {
 }
 
 fn click_selects(tab: BrowserTab, label: Str, at: Point) -> Bool {
-  tab.point_at(css(".board"), at.x, at.y)
-  tab.pointer_down()
-  tab.pointer_up()
+  click_at(tab, css(".board"), at.x, at.y)
   tab.texts(css(".inspector strong")) == [label]
 }
 

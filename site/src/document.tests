@@ -1,5 +1,5 @@
 import test_tabs { becomes_true, css, wait }
-import ./helpers { arrow, choose, node, open_page }
+import ./helpers { arrow, choose, node, open_diagram, open_page, store_diagram, stored_diagram }
 
 with test_tabs
 
@@ -31,8 +31,7 @@ test "two tabs share the diagram, and neither can undo the other's work" {
 }
 
 test "an example only replaces her own diagram if she agrees" {
-  tab = open_page()
-  tab.store(:unsent, "diagram", "Rain -> Mud")
+  tab = open_diagram("Rain -> Mud")
   choose(tab, "Tutoring and exams")
   tab.click("Cancel")
   expect tab.texts(css(".node")) == ["Rain", "Mud"]
@@ -45,7 +44,7 @@ test "an example only replaces her own diagram if she agrees" {
 
 test "she's warned that another tab can make a replacement final" {
   (first, second) = (open_page(), open_page())
-  first.store(:unsent, "diagram", "Rain -> Mud")
+  store_diagram(first, "Rain -> Mud")
   choose(first, "Tutoring and exams")
   expect first.has_text(css("dialog"), "a change in another tab")
   first.click("Replace")
@@ -55,8 +54,7 @@ test "she's warned that another tab can make a replacement final" {
 }
 
 test "a saved diagram with a circle in it isn't opened" {
-  tab = open_page()
-  tab.store(:unsent, "diagram", "a -> b -> a")
+  tab = open_diagram("a -> b -> a")
   tab.reload()
   expect tab.count(css(".node")) == 11
 }
@@ -79,7 +77,7 @@ test "finishing an edit that began before another tab saved doesn't erase that t
   tab = open_page()
   tab.press_in(selected, "enter")
   tab.type(field, typed)
-  tab.store(:unsent, "diagram", "Rain -> Mud")
+  store_diagram(tab, "Rain -> Mud")
   if tab.is_visible(last) { tab.press_in(last, "enter") }
   wait(1s)
   tab.reload()
@@ -101,8 +99,8 @@ test "each edit is saved by the time that it shows" {
     (node("Years"), "Delete", ""),
   ] {
     tab.press_in(selected, "enter")
-    before = tab.stored(:unsent, "diagram")
+    before = stored_diagram(tab)
     if typed.is_empty() { tab.click(control) } else { tab.type(control, typed) }
-    expect tab.stored(:unsent, "diagram") != before
+    expect stored_diagram(tab) != before
   }
 }

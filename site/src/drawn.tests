@@ -6,7 +6,7 @@ import ./causal/helpers as causal_helpers { confounded_dag, dag_of, id, ids, ran
 import ./causal/model
 import ./diagram/diagram { Role }
 import ./drawn_helpers { Sketch, letter }
-import ./helpers { node, open_page }
+import ./helpers { node, open_page, store_diagram }
 
 with test_tabs
 
@@ -28,7 +28,7 @@ fn random_sketch(edit rng: random.Rng) -> Sketch {
 fn open_sketch(tab: BrowserTab, sketch: Sketch) {
   variables = sketch.roles.map((variable, role) => "{letter(variable)} [{role.name}]")
   arrows = sketch.graph.arrows.map(arrow => "{letter(arrow.from)} -> {letter(arrow.to)}")
-  tab.store(:unsent, "diagram", (variables + arrows).join("\n"))
+  store_diagram(tab, (variables + arrows).join("\n"))
 }
 
 table Topic   | title: Str {

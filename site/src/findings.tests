@@ -1,5 +1,5 @@
 import test_tabs { becomes_true, css }
-import ./helpers { node, open_page, suggestions, verdict }
+import ./helpers { node, open_diagram, open_page, store_diagram, suggestions, verdict }
 
 with test_tabs
 
@@ -17,8 +17,7 @@ fn tangle() -> Text {
 
 test "the largest diagram gets advice, and the page says what it has left out" {
   set_time_limit(120s)
-  tab = open_page()
-  tab.store(:unsent, "diagram", tangle())
+  tab = open_diagram(tangle())
   expect verdict(tab).starts_with("At least ") and suggestions(tab)[0] == "v23 + v26 + v29"
   expect tab.is_visible(cut_short)
   tab.click("Adjust for v23, v26 and v29")
@@ -33,8 +32,7 @@ test "the largest diagram gets advice, and the page says what it has left out" {
 
 test "a variable can be deleted while the independences are being worked out" {
   set_time_limit(120s)
-  tab = open_page()
-  tab.store(:unsent, "diagram", List.filled_by(40, i => "v{i}").join("; "))
+  tab = open_diagram(List.filled_by(40, i => "v{i}").join("; "))
   tab.click("Test the diagram")
   expect tab.is_visible("Working through each pair of variables")
   tab.press_in(node("v39"), "enter")
@@ -46,7 +44,7 @@ test "a variable can be deleted while the independences are being worked out" {
 test "a long list of sets is shown in full when she asks" {
   tab = open_page()
   doors = List.filled_by(4, i => "x <- a{i} -> b{i} -> y").join("\n")
-  tab.store(:unsent, "diagram", "x [exposure] y [outcome] {doors}")
+  store_diagram(tab, "x [exposure] y [outcome] {doors}")
   expect suggestions(tab).size == 8
   tab.click("Show all 16 sets")
   expect Set.of(suggestions(tab)).size == 16 and not tab.is_visible(cut_short)
@@ -57,7 +55,7 @@ test "the largest diagram gets advice with selection variables in it" {
   set_time_limit(120s)
   tab = open_page()
   text = tangle().replace("v30 [exposure] v39", "v10 [exposure] v12").replace("v11 -> v12\n", "")
-  tab.store(:unsent, "diagram", text + "\{v6 v35 v39} [selected]")
+  store_diagram(tab, text + "\{v6 v35 v39} [selected]")
   expect verdict(tab).starts_with("At least ") and suggestions(tab) == []
   expect tab.is_visible("The way the sample is chosen is to blame.")
   tab.click("Test the diagram")

@@ -1,6 +1,9 @@
 // Merging one variable into another, and what the page then says.
 import test_tabs { BrowserTab, css }
-import ./helpers { arrow, choose, node, open_page, open_study, suggestions, verdict }
+import ./helpers {
+  arrow, click_at, follow_copied_link, node, open_page, open_study, store_diagram, stored_diagram,
+  suggestions, verdict,
+}
 
 with test_tabs
 
@@ -17,9 +20,7 @@ fn merge(tab: BrowserTab, gone: Str, kept: Str) {
 // How many variables and arrows there are.
 fn counts(tab: BrowserTab) -> (Int, Int) { (tab.count(css(".node")), tab.count(css(".arrow"))) }
 
-fn saved(tab: BrowserTab) -> Text {
-  tab.stored(:unsent, "diagram") else panic("nothing is saved")
-}
+fn saved(tab: BrowserTab) -> Text { stored_diagram(tab) else panic("nothing is saved") }
 
 fn open_routes(tab: BrowserTab) -> List<Text> {
   tab.click("Paths")
@@ -84,13 +85,7 @@ test "the keys alone can merge a mistyped name, and that outlasts a reload and a
 
   tab.reload()
   expect open_routes(tab) == ["x ← Income → y"] and suggestions(tab) == ["Income"]
-  tab.click("Copy a link")
-  (_, some(fragment)) = (tab.copied() else "").cut('#') else panic("no link was copied")
-  choose(tab, "Blank diagram")
-  tab.click("Replace")
-  tab.close()
-
-  linked = open_page("/#{fragment}")
+  linked = follow_copied_link(tab)
   expect open_routes(linked) == ["x ← Income → y"] and suggestions(linked) == ["Income"]
 }
 
@@ -168,12 +163,6 @@ test "a merge is cancelled as an arrow is, or by picking the same variable" {
   }
 }
 
-fn click_at(tab: BrowserTab, target: Str, x: F64, y: F64) {
-  tab.point_at(target, x, y)
-  tab.pointer_down()
-  tab.pointer_up()
-}
-
 test "a merge is dropped if Undo takes its variable, or another tab changes the diagram" {
   tab = open_study(joined_pair)
   tab.click("Add a variable")
@@ -183,7 +172,7 @@ test "a merge is dropped if Undo takes its variable, or another tab changes the 
   expect counts(tab) == (4, 4) and tab.value("Name") == "b"
 
   tab.click("Merge into")
-  tab.store(:unsent, "diagram", "p; q; r; s")
+  store_diagram(tab, "p; q; r; s")
   tab.click(node("p"))
   expect counts(tab) == (4, 0) and tab.value("Name") == "p"
 }

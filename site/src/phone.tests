@@ -1,6 +1,6 @@
 // What's in view on a phone once she has selected something.
 import test_tabs { BoundingBox, BrowserTab, css, open_blank_tab }
-import ./helpers { arrow, node }
+import ./helpers { arrow, node, store_diagram }
 
 with test_tabs
 
@@ -80,9 +80,8 @@ test "at any size and after any scroll, all that she needs is in view" {
   )
   phone = open_phone(width, height)
   tab = phone.tab
-  tab.store(
-    :unsent,
-    "diagram",
+  store_diagram(
+    tab,
     "{top} [exposure, pos=\"0,0\"] \"{bottom}\" [outcome, pos=\"60,900\"] {top} -> \"{bottom}\"",
   )
   for scroll in [0.0, 140.0, 5000.0] {

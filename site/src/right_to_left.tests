@@ -1,14 +1,14 @@
 // Arrows between names that are written from right to left.
 import test_tabs { BrowserTab, css }
 import unicode
-import ./helpers { arrow, node, open_page }
+import ./helpers { arrow, node, open_page, store_diagram, stored_diagram }
 
 with test_tabs
 
 // Age affects screens and sleep, and screens affect sleep.
 fn open_named(tab: BrowserTab, age: Str, screens: Str, sleep: Str) {
   (a, x, y) = ("\"{age}\"", "\"{screens}\"", "\"{sleep}\"")
-  tab.store(:unsent, "diagram", "{x} [exposure]\n{y} [outcome]\n{a} -> {x}\n{a} -> {y}\n{x} -> {y}")
+  store_diagram(tab, "{x} [exposure]\n{y} [outcome]\n{a} -> {x}\n{a} -> {y}\n{x} -> {y}")
 }
 
 // The texts of an element's parts, as they run from left to right on the screen.
@@ -51,7 +51,7 @@ test "in any script, paths and labels run from left to right, and nothing gains 
 
     tab.click("Delete")
     tab.click("Copy a link")
-    saved = tab.stored(:unsent, "diagram") else panic("nothing is saved")
+    saved = stored_diagram(tab) else panic("nothing is saved")
     expect not saved.chars.any(c => unicode.is_default_ignorable(c))
     expect tab.copied()?.ends_with("#{saved.percent_encode()}") == true
   }

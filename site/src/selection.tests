@@ -1,6 +1,6 @@
 // Marking selection variables, and what the page then says.
 import test_tabs { BrowserTab, css }
-import ./helpers { choose, node, open_page, open_study, suggestions, verdict }
+import ./helpers { choose, follow_copied_link, node, open_page, open_study, suggestions, verdict }
 
 with test_tabs
 
@@ -30,13 +30,7 @@ test "the mark outlasts using a set, a reload and a link" {
   expect verdict(tab) == "No misleading path is open" and selected(tab) == ["Age"]
   tab.reload()
   expect selected(tab) == ["Age"]
-  tab.click("Copy a link")
-  (_, some(fragment)) = (tab.copied() else "").cut('#') else panic("no link was copied")
-  choose(tab, "Blank diagram")
-  tab.click("Replace")
-  tab.close()
-
-  linked = open_page("/#{fragment}")
+  linked = follow_copied_link(tab)
   expect selected(linked) == ["Age"] and verdict(linked) == "No misleading path is open"
 }
 

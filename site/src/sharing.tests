@@ -1,5 +1,7 @@
 import test_tabs { BrowserTab, becomes_true, css }
-import ./helpers { apply_text, choose, open_page, suggestions, verdict }
+import ./helpers {
+  apply_text, choose, click_at, follow_copied_link, open_page, store_diagram, suggestions, verdict,
+}
 
 with test_tabs
 
@@ -7,12 +9,7 @@ test "a link carries the diagram, and doesn't undo later changes at a reload" {
   tab = open_page()
   choose(tab, "Tutoring and exams")
   tab.click("Aptitude")
-  tab.click("Copy a link")
-  (_, some(fragment)) = (tab.copied() else "").cut('#') else panic("no link was copied")
-  choose(tab, "Blank diagram")
-  tab.close()
-
-  linked = open_page("/#{fragment}")
+  linked = follow_copied_link(tab, is_example: true)
   expect linked.count(css(".arrow")) == 7 and linked.is_checked("Aptitude")
   linked.click("Aptitude")
   linked.reload()
@@ -81,13 +78,9 @@ fn interrupt(tab: BrowserTab, interruption: Interruption) {
     // A browser lets a page refuse one Escape more readily than several.
     :escape => for _ in 0..3 { tab.press("escape") }
     :escape_on_button => for _ in 0..3 { tab.press_in("Apply", "escape") }
-    :click_outside => {
-      tab.point_at(css("dialog"), -20.0, -20.0)
-      tab.pointer_down()
-      tab.pointer_up()
-    }
+    :click_outside => click_at(tab, css("dialog"), -20.0, -20.0)
     :resize => tab.resize(390, 800)
-    :other_tab => tab.store(:unsent, "diagram", "Sun -> Thirst")
+    :other_tab => store_diagram(tab, "Sun -> Thirst")
   }
 }
 

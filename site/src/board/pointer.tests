@@ -1,5 +1,5 @@
 import test_tabs { BoundingBox, BrowserTab, css, open_blank_tab }
-import ../helpers { arrow, node, open_page }
+import ../helpers { arrow, click_at, node, open_page, store_diagram }
 
 with test_tabs
 
@@ -83,12 +83,7 @@ test "a variable can be deleted while an arrow is being drawn from it" {
 
 test "a double click adds a variable, and Backspace in its name doesn't delete it" {
   tab = open_page()
-  tab.point_at(board(), 50.0, 150.0)
-  for _ in 0..2 {
-    tab.pointer_down()
-    tab.pointer_up()
-  }
-
+  for _ in 0..2 { click_at(tab, board(), 50.0, 150.0) }
   for key in ["n", "x", "backspace", "a", "p", "enter"] { tab.press(key) }
   expect tab.count(node("nap")) == 1 and tab.count(css(".node")) == 12
 }
@@ -121,7 +116,7 @@ test "the keys alone can move a variable and draw an arrow" {
 test "a drag ends if another tab replaces the diagram" {
   tab = open_page()
   drag_to_corner(tab, "Age")
-  tab.store(:unsent, "diagram", "Rain -> Mud")
+  store_diagram(tab, "Rain -> Mud")
   tab.point_at(board(), 60.0, 60.0)
   tab.pointer_up()
   expect tab.texts(css(".node")) == ["Rain", "Mud"] and tab.is_disabled("Undo")

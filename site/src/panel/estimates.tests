@@ -1,11 +1,10 @@
 import test_tabs { css }
-import ../helpers { arrow, choose, node, open_page }
+import ../helpers { arrow, choose, node, open_diagram, open_page }
 
 with test_tabs
 
 test "the chart follows the adjustment and the arrows' strengths" {
-  tab = open_page()
-  tab.store(:unsent, "diagram", "x [exposure] y [outcome] x -> y <- c -> x [beta=1]")
+  tab = open_diagram("x [exposure] y [outcome] x -> y <- c -> x [beta=1]")
   expect tab.texts(css(".estimate .number")) == ["+0.48", "+0.81", "+0.81"]
   tab.click("Adjust for c")
   expect tab.texts(css(".estimate .number")) == ["+0.48", "+0.81", "+0.48"]

@@ -1,7 +1,15 @@
 import test_tabs { BrowserTab, becomes_true, css }
-import ../helpers { arrow, choose, node, open_page }
+import ../helpers {
+  arrow, choose, node, open_diagram, open_page, storage_area, storage_key, store_diagram,
+  stored_diagram,
+}
 
 with test_tabs
+
+fn drop_file(tab: BrowserTab, contents: [u8], name: Str = "mine.csv", kind: Str = "text/csv") {
+  tab.add_file(name, kind, contents)
+  tab.drop_files(css(".source"), [name])
+}
 
 test "the independences are listed, and only name what's measured" {
   tab = open_page()
@@ -39,39 +47,33 @@ test "made-up data fits the diagram until an arrow is deleted" {
 
 // Here c equals a, and b's deviations are at right angles to both.
 test "her own file is tested as far as its columns go, and a bad one doesn't replace it" {
-  tab = open_page()
-  tab.store(:unsent, "diagram", `{ a b c } -> d -> e`)
+  tab = open_diagram(`{ a b c } -> d -> e`)
   tab.click("Test the diagram")
-  tab.add_file("mine.csv", "text/csv", "A,B,C\n1,1,1\n2,0,2\n3,0,3\n4,1,4\n".bytes)
-  tab.drop_files(css(".source"), ["mine.csv"])
+  drop_file(tab, "A,B,C\n1,1,1\n2,0,2\n3,0,3\n4,1,4\n")
   expect tab.is_visible("There's no column of numbers for d or e.")
   expect tab.is_visible("This data contradicts 1 of the 3 that it can test.")
   expect tab.texts(css(".pair"))[0] == "a and c"
   expect tab.texts(css(".outcome"))[..4]
     == ["Related r = +1.00", "Fits r = 0.00", "Fits r = 0.00", "Not tested"]
 
-  tab.add_file("sheet.xlsx", "application/zip", [0x50, 0x4b, 0xff])
-  tab.drop_files(css(".source"), ["sheet.xlsx"])
+  drop_file(tab, [0x50, 0x4b, 0xff], name: "sheet.xlsx", kind: "application/zip")
   expect tab.is_visible("That file can't be used. Save it as CSV, in UTF-8.")
   expect tab.is_visible("mine.csv, 4 rows")
 }
 
 test "two variables with similar names each get their own made-up data" {
-  tab = open_page()
-  tab.store(:unsent, "diagram", `a_b; "a b"`)
+  tab = open_diagram(`a_b; "a b"`)
   tab.click("Test the diagram")
   tab.click("Try made-up data")
   expect tab.is_visible("This data contradicts none of the 1 that it can test.")
 }
 
 test "her file isn't saved" {
-  tab = open_page()
-  tab.store(:unsent, "diagram", "a; b")
+  tab = open_diagram("a; b")
   tab.click("Test the diagram")
-  tab.add_file("mine.csv", "text/csv", "a,b\n1,1\n2,0\n3,0\n4,1\n".bytes)
-  tab.drop_files(css(".source"), ["mine.csv"])
+  drop_file(tab, "a,b\n1,1\n2,0\n3,0\n4,1\n")
   expect tab.is_visible("mine.csv, 4 rows")
-  expect tab.stored_keys(:unsent) == ["diagram"] and tab.stored(:unsent, "diagram") == "a; b"
+  expect tab.stored_keys(storage_area) == [storage_key] and stored_diagram(tab) == "a; b"
   expect tab.stored_keys(:local).is_empty() and tab.stored_keys(:session).is_empty()
   tab.reload()
   tab.click("Test the diagram")
@@ -82,11 +84,9 @@ test "her file isn't saved" {
 test "no column of her file stands for two variables, and one with a variable's own name is used" {
   set_time_limit(120s)
   (headings, tested) = each(("a_b,a b,c", 3), ("A_B,other,c", 1), ("a.b,other,c", 0))
-  tab = open_page()
-  tab.store(:unsent, "diagram", `a_b; "a b"; c`)
+  tab = open_diagram(`a_b; "a b"; c`)
   tab.click("Test the diagram")
-  tab.add_file("mine.csv", "text/csv", "{headings}\n1,1,1\n1,0,0\n0,1,0\n0,0,1\n".bytes)
-  tab.drop_files(css(".source"), ["mine.csv"])
+  drop_file(tab, "{headings}\n1,1,1\n1,0,0\n0,1,0\n0,0,1\n")
   expect tab.texts(css(".outcome")).filter(text => text != "Not tested")
     == List.filled(tested, "Fits r = 0.00")
   expect tab.is_visible("mine.csv, 4 rows")
@@ -94,8 +94,7 @@ test "no column of her file stands for two variables, and one with a variable's 
 
 test "the board stops picking out a finding that has gone, however it went" {
   set_time_limit(120s)
-  tab = open_page()
-  tab.store(:unsent, "diagram", "a; b; c; d; e; f; g; h")
+  tab = open_diagram("a; b; c; d; e; f; g; h")
   tab.click("Test the diagram")
   tab.hover(css(".prediction", text: "c and h with no adjustment"))
   expect tab.count(css(".node:not(.dimmed)")) == 2
@@ -103,7 +102,7 @@ test "the board stops picking out a finding that has gone, however it went" {
     "search" => tab.type(css("input[type=search]"), "nothing like it")
     "page" => tab.press_in("Next page", "enter")
     "topic" => tab.press_in("Test the diagram", "left")
-    else => tab.store(:unsent, "diagram", "a; b; c")
+    else => store_diagram(tab, "a; b; c")
   }
 
   tab.hover(css("h1"))
@@ -111,8 +110,7 @@ test "the board stops picking out a finding that has gone, however it went" {
 }
 
 test "the independences are those within the sample, and need no column for a selection variable" {
-  tab = open_page()
-  tab.store(:unsent, "diagram", "x -> s; y -> s; s -> c; s [selected]")
+  tab = open_diagram("x -> s; y -> s; s -> c; s [selected]")
   tab.click("Test the diagram")
   expect tab.texts(css(".prediction"))
     == ["x and c with no adjustment", "y and c with no adjustment"]
@@ -120,29 +118,26 @@ test "the independences are those within the sample, and need no column for a se
   tab.click("Try made-up data")
   expect tab.is_visible("This data contradicts none of the 2 that it can test.")
 
-  tab.add_file("mine.csv", "text/csv", "x,y,c\n1,1,1\n1,0,0\n0,1,0\n0,0,1\n".bytes)
-  tab.drop_files(css(".source"), ["mine.csv"])
+  drop_file(tab, "x,y,c\n1,1,1\n1,0,0\n0,1,0\n0,0,1\n")
   expect tab.is_visible("mine.csv, 4 rows") and tab.count(css(".source .warning")) == 0
   expect tab.texts(css(".outcome")) == ["Fits r = 0.00", "Fits r = 0.00"]
 }
 
 // The variables that have columns are the same before and after.
 test "the independences follow a variable that goes from unmeasured to selected" {
-  tab = open_page()
-  tab.store(:unsent, "diagram", "x -> s; y -> s; s [latent]")
+  tab = open_diagram("x -> s; y -> s; s [latent]")
   tab.click("Test the diagram")
   expect tab.count(css(".prediction")) == 1 and not tab.has_text(css(".topics"), "sample")
-  tab.store(:unsent, "diagram", "x -> s; y -> s; s [selected]")
+  store_diagram(tab, "x -> s; y -> s; s [selected]")
   expect tab.is_visible("Nothing to test") and tab.has_text(css(".topics"), "within the sample")
 }
 
 // Opens a file that has this many of each row.
 fn open_counts(tab: BrowserTab, diagram: Str, headings: Str, rows: [(Int, Str)]) {
-  tab.store(:unsent, "diagram", diagram)
+  store_diagram(tab, diagram)
   tab.click("Test the diagram")
   lines = rows.map(((count, row)) => "{row}\n".repeat(count)).join("")
-  tab.add_file("mine.csv", "text/csv", "{headings}\n{lines}".bytes)
-  tab.drop_files(css(".source"), ["mine.csv"])
+  drop_file(tab, "{headings}\n{lines}")
 }
 
 test "one row that has two rare values is unsure, and doesn't contradict the diagram" {

@@ -2,9 +2,14 @@
 import test_tabs { BrowserTab, TabStorageArea, css, open_blank_tab }
 
 // Animation makes a browser with no GPU slow, so the tests ask for none.
-pub fn open_page(address: Str = "/") -> BrowserTab {
+pub fn open_blank_page() -> BrowserTab {
   tab = open_blank_tab()
   tab.set_reduced_motion(true)
+  tab
+}
+
+pub fn open_page(address: Str = "/") -> BrowserTab {
+  tab = open_blank_page()
   tab.visit(address)
   tab
 }

@@ -4,6 +4,7 @@ import ./helpers {
   arrow, click_at, follow_copied_link, node, open_page, open_study, store_diagram, stored_diagram,
   suggestions, verdict,
 }
+import ./screen_helpers { open_touch_screen }
 
 with test_tabs
 
@@ -191,20 +192,11 @@ test "a name that's still being typed is a step of its own before the merge" {
 test "all of a variable's controls are in view on a phone or in a narrow pane, and taps can merge" {
   set_time_limit(120s)
   (width, height) = each((320, 568), (390, 664), (560, 740), (800, 600))
-  tab = test_tabs.open_blank_tab()
-  tab.set_reduced_motion(true)
-  tab.add_touch_screen()
-  tab.resize(width, height)
-  tab.visit("/")
+  phone = open_touch_screen(width, height)
+  tab = phone.tab
   tab.tap(node("Caffeine"))
-  strip = tab.bounding_box(css(".inspector"))
-  controls = tab.bounding_boxes(css(".inspector :is(input, button)"))
-  expect controls.size == 9 and tab.bounding_box("Name").width >= 90.0
-  expect strip.y + strip.height <= F64(height) and not tab.overflows_horizontally(css("html"))
-  for box in controls {
-    expect box.x >= strip.x and box.x + box.width <= strip.x + strip.width
-    expect box.y >= strip.y and box.y + box.height <= strip.y + strip.height
-  }
+  phone.expect_in_view(node("Caffeine"), 9, is_scrolled: false)
+  expect tab.bounding_box("Name").width >= 90.0
 
   tab.tap("Merge into")
   tab.tap(node("Stress"))

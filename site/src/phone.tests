@@ -1,41 +1,12 @@
 // What's in view on a phone once she has selected something.
-import test_tabs { BoundingBox, BrowserTab, css, open_blank_tab }
+import test_tabs { css }
 import ./helpers { arrow, node, store_diagram }
+import ./screen_helpers { open_touch_screen }
 
 with test_tabs
 
-data Phone { tab: BrowserTab, screen: BoundingBox }
-
-fn open_phone(width: Int, height: Int) -> Phone {
-  tab = open_blank_tab()
-  tab.set_reduced_motion(true)
-  tab.add_touch_screen()
-  tab.resize(width, height)
-  tab.visit("/")
-  Phone { tab, screen: BoundingBox { x: 0.0, y: 0.0, width: F64(width), height: F64(height) } }
-}
-
-// A page can only scroll by whole pixels.
-fn is_inside(box: BoundingBox, frame: BoundingBox) -> Bool {
-  box.x > frame.x - 1.0
-    and box.y > frame.y - 1.0
-    and box.x + box.width < frame.x + frame.width + 1.0
-    and box.y + box.height < frame.y + frame.height + 1.0
-}
-
-// The target is on the screen, and so are this many controls, which the board doesn't cover.
-fn Phone.expect_in_view(self, target: Str, control_count: Int) {
-  (board, strip) = (@tab.bounding_box(css(".board")), @tab.bounding_box(css(".inspector")))
-  selected = @tab.bounding_box(target)
-  expect is_inside(selected, board) and is_inside(selected, @screen)
-  expect @tab.count(css(".inspector :is(input, button)")) == control_count
-  for box in @tab.bounding_boxes(css(".inspector :is(input, button, label, strong, output)")) {
-    expect is_inside(box, @screen) and is_inside(box, strip) and not box.overlaps(board)
-  }
-}
-
 test "a variable's controls are in view after she has scrolled to the sets" {
-  phone = open_phone(390, 664)
+  phone = open_touch_screen(390, 664)
   phone.tab.scroll_by(css("h1"), 0.0, 248.0)
   expect phone.tab.bounding_box(css("h1")).y < -200.0
   phone.tab.tap(node("Age"))
@@ -48,7 +19,7 @@ test "a variable's controls are in view after she has scrolled to the sets" {
 test "on a phone that's held sideways, the controls are in view, and taps can merge" {
   set_time_limit(120s)
   (width, height) = each((667, 375), (844, 390))
-  phone = open_phone(width, height)
+  phone = open_touch_screen(width, height)
   tab = phone.tab
   tab.tap(node("Caffeine"))
   phone.expect_in_view(node("Caffeine"), 9)
@@ -78,7 +49,7 @@ test "at any size and after any scroll, all that she needs is in view" {
     (915, 412),
     (1024, 690),
   )
-  phone = open_phone(width, height)
+  phone = open_touch_screen(width, height)
   tab = phone.tab
   store_diagram(
     tab,
@@ -97,15 +68,13 @@ test "at any size and after any scroll, all that she needs is in view" {
       phone.expect_in_view(target, control_count)
     }
   }
-
-  expect not tab.overflows_horizontally(css("html"))
 }
 
 // A browser follows a tap with a click, on whatever is under the finger by then.
 test "a tap that brings the controls under her finger doesn't press one" {
   set_time_limit(120s)
   (width, height) = each((667, 375), (844, 390))
-  phone = open_phone(width, height)
+  phone = open_touch_screen(width, height)
   tab = phone.tab
   for name in ["Love of gadgets", "Wears a tracker", "Worry about sleep", "Daytime tiredness"] {
     tab.scroll_by(css("h1"), 0.0, -500.0)

@@ -1,6 +1,7 @@
 // Marking selection variables, and what the page then says.
 import test_tabs { BrowserTab, css }
 import ./helpers { choose, follow_copied_link, node, open_page, open_study, suggestions, verdict }
+import ./screen_helpers { Screen }
 
 with test_tabs
 
@@ -61,12 +62,11 @@ test "text that gives a selection variable a second role can't be applied" {
 }
 
 test "the mark is in view without scrolling, on a phone and in a narrow pane" {
-  tab = open_page()
-  tab.resize(each(320, 360, 800, 1000, 1060, 1280), 740)
+  (tab, width, height) = (open_page(), each(320, 360, 800, 1000, 1060, 1280), 740)
+  tab.resize(width, height)
   mark(tab, "Age")
-  (box, strip) = (tab.bounding_box("Selection variable"), tab.bounding_box(css(".inspector")))
-  expect tab.bounding_box("Name").y >= strip.y and box.y + box.height <= strip.y + strip.height
-  expect selected(tab) == ["Age"] and not tab.overflows_horizontally(css("html"))
+  Screen { tab, width, height }.expect_in_view(node("Age"), 9, is_scrolled: false)
+  expect selected(tab) == ["Age"]
 }
 
 fn detail(tab: BrowserTab) -> Text { tab.texts(css(".verdict p")).join("") }

@@ -1,5 +1,6 @@
-import test_tabs { BoundingBox, BrowserTab, css, open_blank_tab }
+import test_tabs { BoundingBox, BrowserTab, css }
 import ../helpers { arrow, click_at, node, open_page, store_diagram }
+import ../screen_helpers { open_touch_screen }
 
 with test_tabs
 
@@ -89,9 +90,7 @@ test "a double click adds a variable, and Backspace in its name doesn't delete i
 }
 
 test "a second finger zooms, and leaves the first one's variable where it was" {
-  tab = open_blank_tab()
-  tab.add_touch_screen()
-  tab.visit("/")
+  tab = open_touch_screen(1280, 800).tab
   before = tab.bounding_box(node("Age"))
   tab.finger_down(node("Age"), 20.0, 20.0)
   tab.finger_move(board(), 300.0, 200.0)

@@ -1,7 +1,9 @@
 // What the board shows after the page has arranged a diagram.
 import test_tabs { BoundingBox, BrowserTab, css }
 import unicode
+import ./diagram/helpers as diagram_helpers { points_on }
 import ./diagram/point { Point }
+import ./diagram/shapes { Curve }
 import ./examples/examples { Example }
 import ./helpers { apply_text, choose, click_at, node, open_page, suggestions }
 
@@ -12,22 +14,17 @@ fn numbers_in(tab: BrowserTab, selector: Str, attribute: Str) -> List<F64> {
   unicode.split_where(text, c => c is not '0'..='9' | '.' | '-').filter_map(word => word.to_float())
 }
 
-// A hundred and one points along an arrow's line, in pixels from the board's top left corner.
-fn points_on(tab: BrowserTab, label: Str) -> List<Point> {
+// An arrow's line, in pixels from the board's top left corner.
+fn line_of(tab: BrowserTab, label: Str) -> Curve {
   [left, top, scale] = numbers_in(tab, "#board > g", "transform") else panic("no camera")
   line = numbers_in(tab, ".arrow[aria-label='{label}'] .line", "d")
-  ends = [0, 2, 4].map(i => Point { x: line[i], y: line[i + 1] })
-  (start, control, end) = (ends[0], ends[1], ends[2])
-  List.filled_by(101, i => {
-    share = F64(i) / 100.0
-    at = start.toward(control, share).toward(control.toward(end, share), share)
-    Point { x: left, y: top }.plus(at.times(scale))
-  })
+  ends = [0, 2, 4].map(i => Point { x: left + line[i] * scale, y: top + line[i + 1] * scale })
+  Curve { start: ends[0], control: ends[1], end: ends[2] }
 }
 
 fn expect_clear_of(tab: BrowserTab, label: Str, names: [Text]) {
   frame = tab.bounding_box(css("#board"))
-  points = points_on(tab, label)
+  points = points_on(line_of(tab, label), 100)
   for name in names {
     box = tab.bounding_box(node(name))
     expect not points.any(at => {
@@ -60,7 +57,8 @@ test "an arrow that skips a row doesn't lie on another, or go behind a variable"
     for (from, to) in [(0, 1), (1, 2), (1, 3), (2, 4), (3, 4), (0, 4)] {
       label = "{names[from]} → {names[to]}"
       expect_clear_of(tab, label, names.filter(name => name != names[from] and name != names[to]))
-      expect click_selects(tab, label, points_on(tab, label)[50])
+      middle = points_on(line_of(tab, label), 2)[1]
+      expect click_selects(tab, label, middle)
     }
 
     expect suggestions(tab) == ["Age"]

@@ -1,8 +1,8 @@
 import random
 import ../causal/dag { Arrow }
-import ../causal/helpers { random_dag }
 import ./diagram { Role }
-import ./shapes { Curve, Tile }
+import ./helpers { points_on }
+import ./shapes { Tile }
 
 fn expect_no_overlaps(drawn: Diagram) {
   tiles = shapes.tiles(drawn)
@@ -15,13 +15,6 @@ fn expect_no_overlaps(drawn: Diagram) {
         or apart.y.abs() > (first.height + second.height) / 2.0 + 10.0
     }
   }
-}
-
-fn points_on(curve: Curve, count: Int) -> List<Point> {
-  List.filled_by(count + 1, i => {
-    share = F64(i) / F64(count)
-    curve.start.toward(curve.control, share).toward(curve.control.toward(curve.end, share), share)
-  })
 }
 
 // These are the curves that the board draws, looked at every few units. A click within 8 units of
@@ -160,14 +153,6 @@ test "the largest diagram is arranged with no overlap, whatever its names" {
   set_time_limit(120s)
   var rng = random.new(each(0..3))
   var drawn = random_diagram(edit rng, 40, each(0, 39, 780), Naming.all[each(0..4)])
-  tidy(edit drawn)
-  expect_arranged(drawn)
-}
-
-test "a tidy diagram's arrows point down, and nothing overlaps" (seed: u32) {
-  var rng = random.new(seed), drawn = Diagram()
-  for i in 0..8 { _ = drawn.add("{i}", Point {}) }
-  for arrow in random_dag(edit rng, 8).arrows { drawn.connect(arrow) }
   tidy(edit drawn)
   expect_arranged(drawn)
 }

@@ -104,3 +104,24 @@ test "each edit is saved by the time that it shows" {
     expect stored_diagram(tab) != before
   }
 }
+
+test "Arrange leaves a variable selected, and is one step for Undo and either key for Redo" {
+  set_time_limit(120s)
+  bodies = css(".node .body")
+  tab = open_page()
+  before = tab.bounding_boxes(bodies)
+  tab.click(node("Age"))
+  tab.click("Arrange")
+  arranged = tab.bounding_boxes(bodies)
+  expect arranged != before and tab.texts(css(".node.selected")) == ["Age"]
+
+  tab.click("Undo")
+  expect tab.bounding_boxes(bodies) == before and tab.is_disabled("Undo")
+  expect tab.count(css(".node.selected")) == 0 and tab.is_visible(css(".legend"))
+  for key in ["ctrl+y", "ctrl+shift+z"] {
+    tab.press(key)
+    expect tab.bounding_boxes(bodies) == arranged
+    tab.press("ctrl+z")
+    expect tab.bounding_boxes(bodies) == before
+  }
+}

@@ -177,3 +177,27 @@ test "in the example, those who stay make the drug look better until severity is
   // So the estimate is (0.147 + 0.372 × 0.313) / (1 - 0.372²).
   expect tab.texts(css(".estimate .number")) == ["+0.15", "+0.31", "+0.15"]
 }
+
+test "a path that blocking the others would open says so, and whether the sample is to blame" {
+  (text, route, note, is_blamed, remedy) = each(
+    (
+      `x -> y; u -> {x m}; v -> {m y}; m -> {x y}; {u v} [latent]`,
+      "x ← u → m ← v → y",
+      "Blocking the other paths opens this one.",
+      false,
+      "u or v",
+    ),
+    (
+      `x -> y; u -> {x m}; v -> {m s}; w -> {s y}; m -> {x y}; {u v w} [latent]; s [selected]`,
+      "x ← u → m ← v → s ← w → y",
+      "With this choice of sample, blocking the other paths opens this one.",
+      true,
+      "u, v or w",
+    ),
+  )
+  tab = open_study(text)
+  expect verdict(tab) == "3 misleading paths are open" and suggestions(tab) == []
+  expect tab.is_visible("Whichever safe variables you adjust for, some path stays open.")
+  expect tab.texts(css(".advice :is(.route, small)")) == [route, note]
+  expect tab.is_visible(blame) == is_blamed and tab.is_visible("Measuring {remedy} would solve it.")
+}

@@ -1,5 +1,7 @@
 import test_tabs { BrowserTab, css }
-import ../helpers { arrow, choose, node, open_page, suggestions, verdict }
+import ../helpers {
+  apply_text, arrow, choose, node, open_diagram, open_page, stored_diagram, suggestions, verdict,
+}
 
 with test_tabs
 
@@ -119,4 +121,63 @@ test "Arrange puts a cause above its effect, and the arrow's head is at the effe
   (cause, effect) = (tab.bounding_box(node("Melatonin")), tab.bounding_box(node("Sleep length")))
   head = tab.bounding_box(css("[aria-label='Melatonin → Sleep length'] .head"))
   expect cause.y + cause.height + 20.0 < head.y and effect.y - head.y < 20.0
+}
+
+test "each role is read aloud, captioned and saved in its own words" {
+  tab = open_page()
+  apply_text(
+    tab,
+    "x [cause]; y [outcome]; u [unmeasured]; m [measured]; a [adjusted]; s [selected]; x -> y",
+  )
+  saved = stored_diagram(tab) else panic("nothing is saved")
+  for (name, spoken, keyword) in [
+    ("x", "cause", "exposure, "),
+    ("y", "outcome", "outcome, "),
+    ("u", "unmeasured", "latent, "),
+    ("m", "measured", ""),
+    ("a", "adjusted", "adjusted, "),
+    ("s", "selection variable", "selected, "),
+  ] {
+    expect tab.name_of(node(name)) == "{name}, {spoken}"
+    expect saved.contains("\n  {name} [{keyword}pos=")
+  }
+
+  expect tab.texts(css(".node .role")) == ["cause", "outcome", "selection"]
+}
+
+test "a blank or long name is refused, and the board keeps the old one" {
+  tab = open_page()
+  tab.click(node("Age"))
+  for (typed, problem) in [
+    (" ", "A variable needs a name."),
+    ("a".repeat(41), "A name can have up to 40 characters."),
+  ] {
+    tab.type("Name", typed)
+    expect tab.is_visible(problem) and tab.texts(node("Age")) == ["Age"]
+  }
+}
+
+test "a full diagram refuses another variable, and leaves nothing to undo" {
+  tab = open_diagram(List.filled_by(40, i => "v{i}").join("; "))
+  tab.click("Add a variable")
+  expect tab.has_text(css(".toast"), "A diagram can have up to 40 variables.")
+  expect tab.count(css(".node")) == 40 and tab.is_disabled("Undo")
+}
+
+test "the findings wait for a cause and an outcome, and then for a path" {
+  tab = open_page()
+  apply_text(tab, "a -> b")
+  expect verdict(tab) == "Which is the cause?"
+  expect tab.is_visible("This fills in once the diagram has a cause and an outcome.")
+  tab.click(node("b"))
+  tab.click("Outcome")
+  expect verdict(tab) == "Which is the cause?"
+  tab.click(node("a"))
+  tab.click("Cause")
+  expect verdict(tab) == "No misleading path is open"
+
+  tab.press_in(arrow("a → b"), "enter")
+  tab.click("Delete")
+  tab.click("Paths")
+  expect tab.is_visible("No path joins the cause and the outcome yet.")
 }

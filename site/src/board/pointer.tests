@@ -1,5 +1,5 @@
 import test_tabs { BoundingBox, BrowserTab, css }
-import ../helpers { arrow, click_at, node, open_page, store_diagram }
+import ../helpers { arrow, click_at, node, open_page, store_diagram, suggestions, verdict }
 import ../screen_helpers { open_touch_screen }
 
 with test_tabs
@@ -59,6 +59,17 @@ test "an arrow is drawn by dragging, and drawing it again changes nothing" {
   expect tab.count(arrow("Stress → Caffeine")) == 1
   tab.click("Undo")
   expect tab.count(css(".arrow")) == 16
+}
+
+test "a click on the dot starts an arrow, which a click on another variable ends" {
+  tab = open_page()
+  hold_handle(tab, "Age")
+  tab.pointer_up()
+  expect tab.is_visible("Pick the variable that Age affects.")
+  tab.click(node("Stress"))
+  expect tab.count(arrow("Age → Stress")) == 1 and tab.texts(css(".node.selected")) == ["Age"]
+  expect tab.value("Name") == "Age" and verdict(tab) == "4 misleading paths are open"
+  expect suggestions(tab) == ["Age + Workload", "Age + Stress + Caffeine"]
 }
 
 test "an arrow that would be circular says so, and one that's dropped on nothing goes" {

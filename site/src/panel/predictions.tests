@@ -61,6 +61,22 @@ test "her own file is tested as far as its columns go, and a bad one doesn't rep
   expect tab.is_visible("mine.csv, 4 rows")
 }
 
+test "three rows test nothing and four do, and a file over 5 MB doesn't replace them" {
+  set_time_limit(120s)
+  three_rows = "a,b\n1,2\n2,1\n3,5\n"
+  tab = open_diagram("a; b")
+  tab.click("Test the diagram")
+  drop_file(tab, three_rows)
+  expect tab.texts(css(".summary")) == ["This data can't test any of them."]
+
+  drop_file(tab, three_rows.pad_end(5_000_001), name: "large.csv")
+  expect tab.is_visible("That file can't be used. It's over 5 MB.")
+  expect tab.is_visible("mine.csv, 3 rows")
+
+  drop_file(tab, three_rows + "4,3\n")
+  expect tab.texts(css(".outcome")) == ["Fits r = +0.53"]
+}
+
 test "two variables with similar names each get their own made-up data" {
   tab = open_diagram(`a_b; "a b"`)
   tab.click("Test the diagram")

@@ -38,7 +38,7 @@ fn expect_clear_of(tab: BrowserTab, label: Str, names: [Text]) {
   }
 }
 
-fn click_selects(tab: BrowserTab, label: Str, at: Point) -> Bool {
+fn click_activates(tab: BrowserTab, label: Str, at: Point) -> Bool {
   click_at(tab, css(".board"), at.x, at.y)
   tab.texts(css(".inspector strong")) == [label]
 }
@@ -58,7 +58,7 @@ test "an arrow that skips a row doesn't lie on another, or go behind a variable"
       label = "{names[from]} → {names[to]}"
       expect_clear_of(tab, label, names.filter(name => name != names[from] and name != names[to]))
       middle = points_on(line_of(tab, label), 2)[1]
-      expect click_selects(tab, label, middle)
+      expect click_activates(tab, label, middle)
     }
 
     expect suggestions(tab) == ["Age"]

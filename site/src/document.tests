@@ -69,13 +69,13 @@ test "undoing a replacement brings the old diagram back into view" {
 
 test "finishing an edit that began before another tab saved doesn't erase that tab's work" {
   set_time_limit(120s)
-  (selected, field, typed, last) = each(
+  (target, field, typed, last) = each(
     (node("Age"), "Name", "Years", "Name"),
     (arrow("Workload → Stress"), "Simulated strength", "10", "Simulated strength"),
     (css("[aria-label='Edit as text']"), "Diagram text", "Sun -> Thirst", "Apply"),
   )
   tab = open_page()
-  tab.press_in(selected, "enter")
+  tab.press_in(target, "enter")
   tab.type(field, typed)
   store_diagram(tab, "Rain -> Mud")
   if tab.is_visible(last) { tab.press_in(last, "enter") }
@@ -88,7 +88,7 @@ test "each edit is saved by the time that it shows" {
   set_time_limit(120s)
   (age, workload) = (node("Age"), arrow("Workload → Stress"))
   tab = open_page()
-  for (selected, control, typed) in [
+  for (target, control, typed) in [
     (age, "Adjusted", ""),
     (age, "Cause", ""),
     (age, "Arrange", ""),
@@ -98,14 +98,14 @@ test "each edit is saved by the time that it shows" {
     (age, "Name", "Years"),
     (node("Years"), "Delete", ""),
   ] {
-    tab.press_in(selected, "enter")
+    tab.press_in(target, "enter")
     before = stored_diagram(tab)
     if typed.is_empty() { tab.click(control) } else { tab.type(control, typed) }
     expect stored_diagram(tab) != before
   }
 }
 
-test "Arrange leaves a variable selected, and is one step for Undo and either key for Redo" {
+test "Arrange leaves a variable active, and is one step for Undo and either key for Redo" {
   set_time_limit(120s)
   bodies = css(".node .body")
   tab = open_page()
@@ -113,11 +113,11 @@ test "Arrange leaves a variable selected, and is one step for Undo and either ke
   tab.click(node("Age"))
   tab.click("Arrange")
   arranged = tab.bounding_boxes(bodies)
-  expect arranged != before and tab.texts(css(".node.selected")) == ["Age"]
+  expect arranged != before and tab.texts(css(".node.active")) == ["Age"]
 
   tab.click("Undo")
   expect tab.bounding_boxes(bodies) == before and tab.is_disabled("Undo")
-  expect tab.count(css(".node.selected")) == 0 and tab.is_visible(css(".legend"))
+  expect tab.count(css(".node.active")) == 0 and tab.is_visible(css(".legend"))
   for key in ["ctrl+y", "ctrl+shift+z"] {
     tab.press(key)
     expect tab.bounding_boxes(bodies) == arranged

@@ -1,7 +1,7 @@
 // The keyboard's shortcuts.
 import widgets/shortcuts { Command, Listener }
-import ./board/editor
 import ./board/camera
+import ./board/editor
 import ./board/pointer
 import ./document
 
@@ -31,8 +31,8 @@ pub fn press(event: KeyEvent) {
   editor.finish_typing()
   match wanted {
     :add => editor.add_variable(camera.middle)
-    :delete => editor.delete_selection()
-    :cancel => editor.select(:nothing)
+    :delete => editor.delete_active()
+    :cancel => editor.activate(:nothing)
     :undo => document.undo()
     :redo => document.redo()
   }

@@ -148,7 +148,7 @@ test "a merge is cancelled as an arrow is, or by picking the same variable" {
   for way in WayOut.all {
     start_merging(tab, "a")
     expect tab.is_visible("Pick the variable to merge a into.")
-    expect tab.texts(css(".node.selected")) == ["a"]
+    expect tab.texts(css(".node.active")) == ["a"]
     box = tab.bounding_box(node("a"))
     match way {
       :button => tab.click("Cancel")

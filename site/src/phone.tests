@@ -1,4 +1,4 @@
-// What's in view on a phone once she has selected something.
+// What's in view on a phone once she has tapped a variable or an arrow.
 import test_tabs { css }
 import ./helpers { arrow, node, store_diagram }
 import ./screen_helpers { open_touch_screen }
@@ -56,7 +56,7 @@ test "at any size and after any scroll, all that she needs is in view" {
     "{top} [exposure, pos=\"0,0\"] \"{bottom}\" [outcome, pos=\"60,900\"] {top} -> \"{bottom}\"",
   )
   for scroll in [0.0, 140.0, 5000.0] {
-    // She selects the same one twice, with a scroll between.
+    // She taps the same one twice, with a scroll between.
     for (target, control_count) in [
       (node(top), 9),
       (node(top), 9),

@@ -31,12 +31,13 @@ pub view Board() {
       aria-label="Causal diagram"
       tabindex="0"
       on.keydown={camera.press(event)}
-      class.picking={editor.selection is :tail(_) | :merging(_)}
+      class.picking={editor.active is :tail(_) | :merging(_)}
       on.pointerdown={pointer.press(event)}
       on.pointermove={pointer.move(event)}
       on.pointerup={pointer.lift(event)}
-      // Selecting can scroll a control under her finger, and the click that follows would press it.
-      on.touchend={if editor.selection is not :nothing { event.prevent_default() }}
+      // Activating can scroll a control under her finger, and the click that follows would press
+      // it.
+      on.touchend={if editor.active is not :nothing { event.prevent_default() }}
       on.pointercancel={pointer.cancel(event)}
       on.wheel.prevent={camera.follow(gestures.wheel(event))}
     >

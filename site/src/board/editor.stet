@@ -1,4 +1,4 @@
-// What's selected on the board, and the edits that the pointer, the keys and the inspector share.
+// What's active on the board, and the edits that the pointer, the keys and the inspector share.
 import widgets/toasts
 import ../causal/dag { Arrow, Id }
 import ../diagram/diagram { Diagram }
@@ -7,23 +7,25 @@ import ../diagram/point { Point }
 import ../document
 import ./camera
 
-pub type Selection =
+// What she has clicked, and has the controls for. The page's words call that selecting, but in the
+// code and the styles, "selected" and "selection" are kept for how the sample was chosen.
+pub type Active =
   | nothing
   | variable(Id)
   | arrow(Arrow)
   | tail(Id)     // A new arrow starts here, and the next variable that's picked is its head.
   | merging(Id)  // This variable will be merged into the next one that's picked.
 
-var chosen = Selection.nothing
+var last_activated = Active.nothing
 
 // What's in the name field while it's being edited, which may not be a usable name.
 pub var typed_name: Text? = none
 pub var name_problem: Text? = none
 
-// Undo can take away what was chosen.
-pub live selection = if exists(@chosen) { @chosen } else { Selection.nothing }
+// Undo can take away what she activated.
+pub live active = if exists(@last_activated) { @last_activated } else { Active.nothing }
 
-fn exists(target: Selection) -> Bool {
+fn exists(target: Active) -> Bool {
   match target {
     :nothing => true
     :variable(id) | :tail(id) | :merging(id) => document.drawn.variables.has(id)
@@ -34,12 +36,12 @@ fn exists(target: Selection) -> Bool {
 task start_afresh_with_each_diagram {
   restart on document.edition
 
-  select(:nothing)
+  activate(:nothing)
 }
 
-pub fn select(target: Selection) {
+pub fn activate(target: Active) {
   finish_typing()
-  @chosen = target
+  @last_activated = target
   if target is :nothing { return }
 
   // The style sheets see to it that the window has room for both.
@@ -48,10 +50,10 @@ pub fn select(target: Selection) {
 }
 
 pub fn pick(id: Id) {
-  match copy @selection {
+  match copy @active {
     :tail(from) => connect(Arrow { from, to: id })
     :merging(gone) if gone != id => merge(gone, id)
-    else => select(:variable(id))
+    else => activate(:variable(id))
   }
 }
 
@@ -69,7 +71,7 @@ pub fn add_variable(near: Point) {
   name = document.drawn.unused_name("Variable")
   if not attempt(it => { _ = it.add(name, layout.free_spot(it, near)) }) { return }
   id = document.drawn.find(name) else panic("it has just been added")
-  select(:variable(id))
+  activate(:variable(id))
   camera.bring_into_view(document.drawn.variables[id].at)
 
   // The field starts empty, so that she can just type the real name.
@@ -79,26 +81,26 @@ pub fn add_variable(near: Point) {
 
 pub fn connect(arrow: Arrow) {
   _ = attempt(it => it.connect(arrow))
-  select(:variable(arrow.from))
+  activate(:variable(arrow.from))
 }
 
 fn merge(gone: Id, kept: Id) {
   is_merged = attempt(it => it.merge(gone, kept))
-  select(:variable(if is_merged { kept } else { gone }))
+  activate(:variable(if is_merged { kept } else { gone }))
 }
 
 pub fn reverse(arrow: Arrow) {
-  if attempt(it => it.reverse(arrow)) { select(:arrow(arrow.reversed())) }
+  if attempt(it => it.reverse(arrow)) { activate(:arrow(arrow.reversed())) }
 }
 
-pub fn delete_selection() {
-  match copy @selection {
+pub fn delete_active() {
+  match copy @active {
     :variable(id) => document.change(it => it.remove(id))
     :arrow(arrow) => document.change(it => it.disconnect(arrow))
     :nothing | :tail(_) | :merging(_) => {}
   }
 
-  select(:nothing)
+  activate(:nothing)
 }
 
 pub fn drag(id: Id, to: Point) {

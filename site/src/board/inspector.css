@@ -3,7 +3,7 @@
   grid-template-columns: minmax(0, 1fr);
   align-content: safe center;
   gap: 0.5rem;
-  /* The height is fixed, so that the board doesn't move when something is selected. */
+  /* The height is fixed, so that the board doesn't move when something is activated. */
   --height: 6.5rem;
   height: var(--height);
   overflow-y: auto;

@@ -1,4 +1,4 @@
-// The strip under the board, with the controls for whatever is selected.
+// The strip under the board, with the controls for whatever is active.
 import icons { Icon }
 import ../causal/dag { Arrow, Id }
 import ../diagram/diagram { Role, Variable }
@@ -9,7 +9,7 @@ import ./editor
 
 pub view Inspector() {
   <section id="inspector" class="inspector" aria-label="Selection" tabindex="-1">
-    match editor.selection {
+    match editor.active {
       :nothing => <Legend/>
       :variable(id) => <VariableControls key={id} id={id} variable={document.drawn.variables[id]}/>
       :arrow(arrow) => <ArrowControls arrow={arrow}/>
@@ -28,7 +28,7 @@ pub view Inspector() {
 view Prompt(id: Id, text: Str) {
   <div class="row">
     <strong role="status">{text}</strong>
-    <button on.click={editor.select(:variable(id))}>"Cancel"</button>
+    <button on.click={editor.activate(:variable(id))}>"Cancel"</button>
   </div>
 }
 
@@ -46,8 +46,8 @@ view Legend() {
 }
 
 view VariableControls(id: Id, variable: Variable) {
-  fn start_picking(purpose: editor.Selection) {
-    editor.select(purpose)
+  fn start_picking(purpose: editor.Active) {
+    editor.activate(purpose)
     Window.focus("node-{id}")
   }
 
@@ -149,7 +149,7 @@ view ArrowControls(arrow: Arrow) {
 }
 
 view DeleteButton() {
-  <button class="ghost end" aria-label="Delete" on.click={editor.delete_selection()}>
+  <button class="ghost end" aria-label="Delete" on.click={editor.delete_active()}>
     <Icon name={icons.trash_2}/><span class="wide-only">"Delete"</span>
   </button>
 }

@@ -60,15 +60,15 @@ text { fill: var(--ink); font-size: 16px; text-anchor: middle; dominant-baseline
 }
 
 .arrow:hover .halo { stroke-opacity: 0.12; }
-.arrow:is(.selected, :focus-visible) .halo { stroke-opacity: 0.3; }
+.arrow:is(.active, :focus-visible) .halo { stroke-opacity: 0.3; }
 
 .ring { fill: none; stroke-width: 2.5; pointer-events: none; }
 .node:has(:focus-visible) .ring { stroke: var(--ring); stroke-dasharray: 3 3; }
-.node.selected .ring { stroke: var(--ring); stroke-dasharray: none; }
+.node.active .ring { stroke: var(--ring); stroke-dasharray: none; }
 
 .handle { cursor: crosshair; opacity: 0; pointer-events: none; transition: opacity 0.15s; }
-.node:is(:hover, .selected) .handle { opacity: 1; pointer-events: all; }
-:global(.picking) .node:not(.selected) .handle { display: none; }
+.node:is(:hover, .active) .handle { opacity: 1; pointer-events: all; }
+:global(.picking) .node:not(.active) .handle { display: none; }
 .reach { fill: none; }
 .dot { fill: var(--primary); stroke: var(--paper); stroke-width: 2.5; }
 

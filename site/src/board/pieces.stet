@@ -25,11 +25,11 @@ pub view Link(arrow: Arrow, curve: Curve) {
     class.causal={findings.causal_arrows.has(arrow)}
     class.misleading={is_misleading}
     class.dimmed={spotlight.dims_arrow(arrow)}
-    class.selected={editor.selection == :arrow(arrow)}
+    class.active={editor.active == :arrow(arrow)}
     role="button"
     tabindex="0"
     on.pointerdown={pointer.grab(:arrow(arrow), event)}
-    on.keydown={if takes_press(event) { editor.select(:arrow(arrow)) }}
+    on.keydown={if takes_press(event) { editor.activate(:arrow(arrow)) }}
     aria-label={document.drawn.names([arrow.from, arrow.to]).join(" → ")}
   >
     <path class="halo" d={curve.line()}/>
@@ -83,8 +83,8 @@ pub view Node(id: Id, variable: Variable, tile: Tile) {
   <g
     class="node is-{variable.role.name}"
     class.dimmed={spotlight.dims_variable(id)}
-    class.selected={
-      editor.selection is :variable(chosen) | :tail(chosen) | :merging(chosen) and chosen == id
+    class.active={
+      editor.active is :variable(active) | :tail(active) | :merging(active) and active == id
     }
     transform="translate({tile.center.x} {tile.center.y})"
   >
@@ -112,7 +112,7 @@ pub view Node(id: Id, variable: Variable, tile: Tile) {
     </g>
     // The handle overlaps the variable, so a tap that's meant to cancel a merge could start an
     // arrow.
-    if editor.selection != :merging(id) {
+    if editor.active != :merging(id) {
       <g
         id="handle-{id}"
         class="handle"

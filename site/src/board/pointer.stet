@@ -84,7 +84,7 @@ pub fn abandon() {
   (@grip, @draft) = (:nothing, none)
 }
 
-// A finger's tap that selects something isn't followed by a click, so this moves the focus.
+// A finger's tap that activates something isn't followed by a click, so this moves the focus.
 fn tap(event: PointerEvent) {
   match copy @grip {
     :nothing => {}
@@ -92,13 +92,13 @@ fn tap(event: PointerEvent) {
       Window.focus("node-{id}")
       editor.pick(id)
     }
-    :handle(id) => editor.select(:tail(id))
+    :handle(id) => editor.activate(:tail(id))
     :arrow(arrow) => {
       Window.focus("arrow-{arrow.from}-{arrow.to}")
-      editor.select(:arrow(arrow))
+      editor.activate(:arrow(arrow))
     }
     :board => {
-      editor.select(:nothing)
+      editor.activate(:nothing)
       if @taps.is_double(event) { editor.add_variable(camera.point_under(event.x, event.y)) }
     }
   }

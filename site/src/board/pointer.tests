@@ -67,7 +67,7 @@ test "a click on the dot starts an arrow, which a click on another variable ends
   tab.pointer_up()
   expect tab.is_visible("Pick the variable that Age affects.")
   tab.click(node("Stress"))
-  expect tab.count(arrow("Age → Stress")) == 1 and tab.texts(css(".node.selected")) == ["Age"]
+  expect tab.count(arrow("Age → Stress")) == 1 and tab.texts(css(".node.active")) == ["Age"]
   expect tab.value("Name") == "Age" and verdict(tab) == "4 misleading paths are open"
   expect suggestions(tab) == ["Age + Workload", "Age + Stress + Caffeine"]
 }

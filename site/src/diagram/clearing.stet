@@ -14,7 +14,7 @@ pub const max_arrows = 30
 const box_gap = 30.0
 const arrow_gap = 14.0
 
-// Somewhere along it, an arrow is this far from all the others. A click within 8 of one selects it.
+// Somewhere along it, an arrow is this far from all the others. A click within 8 of one hits it.
 const click_gap = 20.0
 
 // The places along an arrow that are tried for that. She's likeliest to click its middle.

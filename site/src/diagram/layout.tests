@@ -18,7 +18,7 @@ fn expect_no_overlaps(drawn: Diagram) {
 }
 
 // These are the curves that the board draws, looked at every few units. A click within 8 units of
-// one may select it, so an arrow needs a stretch that's farther than that from all the others.
+// one may hit it, so an arrow needs a stretch that's farther than that from all the others.
 fn expect_every_arrow_shows(drawn: Diagram) {
   tiles = shapes.tiles(drawn)
   arrows = drawn.graph.arrows.keys()

@@ -63,7 +63,7 @@ view Tools() {
       class="ghost"
       aria-label="Arrange"
       disabled={document.drawn.variables.size < 2}
-      on.click={editor.tidy()}
+      on.click={editor.arrange()}
     >
       <Icon name={icons.network}/><span class="wide-only">"Arrange"</span>
     </button>

@@ -119,8 +119,8 @@ pub fn nudge(id: Id, step: Point) {
   document.change(it => it.move(id, it.variables[id].at.plus(step)))
 }
 
-pub fn tidy() {
-  document.change(it => layout.tidy(edit it))
+pub fn arrange() {
+  document.change(it => layout.arrange(edit it))
   camera.fit()
 }
 

@@ -34,7 +34,9 @@ pub fn Trail.is_causal(self) -> Bool { @steps.all(step => step.is_forward()) }
 
 pub fn Trail.is_open(self) -> Bool { @steps.all(step => step.gate.is_open()) }
 
-pub fn Trail.was_opened(self) -> Bool { @is_open() and @steps.any(step => step.gate is :opened(_)) }
+pub fn Trail.was_opened_by_adjusting(self) -> Bool {
+  @is_open() and @steps.any(step => step.gate is :opened(_))
+}
 
 pub fn Trail.was_opened_by_sample(self) -> Bool {
   @is_open() and @steps.any(step => step.gate is :opened_by_sample(_))

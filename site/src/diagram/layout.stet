@@ -12,7 +12,7 @@ const row_height = 115.0
 // A longer row could run off the board, and pile up at its edge.
 const max_row_width = 8000.0
 
-pub fn tidy(edit drawn: Diagram) {
+pub fn arrange(edit drawn: Diagram) {
   var rows = rows_of(drawn)
   for depth, row in rows { place(edit drawn, row, depth) }
 

@@ -115,7 +115,7 @@ test "an arranged diagram of up to 15 variables and 30 arrows shows every one" (
   naming = Naming.all[rng.below(4)]
   var drawn = random_diagram(edit rng, size, arrows, naming)
   before = copy drawn
-  tidy(edit drawn)
+  arrange(edit drawn)
   expect_arranged(drawn)
 
   // Only the places have changed, and a mark that makes a box larger hides nothing.
@@ -153,7 +153,7 @@ test "the largest diagram is arranged with no overlap, whatever its names" {
   set_time_limit(120s)
   var rng = random.new(each(0..3))
   var drawn = random_diagram(edit rng, 40, each(0, 39, 780), Naming.all[each(0..4)])
-  tidy(edit drawn)
+  arrange(edit drawn)
   expect_arranged(drawn)
 }
 

@@ -12,7 +12,7 @@ const spread_span = 900.0
 // `positions` are the ones that the text gave. If any is missing, all the variables are arranged.
 pub fn place(edit drawn: Diagram, positions: Map<Id, Point>, has_wide_box: Bool) {
   if positions.size < drawn.variables.size {
-    layout.tidy(edit drawn)
+    layout.arrange(edit drawn)
     return
   }
 

@@ -88,7 +88,10 @@ fn explain(drawn: Diagram, trail: Trail) -> Text {
     return "Blocked at {name}, a shared effect that you haven't adjusted for."
   }
 
-  if trail.was_opened() or trail.was_opened_by_sample() { return explain_openings(drawn, trail) }
+  if trail.was_opened_by_adjusting() or trail.was_opened_by_sample() {
+    return explain_openings(drawn, trail)
+  }
+
   turn = trail.steps.find_where(step => step.is_forward())
     else return "It runs backward, from the outcome to the cause."
   "{drawn.name(trail.ids[turn])} is a cause of both ends."

@@ -99,9 +99,10 @@ pub fn explain_distortions(drawn: Diagram, all: [Distortion]) -> Text {
 
 view OpenPaths() {
   open = findings.survey.open
-  by_sample = open.count(trail => trail.was_opened_by_sample() and not trail.was_opened())
-  by_her = open.count(trail => trail.was_opened() and not trail.was_opened_by_sample())
-  by_both = open.count(trail => trail.was_opened() and trail.was_opened_by_sample())
+  by_sample =
+    open.count(trail => trail.was_opened_by_sample() and not trail.was_opened_by_adjusting())
+  by_her = open.count(trail => trail.was_opened_by_adjusting() and not trail.was_opened_by_sample())
+  by_both = open.count(trail => trail.was_opened_by_adjusting() and trail.was_opened_by_sample())
 
   <Icon name={icons.triangle_alert}/>
   <h2>

@@ -104,10 +104,9 @@ pub view Node(id: Id, variable: Variable, tile: Tile) {
       if shapes.caption(variable) is some(caption) {
         <text class="role" y={top + 5.0}>{caption}</text>
       }
+      name_top = if shapes.caption(variable) is none { top } else { top + shapes.caption_height }
       for i, line in tile.lines key i {
-        <text y={top + shapes.caption_height(variable) + (F64(i) + 0.5) * shapes.line_height}>
-          {line}
-        </text>
+        <text y={name_top + (F64(i) + 0.5) * shapes.line_height}>{line}</text>
       }
     </g>
     // The handle overlaps the variable, so a tap that's meant to cancel a merge could start an

@@ -1,14 +1,14 @@
 // Moves variables until each arrow can run straight, pass behind none of them, and be clicked. The
 // board draws an arrow straight whenever it can, so the places are all that has to be saved.
 import math
-import ../causal/dag { Arrow, Id }
-import ./diagram
+import ../causal/dag { Id }
+import ./diagram { Diagram }
 import ./point { Point }
 import ./shapes { Tile }
 
 // The most that there's sure to be room for.
-pub const max_variables = 15
-pub const max_arrows = 30
+const max_cleared_variables = 15
+const max_cleared_arrows = 30
 
 // The least room between two boxes, and between an arrow and a box that it passes.
 const box_gap = 30.0
@@ -17,33 +17,69 @@ const arrow_gap = 14.0
 // Somewhere along it, an arrow is this far from all the others. A click within 8 of one hits it.
 const click_gap = 20.0
 
-// The places along an arrow that are tried for that. She's likeliest to click its middle.
-const shares = [0.5, 0.4, 0.6, 0.3, 0.7, 0.2, 0.8, 0.1, 0.9]
+// The places along an arrow that are tried for that, if its middle won't do.
+const off_middle = [0.4, 0.6, 0.3, 0.7, 0.2, 0.8, 0.1, 0.9]
 
-// A place costs the length of the variable's arrows, and more for each flaw or fault. A crossing is
-// a flaw, and so is an arrow whose middle can't be clicked. A fault is what mustn't be left.
+// A variable moves by whole rows, but by parts of a column, since a small step aside is often all
+// that an arrow needs to get past it.
+const steps_per_column = 4
+
+// How many rows or columns it can go in one move. Every place within reach is tried, so the time
+// grows as the square of this. Later rounds can take it farther.
+const reach = 3
+
+// Costs are in units of an arrow's length. Moving costs something, so that a tie leaves a variable
+// be, but so little that a move which shortens just one arrow can pay for itself.
+const cost_per_unit_moved = 0.125
+
+// A flaw is worth avoiding: a crossing, or an arrow whose middle can't be clicked.
 const flaw_cost = 150.0
-const full_fault_cost = 1e6
 
-// If faults cost that much from the start, variables would flee to the edges, and stay there.
-const rising_fault_costs = [100.0, 200.0, 400.0, 800.0, 1600.0, full_fault_cost]
+// A fault mustn't be left: an arrow that passes behind a box, or can't be clicked anywhere. In the
+// last round it outweighs all else. If it did from the start, variables would flee to the edges.
+const fault_cost_by_round = [100.0, 200.0, 400.0, 800.0, 1600.0, 1e6]
 
-// The tiles are in an order in which every arrow points forward, and an arrow's ends are positions
-// in that list. `step` is how far apart the places are that a variable may move to.
-pub data Plan { tiles: List<Tile>, arrows: List<Arrow>, step: Point }
+pub fn can_clear(drawn: Diagram) -> Bool {
+  drawn.variables.size <= max_cleared_variables and drawn.graph.arrows.size <= max_cleared_arrows
+}
+
+// `order` has the variables from the top down, and `cell` is a column's width and a row's height.
+pub fn clear_arrows(edit drawn: Diagram, order: [Id], cell: Point) {
+  var search = Search {
+    tiles: order.map(id => Tile.with_room_for_caption(drawn.variables[id])),
+    joins: drawn.graph.arrows.map(arrow => Join {
+      upper: index_of(arrow.from, order),
+      lower: index_of(arrow.to, order),
+    }),
+    step: Point { x: cell.x / F64(steps_per_column), y: cell.y },
+  }
+
+  search.run()
+  for index, id in order { drawn.move(id, search.tiles[index].center) }
+}
+
+fn index_of(id: Id, order: [Id]) -> Size { order.find(id) else panic("every variable is in a row") }
+
+// An arrow, by the indexes of the two tiles that it joins. `upper` is the lesser.
+pub data Join { upper: Size, lower: Size }
+
+fn Join.touches(self, index: Size) -> Bool { @upper == index or @lower == index }
+
+// `step` is how far apart the places are that a variable may move to.
+pub data Search { tiles: List<Tile>, joins: List<Join>, step: Point }
 
 // To begin with, no boxes may overlap and every arrow must point down. Both stay so.
-pub fn Plan.clear_arrows(edit self) {
-  require @tiles.size <= max_variables
+pub fn Search.run(edit self) {
+  require @tiles.size <= max_cleared_variables
 
   // This ends, since each spread makes the rows farther apart.
   while @tiles.all(tile => is_on_board(tile.center)) {
-    if @is_clear() { return }
-    for fault_cost in rising_fault_costs {
-      for id in @ids() { @improve(id, fault_cost) }
+    if not @has_fault() { return }
+    for fault_cost in fault_cost_by_round {
+      for mover in 0..@tiles.size { @improve(mover, fault_cost) }
     }
 
-    if not @is_clear() { @spread() }
+    if @has_fault() { @spread() }
   }
 
   for i, edit tile in @tiles { tile.center = place_on_ring(i) }
@@ -53,15 +89,13 @@ pub fn Plan.clear_arrows(edit self) {
 // the arrows between them are clear, even if every name is as large as can be.
 fn place_on_ring(index: Int) -> Point {
   side = if index % 2 == 0 { 1.0 } else { -1.0 }
-  turn = (F64(index) + 0.5) * math.pi / F64(max_variables)
+  turn = (F64(index) + 0.5) * math.pi / F64(max_cleared_variables)
   Point { x: side * turn.sin(), y: -turn.cos() }.times(diagram.max_distance)
 }
 
-fn Plan.ids(self) -> List<Id> { List.filled_by(@tiles.size, i => Id(i)) }
-
 fn is_on_board(at: Point) -> Bool { max(at.x.abs(), at.y.abs()) <= diagram.max_distance }
 
-fn Plan.spread(edit self) {
+fn Search.spread(edit self) {
   middle = shapes.around(@tiles).center
   for edit tile in @tiles { tile.center = stretched(tile.center.minus(middle)) }
   @step = stretched(@step)
@@ -70,79 +104,106 @@ fn Plan.spread(edit self) {
 // Boxes are wide and low, so a steeper arrow gets past them more easily.
 fn stretched(at: Point) -> Point { Point { x: at.x * 1.06, y: at.y * 1.1 } }
 
-fn Plan.is_clear(self) -> Bool {
-  @ids().all(id => @cost(id, full_fault_cost) < full_fault_cost)
+fn Search.has_fault(self) -> Bool {
+  @joins.any(join => @count_boxes_passed(join) > 0 or @where_to_click(join) == :nowhere)
 }
 
-// Moves a variable to the best place nearby. Moving costs a little, so that a tie leaves it be.
-fn Plan.improve(edit self, id: Id, fault_cost: F64) {
-  start = copy @tiles[id].center
-  var best = start, least = @cost(id, fault_cost)
-  for down in -3..=3 {
-    for across in -12..=12 {
+// Moves a variable to the cheapest place within reach.
+fn Search.improve(edit self, mover: Size, fault_cost: F64) {
+  start = copy @tiles[mover].center
+  var best = start, least = @cost(mover, fault_cost)
+  for down in -reach..=reach {
+    for across in -reach * steps_per_column..=reach * steps_per_column {
       shift = Point { x: F64(across) * @step.x, y: F64(down) * @step.y }
-      @tiles[id].center = start.plus(shift)
-      if not @has_room(id) { continue }
-      cost = @cost(id, fault_cost, enough: least) + shift.length() / 8.0
+      @tiles[mover].center = start.plus(shift)
+      if not @has_room(mover) { continue }
+      cost = @cost(mover, fault_cost, enough: least) + shift.length() * cost_per_unit_moved
       if cost < least { (best, least) = (start.plus(shift), cost) }
     }
   }
 
-  @tiles[id].center = best
+  @tiles[mover].center = best
 }
 
 // Whether it's on the board, apart from the other boxes, below its causes and above its effects.
-fn Plan.has_room(self, id: Id) -> Bool {
-  if not is_on_board(@tiles[id].center) { return false }
+fn Search.has_room(self, mover: Size) -> Bool {
+  if not is_on_board(@tiles[mover].center) { return false }
   for other, tile in @tiles {
-    if other != id and tile.is_within(box_gap, @tiles[id]) { return false }
+    if other != mover and tile.is_within(box_gap, @tiles[mover]) { return false }
   }
 
-  @arrows.all(arrow => @tiles[arrow.to].center.y - @tiles[arrow.from].center.y > @step.y / 2.0)
+  @joins.all(join => @tiles[join.lower].center.y - @tiles[join.upper].center.y > @step.y / 2.0)
 }
 
-// Stops counting once it has reached `enough`.
-fn Plan.cost(self, id: Id, fault_cost: F64, enough: F64 = 1e18) -> F64 {
+// The price of a variable's place: its arrows' lengths, and each flaw or fault that it's part of.
+// It stops counting at `enough`. Mirrored places tie except for rounding, so adding these up in
+// another order would change where some variables end up.
+fn Search.cost(self, mover: Size, fault_cost: F64, enough: F64 = 1e18) -> F64 {
   var total = 0.0
-  for arrow in @arrows {
+  for join in @joins {
     if total >= enough { return total }
-    line = @line(arrow)
-    if arrow.touches(id) { total += line.end.minus(line.start).length() }
-    for other, tile in @tiles {
-      is_concerned = (arrow.touches(id) or other == id) and not arrow.touches(Id(other))
-      if is_concerned and line.passes(tile) { total += fault_cost }
+    if join.touches(mover) {
+      total += @line(join).length()
+      for _ in 0..@count_boxes_passed(join) { total += fault_cost }
+    } else if @line(join).passes(@tiles[mover]) {
+      total += fault_cost
     }
   }
 
-  for arrow in @arrows {
+  for join in @joins {
     if total >= enough { return total }
-    if not arrow.touches(id) { continue }
-    total += match @place_to_click(arrow) {
-      none => fault_cost
-      some(share) => if share == 0.5 { 0.0 } else { flaw_cost }
+    if not join.touches(mover) { continue }
+    total += match @where_to_click(join) {
+      :middle => 0.0
+      :elsewhere => flaw_cost
+      :nowhere => fault_cost
     }
 
-    total += flaw_cost * F64(@arrows.count(other => @line(arrow).crosses(@line(other))))
+    total += flaw_cost * F64(@count_crossings(join))
   }
 
   total
 }
 
-fn Plan.place_to_click(self, arrow: Arrow) -> F64? {
-  line = @line(arrow)
-  shares.first_where(share => {
-    at = line.start.toward(line.end, share)
-    not @tiles.any(tile => tile.covers(at, arrow_gap))
-      and @arrows.all(other => other == arrow or @line(other).distance_to(at) >= click_gap)
-  })
+fn Search.count_boxes_passed(self, join: Join) -> Int {
+  line = @line(join)
+  var count = 0
+  for index, tile in @tiles {
+    if not join.touches(index) and line.passes(tile) { count += 1 }
+  }
+
+  count
 }
 
-fn Plan.line(self, arrow: Arrow) -> Line {
-  Line { start: @tiles[arrow.from].center, end: @tiles[arrow.to].center }
+fn Search.count_crossings(self, join: Join) -> Int {
+  line = @line(join)
+  @joins.count(other => line.crosses(@line(other)))
+}
+
+// She's likeliest to click an arrow's middle.
+type WhereToClick = middle | elsewhere | nowhere
+
+fn Search.where_to_click(self, join: Join) -> WhereToClick {
+  if @can_click(join, 0.5) { return :middle }
+  if off_middle.any(share => @can_click(join, share)) { :elsewhere } else { :nowhere }
+}
+
+// `share` is how far along the arrow the click is, from 0 to 1.
+fn Search.can_click(self, join: Join, share: F64) -> Bool {
+  line = @line(join)
+  at = line.start.toward(line.end, share)
+  not @tiles.any(tile => tile.covers(at, arrow_gap))
+    and @joins.all(other => other == join or @line(other).distance_to(at) >= click_gap)
+}
+
+fn Search.line(self, join: Join) -> Line {
+  Line { start: @tiles[join.upper].center, end: @tiles[join.lower].center }
 }
 
 // It runs downward, from the middle of one box to the middle of another.
 type Line { start: Point, end: Point }
+
+fn Line.length(self) -> F64 { @end.minus(@start).length() }
 
 // How far to one side of the line a point is, times the line's length.
 fn Line.side(self, at: Point) -> F64 {

@@ -1,7 +1,7 @@
 // Arranges a diagram in rows, so that every arrow points down and no variable covers another.
-import ../causal/dag { Arrow, Id }
-import ./clearing { Plan }
-import ./diagram { Diagram, Variable }
+import ../causal/dag { Id }
+import ./clearing
+import ./diagram { Diagram }
 import ./point { Point }
 import ./shapes { Tile }
 
@@ -11,6 +11,11 @@ const row_height = 115.0
 
 // A longer row could run off the board, and pile up at its edge.
 const max_row_width = 8000.0
+
+// The least room that a new variable takes, and leaves to each of the others. It's wider than the
+// box of "Variable 40", and taller than any box.
+const elbow_width = 160.0
+const elbow_height = 85.0
 
 pub fn arrange(edit drawn: Diagram) {
   var rows = rows_of(drawn)
@@ -24,32 +29,15 @@ pub fn arrange(edit drawn: Diagram) {
     }
   }
 
-  if drawn.variables.size <= clearing.max_variables
-      and drawn.graph.arrows.size <= clearing.max_arrows {
-    clear_arrows(edit drawn, rows.flat_map(row => row))
+  if clearing.can_clear(drawn) {
+    order = rows.flat_map(row => row)
+    cell = Point { x: width_of(drawn, order) / F64(order.size), y: row_height }
+    clearing.clear_arrows(edit drawn, order, cell)
   }
-}
-
-fn clear_arrows(edit drawn: Diagram, order: [Id]) {
-  positions = Map.of(List.filled_by(order.size, i => i), i => (order[i], Id(i)))
-  var plan = Plan {
-    tiles: order.map(id => room_for(drawn, id)),
-    arrows: drawn.graph.arrows.keys()
-      .map(arrow => Arrow { from: positions[arrow.from], to: positions[arrow.to] }),
-    step: Point { x: width_of(drawn, order) / F64(order.size) / 4.0, y: row_height },
-  }
-
-  plan.clear_arrows()
-  for i, id in order { drawn.move(id, plan.tiles[i].center) }
-}
-
-// The box that a variable would have with a caption, since she may go on to mark it.
-fn room_for(drawn: Diagram, id: Id) -> Tile {
-  Tile.of(Variable { ..drawn.variables[id], role: :selected })
 }
 
 fn column_width(drawn: Diagram, id: Id) -> F64 {
-  max(least_column_width, room_for(drawn, id).width + column_gap)
+  max(least_column_width, Tile.with_room_for_caption(drawn.variables[id]).width + column_gap)
 }
 
 fn width_of(drawn: Diagram, row: [Id]) -> F64 { row.sum(id => column_width(drawn, id)) }
@@ -84,17 +72,16 @@ fn pull_on(drawn: Diagram, id: Id) -> Int {
 
 // The nearest place to `wanted` where a new variable won't cover another.
 pub fn free_spot(drawn: Diagram, wanted: Point) -> Point {
-  tiles = shapes.tiles(drawn)
+  taken = shapes.tiles(drawn).map((_, tile) => with_elbow_room(tile))
   var turn = 0.0
   loop {
     spot = wanted.plus(Point { x: turn.cos(), y: turn.sin() }.times(turn * 6.0))
-    if tiles.all((_, other) => is_beside(spot, other)) { return spot }
+    needed = with_elbow_room(Tile { center: spot })
+    if not taken.any(other => other.is_within(0.0, needed)) { return spot }
     turn += 0.4
   }
 }
 
-// A new variable's box is under 160 across.
-fn is_beside(spot: Point, other: Tile) -> Bool {
-  apart = spot.minus(other.center)
-  apart.x.abs() >= max(160.0, other.width / 2.0 + 80.0) or apart.y.abs() >= 85.0
+fn with_elbow_room(tile: Tile) -> Tile {
+  Tile { center: tile.center, width: max(tile.width, elbow_width), height: elbow_height }
 }

@@ -1,5 +1,6 @@
 import random
 import ../causal/dag { Arrow }
+import ./clearing { Join, Search }
 import ./diagram { Role }
 import ./helpers { points_on }
 import ./shapes { Tile }
@@ -142,9 +143,10 @@ test "when the search runs out of board, there's still room for every arrow betw
   }
 
   off_board = List.filled_by(15, i => Tile { center: Point { y: 1000.0 * F64(i) } })
-  var plan = Plan { tiles: off_board, arrows: drawn.graph.arrows.keys(), step: Point {} }
-  plan.clear_arrows()
-  for i, tile in plan.tiles { drawn.move(Id(i), tile.center) }
+  joins = drawn.graph.arrows.map(arrow => Join { upper: arrow.from, lower: arrow.to })
+  var search = Search { tiles: off_board, joins, step: Point {} }
+  search.run()
+  for i, tile in search.tiles { drawn.move(Id(i), tile.center) }
   expect_arranged(drawn)
   expect_every_arrow_shows(drawn)
 }

@@ -4,6 +4,8 @@ import ./diagram { Diagram, Variable }
 import ./point { Point }
 
 pub const line_height = 19.0
+pub const caption_height = 15.0
+const caption_width = 60.0
 
 // An arrow takes the first of these sideways bends that keeps it clear of the other boxes.
 const bends = [0.0, 60.0, -60.0, 120.0, -120.0, 200.0, -200.0, 300.0, -300.0]
@@ -11,14 +13,19 @@ const head_length = 12.0
 
 pub data Tile { center: Point, width: F64 = 0.0, height: F64 = 0.0, lines: List<Text> = [] }
 
-pub fn Tile.of(variable: Variable) -> Tile {
+pub fn Tile.of(variable: Variable) -> Tile { tile_for(variable, caption(variable) is not none) }
+
+// Arranging leaves this much room for every variable, since she may go on to mark it.
+pub fn Tile.with_room_for_caption(variable: Variable) -> Tile { tile_for(variable, true) }
+
+fn tile_for(variable: Variable, has_caption: Bool) -> Tile {
   lines = wrap(variable.name)
-  var widest = if caption(variable) is not none { 60.0 } else { 44.0 }
+  var widest = if has_caption { caption_width } else { 44.0 }
   for line in lines { widest = max(widest, text_width(line)) }
   Tile {
     center: variable.at,
     width: widest + 34.0,
-    height: F64(lines.size) * line_height + 22.0 + caption_height(variable),
+    height: F64(lines.size) * line_height + 22.0 + if has_caption { caption_height } else { 0.0 },
     lines,
   }
 }
@@ -30,10 +37,6 @@ pub fn caption(variable: Variable) -> Text? {
     :selected => "selection"
     :adjusted | :measured | :unmeasured => none
   }
-}
-
-pub fn caption_height(variable: Variable) -> F64 {
-  if caption(variable) is not none { 15.0 } else { 0.0 }
 }
 
 pub fn tiles(drawn: Diagram) -> Map<Id, Tile> {

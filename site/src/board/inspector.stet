@@ -2,10 +2,11 @@
 import icons { Icon }
 import ../causal/dag { Arrow, Id }
 import ../diagram/diagram { Role, Variable }
-import ../diagram/direction { isolable }
 import ../document
+import ../variable_name { VariableName }
 import ../wording
 import ./editor
+import ./element_ids
 
 pub view Inspector() {
   <section id="inspector" class="inspector" aria-label="Selection" tabindex="-1">
@@ -48,7 +49,7 @@ view Legend() {
 view VariableControls(id: Id, variable: Variable) {
   fn start_picking(purpose: editor.Active) {
     editor.activate(purpose)
-    Window.focus("node-{id}")
+    Window.focus(element_ids.of_variable(id))
   }
 
   <div class="row one-line">
@@ -61,7 +62,9 @@ view VariableControls(id: Id, variable: Variable) {
       value={editor.typed_name else variable.name}
       on.input={editor.type_name(id, value)}
       on.blur={editor.finish_typing()}
-      on.keydown.enter={if editor.name_problem is none { Window.focus("node-{id}") }}
+      on.keydown.enter={
+        if editor.name_problem is none { Window.focus(element_ids.of_variable(id)) }
+      }
     />
     <button class="picker" aria-label="Draw an arrow" on.click={start_picking(:tail(id))}>
       <Icon name={icons.move_up_right}/>"Draw an arrow"
@@ -122,9 +125,9 @@ view Roles(id: Id, role: Role) {
 view ArrowControls(arrow: Arrow) {
   <div class="row one-line">
     <strong>
-      <bdi>{isolable(document.drawn.name(arrow.from))}</bdi>
+      <VariableName id={arrow.from}/>
       <span>" → "</span>
-      <bdi>{isolable(document.drawn.name(arrow.to))}</bdi>
+      <VariableName id={arrow.to}/>
     </strong>
     <button on.click={editor.reverse(arrow)}><Icon name={icons.arrow_left_right}/>"Reverse"</button>
     <DeleteButton/>

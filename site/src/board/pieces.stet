@@ -6,6 +6,7 @@ import ../diagram/shapes { Curve, Tile }
 import ../document
 import ../findings
 import ./editor
+import ./element_ids
 import ./pointer
 import ./spotlight
 
@@ -20,7 +21,7 @@ pub view Link(arrow: Arrow, curve: Curve) {
   is_misleading = findings.misleading_arrows.has(arrow)
 
   <g
-    id="arrow-{arrow.from}-{arrow.to}"
+    id={element_ids.of_arrow(arrow)}
     class="arrow"
     class.causal={findings.causal_arrows.has(arrow)}
     class.misleading={is_misleading}
@@ -90,7 +91,7 @@ pub view Node(id: Id, variable: Variable, tile: Tile) {
   >
     <Outline class="ring" tile={tile} is_square={variable.role == :adjusted} gap={5.0}/>
     <g
-      id="node-{id}"
+      id={element_ids.of_variable(id)}
       class="body"
       aria-label="{variable.name}, {role}"
       role="button"

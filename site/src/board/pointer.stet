@@ -6,6 +6,7 @@ import ../diagram/shapes
 import ../document
 import ./camera
 import ./editor
+import ./element_ids
 
 // What a press began on. A handle is the dot that an arrow is drawn from.
 pub type Grip = nothing | board | variable(Id) | handle(Id) | arrow(Arrow)
@@ -89,12 +90,12 @@ fn tap(event: PointerEvent) {
   match copy @grip {
     :nothing => {}
     :variable(id) => {
-      Window.focus("node-{id}")
+      Window.focus(element_ids.of_variable(id))
       editor.pick(id)
     }
     :handle(id) => editor.activate(:tail(id))
     :arrow(arrow) => {
-      Window.focus("arrow-{arrow.from}-{arrow.to}")
+      Window.focus(element_ids.of_arrow(arrow))
       editor.activate(:arrow(arrow))
     }
     :board => {

@@ -1,5 +1,5 @@
 // A browser turns a run of Hebrew or Arabic names round, but not the arrows between them. So a name
-// that's shown beside an arrow is isolated, by `<bdi>` in markup and by Unicode's marks in text.
+// that's shown beside an arrow is isolated, by `VariableName` in markup and by `chain` in text.
 
 // No script that runs from right to left comes before this.
 const first_hebrew = '\u{590}'

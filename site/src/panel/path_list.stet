@@ -2,9 +2,9 @@
 import ../board/spotlight { Spot }
 import ../causal/paths { Gate, Trail }
 import ../diagram/diagram { Diagram }
-import ../diagram/direction { isolable }
 import ../document
 import ../findings
+import ../variable_name { VariableName }
 import ../wording { listed }
 
 const page_size = 12
@@ -51,17 +51,16 @@ pub view PathCard(trail: Trail, note: Str) {
     spot={Spot { ids: trail.ids, arrows: trail.arrows() }}
   >
     <span class="route">
-      <bdi>{isolable(document.drawn.name(trail.ids[0]))}</bdi>
+      <VariableName id={trail.ids[0]}/>
       for i, step in trail.steps key i {
         <span class="joint">
           if step.is_forward() { " → " } else { " ← " }
         </span>
-        <bdi
+        <VariableName
+          id={step.id}
           class.adjusted={step.gate == :adjusted or step.gate == :opened(step.id)}
           class.selection={findings.selected.has(step.id)}
-        >
-          {isolable(document.drawn.name(step.id))}
-        </bdi>
+        />
       }
     </span>
     <small>{note}</small>

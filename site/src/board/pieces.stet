@@ -78,9 +78,6 @@ fn press_on_variable(id: Id, event: KeyEvent) {
 }
 
 pub view Node(id: Id, variable: Variable, tile: Tile) {
-  // Read aloud, "selected" would sound as though she had just picked it.
-  role = if variable.role == :selected { "selection variable" } else { variable.role.name }
-
   <g
     class="node is-{variable.role.name}"
     class.dimmed={spotlight.dims_variable(id)}
@@ -93,7 +90,7 @@ pub view Node(id: Id, variable: Variable, tile: Tile) {
     <g
       id={element_ids.of_variable(id)}
       class="body"
-      aria-label="{variable.name}, {role}"
+      aria-label="{variable.name}, {variable.role.spoken}"
       role="button"
       tabindex="0"
       on.pointerdown={pointer.grab(:variable(id), event)}
@@ -102,10 +99,10 @@ pub view Node(id: Id, variable: Variable, tile: Tile) {
       <Outline tile={tile} is_square={variable.role == :adjusted}/>
       if variable.role == :selected { <Outline tile={tile} is_square={false} gap={-4.0}/> }
       top = 11.0 - tile.height / 2.0
-      if shapes.caption(variable) is some(caption) {
+      if variable.role.caption is some(caption) {
         <text class="role" y={top + 5.0}>{caption}</text>
       }
-      name_top = if shapes.caption(variable) is none { top } else { top + shapes.caption_height }
+      name_top = if variable.role.caption is none { top } else { top + shapes.caption_height }
       for i, line in tile.lines key i {
         <text y={name_top + (F64(i) + 0.5) * shapes.line_height}>{line}</text>
       }

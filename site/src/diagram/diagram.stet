@@ -14,18 +14,19 @@ pub const max_distance = 5000.0
 
 // A variable has just one role, so one that's unmeasured can't be adjusted for or studied.
 // Everyone in the sample has the same value of one that's selected.
-pub type Role = cause | outcome | adjusted | measured | unmeasured | selected
+//
+// `description` fits in a sentence, `spoken` is read aloud after the variable's name, and `caption`
+// is drawn above the name. Aloud, "selected" would sound as though she had just clicked it.
+pub table Role | description: Str       | spoken: Str          | caption: Str? {
+  cause        | "the cause"            | "cause"              | "cause"
+  outcome      | "the outcome"          | "outcome"            | "outcome"
+  adjusted     | "adjusted for"         | "adjusted"           | none
+  measured     | "measured"             | "measured"           | none
+  unmeasured   | "unmeasured"           | "unmeasured"         | none
+  selected     | "a selection variable" | "selection variable" | "selection"
+}
 
 pub fn Role.is_studied(self) -> Bool { self is :cause | :outcome }
-
-table Role.description(self) -> Str {
-  :cause      => "the cause"
-  :outcome    => "the outcome"
-  :adjusted   => "adjusted for"
-  :measured   => "measured"
-  :unmeasured => "unmeasured"
-  :selected   => "a selection variable"
-}
 
 pub data Variable { name: Text, role: Role = :measured, at: Point = Point {} }
 
@@ -51,7 +52,7 @@ pub fn Refusal.message(self) -> Text {
     :name_taken(name) => "There's already a variable called {name}."
     :full => "A diagram can have up to {max_variables} variables."
     :different_marks(gone, kept) =>
-      "{gone.name} is {gone.role.description()} and {kept.name} is {kept.role.description()}, "
+      "{gone.name} is {gone.role.description} and {kept.name} is {kept.role.description}, "
         + "so they can't be merged. A variable can only have one mark."
     :circular_merge(chain) =>
       "Nothing can cause itself, and merging the ends of this chain would close a circle: "

@@ -13,7 +13,7 @@ const head_length = 12.0
 
 pub data Tile { center: Point, width: F64 = 0.0, height: F64 = 0.0, lines: List<Text> = [] }
 
-pub fn Tile.of(variable: Variable) -> Tile { tile_for(variable, caption(variable) is not none) }
+pub fn Tile.of(variable: Variable) -> Tile { tile_for(variable, variable.role.caption is not none) }
 
 // Arranging leaves this much room for every variable, since she may go on to mark it.
 pub fn Tile.with_room_for_caption(variable: Variable) -> Tile { tile_for(variable, true) }
@@ -27,15 +27,6 @@ fn tile_for(variable: Variable, has_caption: Bool) -> Tile {
     width: widest + 34.0,
     height: F64(lines.size) * line_height + 22.0 + if has_caption { caption_height } else { 0.0 },
     lines,
-  }
-}
-
-// The cause, the outcome and a selection variable say which they are, above their names.
-pub fn caption(variable: Variable) -> Text? {
-  match variable.role {
-    :cause | :outcome => variable.role.name
-    :selected => "selection"
-    :adjusted | :measured | :unmeasured => none
   }
 }
 

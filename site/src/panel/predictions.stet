@@ -5,15 +5,15 @@ import ../board/spotlight { Spot }
 import ../causal/dag { Id }
 import ../document
 import ../findings
-import ../numbers/evidence { Evidence, Finding }
+import ../numbers/evidence { Finding }
 import ../wording { listed, signed }
-import ./checks
+import ./checks { TestResult }
 import ./data_source { DataSource }
 
 // With fewer rows than this, a search box and page buttons would only be clutter.
 const many_rows = 10
 
-// `doubt` is only for sorting. It's greatest for a related pair, and then for an unsure one.
+// `doubt` is only for sorting.
 data Row { index: Size, pair: Text, condition: Text, doubt: F64? }
 Row is fields.Fields
 
@@ -24,8 +24,20 @@ fn row_at(index: Size) -> Row {
     index,
     pair: listed(check.names[..2]),
     condition: if given.is_empty() { "with no adjustment" } else { "after adjusting for {given}" },
-    doubt: check.result.map(found => -found.p_value - F64(Int(found.finding(checks.test_count)))),
+    doubt: check.result.map(result => doubt_from(result)),
   }
+}
+
+// The table sorts a column by one number. A p-value is at most 1, so it only orders the pairs that
+// have the same finding.
+fn doubt_from(result: TestResult) -> F64 {
+  base = match result.finding {
+    :related => 0.0
+    :unsure => -1.0
+    :fits => -2.0
+  }
+
+  base - result.measure.p_value
 }
 
 pub view Predictions() {
@@ -61,14 +73,14 @@ pub view Predictions() {
       </p>
       <DataSource/>
       if data_source.measurements is not none { <Summary/> }
+      // The key starts the table afresh when results come or go. Otherwise her last order, search
+      // or page would stay, and could hide the related pairs.
       <Results key={checks.test_count > 0}/>
     }
   </section>
 }
 
-fn count_of(finding: Finding) -> Int {
-  checks.all.count(check => check.result?.finding(checks.test_count) == finding)
-}
+fn count_of(finding: Finding) -> Int { checks.all.count(check => check.result?.finding == finding) }
 
 view Summary() {
   (failed, unsure) = (count_of(:related), count_of(:unsure))
@@ -133,16 +145,15 @@ view Statement(row: Row, ids: [Id]) {
   </spotlight.Pointer>
 }
 
-view Outcome(result: Evidence?) {
+view Outcome(result: TestResult?) {
   if result is some(found) {
-    finding = found.finding(checks.test_count)
-    <span class="outcome" class.contradicted={finding == :related}>
-      match finding {
+    <span class="outcome" class.contradicted={found.finding == :related}>
+      match found.finding {
         :related => "Related "
         :unsure => "Unsure "
         :fits => "Fits "
       }
-      <small class="muted">"r = {signed(found.correlation)}"</small>
+      <small class="muted">"r = {signed(found.measure.correlation)}"</small>
     </span>
   } else {
     <span class="outcome muted">"Not tested"</span>

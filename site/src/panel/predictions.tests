@@ -199,3 +199,12 @@ test "a related pair comes before the unsure ones, and those before the ones tha
     "contradicts 1 of the 10 that it can test, and 3 are unsure.",
   )
 }
+
+test "when results arrive, the table goes back to its first page, with the most doubtful on top" {
+  tab = open_diagram("a; b; c; d; e; f; g; h")
+  tab.click("Test the diagram")
+  tab.click("Should be unrelated")
+  tab.click("Next page")
+  drop_file(tab, "c,e\n1,1\n2,2\n3,3\n4,4\n")
+  expect tab.texts(css(".pair"))[0] == "c and e" and tab.count(css(".pair")) == 25
+}

@@ -18,8 +18,9 @@ live saved = storage.slot(
 
 pub var drawn = saved_diagram()
 
-// Counts the times that another diagram has taken this one's place, after which an id may stand
-// for a different variable.
+// Counts the times that the board has to start afresh, fitted to the diagram and with nothing
+// active. It does when another diagram takes this one's place, since an id may then stand for a
+// different variable, and after some steps of Undo and Redo.
 pub var edition = 0
 
 pub const max_undo_steps = 200
@@ -87,17 +88,19 @@ pub fn cancel_gesture() {
 pub fn undo() {
   end_gesture()
   before = copy @drawn
-  if @history.undo(edit @drawn) { arrive_from(before) }
+  if @history.undo(edit @drawn) { finish_undo_or_redo(before) }
 }
 
 pub fn redo() {
   end_gesture()
   before = copy @drawn
-  if @history.redo(edit @drawn) { arrive_from(before) }
+  if @history.redo(edit @drawn) { finish_undo_or_redo(before) }
 }
 
-// An edit moves or adds one variable at most, so a step that does more brings another diagram.
-fn arrive_from(before: Diagram) {
+// The history doesn't say what a step was. But only Arrange and opening another diagram move or add
+// several variables at once, and undoing or redoing either could leave them out of view. So the
+// board starts afresh after both, though Arrange keeps the same variables.
+fn finish_undo_or_redo(before: Diagram) {
   moved = @drawn.variables.count((id, variable) => before.variables.get(id)?.at != variable.at)
   if moved > 1 { @edition += 1 }
   save()

@@ -37,6 +37,7 @@ view Page() {
       <Toolbar/>
     </header>
     <main>
+      // On a phone, panes would leave both halves too small.
       if @is_narrow {
         <Workspace/>
         <Panel/>

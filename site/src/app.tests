@@ -1,5 +1,5 @@
 import test_tabs { css }
-import ./helpers { arrow, choose, node, open_diagram, open_page, suggestions, verdict }
+import ./helpers { apply_text, arrow, choose, node, open_diagram, open_page, suggestions, verdict }
 
 with test_tabs
 
@@ -8,6 +8,29 @@ test "the page opens on the sleep study" {
   expect tab.count(css(".node")) == 11 and tab.count(css(".arrow")) == 16
   expect tab.attribute(node("Sleep length"), "aria-label") == "Sleep length, outcome"
   expect tab.count(arrow("Workload → Stress")) == 1 and tab.count(arrow("Stress → Workload")) == 0
+}
+
+test "the README's small study gets the advice that it shows" {
+  tab = open_page()
+  apply_text(tab, """
+    Screens [exposure]
+    Sleep [outcome]
+    Workload [latent]
+    Screens -> Melatonin -> Sleep
+    Age -> Screens
+    Age -> Sleep
+    Workload -> Screens
+    Workload -> Stress -> Sleep
+    """)
+  expect verdict(tab) == "2 misleading paths are open" and suggestions(tab) == ["Age + Stress"]
+  tab.click("Paths")
+  expect tab.texts(css(".open-paths .route"))
+    == ["Screens ← Age → Sleep", "Screens ← Workload → Stress → Sleep"]
+  tab.click("What to adjust for")
+  tab.click(css(".suggestion .use", text: "Use"))
+  expect verdict(tab) == "No misleading path is open"
+  tab.click("Melatonin")
+  expect verdict(tab) == "You've adjusted for a consequence"
 }
 
 test "a suggested set closes the open paths, and a second click puts it away" {

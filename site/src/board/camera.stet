@@ -1,4 +1,5 @@
-// Which part of the board is in view.
+// Which part of the board is in view. Stet's Zoomable won't do here, since it's for a picture that
+// has edges, and takes the double click that adds a variable.
 import extra/gestures { Motion, Placement }
 import ../diagram/point { Point }
 import ../diagram/shapes

@@ -117,6 +117,8 @@ view Impossible(plan: Study, path: [Id]) {
   }
 }
 
+// These are plain checkboxes, since she tries one after another, and a MultiSelect would hide the
+// rest.
 view OwnChoice(plan: Study) {
   choices = plan.measured.filter(
     id => id != plan.cause and id != plan.outcome and not plan.selected.has(id)
